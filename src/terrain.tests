@@ -1,0 +1,26 @@
+fn ramp() -> Terrain { Terrain(point => point.x + 2.0 * point.y) }
+
+test "heights between the grid's points are blended, right up to the far corner" {
+  ground = ramp()
+  expect ground.height_at(vec2(0.0, 0.0)) == 0.0
+  expect ground.height_at(vec2(1_010.0, 35.0)).is_near(1_080.0, 1e-6)
+  expect ground.height_at(vec2(20_000.0, 20_000.0)) == 60_000.0
+  expect ground.height_at(vec2(-500.0, 99_000.0)) == 40_000.0
+}
+
+test "a slope faces downhill" {
+  normal = ramp().normal_at(center.point(), 50.0)
+  expect normal.x < 0.0 and normal.y.is_near(2.0 * normal.x, 1e-9) and normal.z > 0.0
+}
+
+test "bearings run clockwise from north" {
+  expect center.bearing_to(Spot { east: 10_000, north: 12_000 }) == 0
+  expect center.bearing_to(Spot { east: 12_000, north: 10_000 }) == 90 * angle.degree
+  expect center.bearing_to(Spot { east: 0, north: 0 }) == 225 * angle.degree
+}
+
+test "a direction has the bearing that it was made from" (bearing: Bearing) {
+  expect bearing_of(direction(bearing)) == bearing
+}
+
+expect center.distance_to(Spot { east: 13_000, north: 6_000 }) == 5_000
