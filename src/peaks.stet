@@ -1,0 +1,89 @@
+// The peaks that the map names. Each has a shape that can be told from any side.
+import random { Rng }
+import ./terrain { Spot, spot_step }
+
+pub const peak_count = 7
+
+// A peak's position in the map's legend.
+pub type PeakId = Int where 0 <= it < peak_count
+
+pub table Shape | title: Str | icon: Str {
+  horn          | "Horn"     | "▂▅█▅▂"
+  dome          | "Dome"     | "▃▆▇▆▃"
+  mesa          | "Table"    | "▁▆▆▆▁"
+  needle        | "Needle"   | "▁▂█▂▁"
+}
+
+pub data Peak { name: Text, shape: Shape, spot: Spot, height: Int }
+
+pub fn Peak.title(self) -> Text { "{@name} {@shape.title}" }
+
+// How far below its summit a peak's side is, at this distance from the summit.
+pub fn Shape.fall(self, distance: F64) -> F64 {
+  match self {
+    :horn => 0.5 * distance + 0.65 * min(distance, 650.0)
+    :dome => if distance < 750.0 { distance * distance / 1_200.0 } else { 0.62 * distance + 4.0 }
+    :mesa => 0.03 * distance
+      + (distance - 520.0).clamp(0.0, 110.0) * 3.0
+      + 0.5 * max(distance - 630.0, 0.0)
+    :needle => 0.4 * distance + 3.0 * min(distance, 160.0)
+  }
+}
+
+const names: List<Text> = [
+  "Anvar", "Brenn", "Corva", "Druma", "Eisel", "Fenna", "Grell", "Hauk", "Isk", "Jorna", "Kesh",
+  "Lumo", "Morra", "Nuvo", "Orsa", "Pyrr", "Rask", "Sella", "Tarn", "Ulva", "Varg", "Yeva", "Zirn",
+]
+
+// Peaks stay this far from the map's edge, and from each other.
+const margin = 3_000
+const min_spacing = 4_000
+
+pub fn invent(edit rng: Rng) -> List<Peak> {
+  claim result.size == peak_count
+
+  spots = scatter(edit rng)
+  chosen_names = rng.sample(names, peak_count)
+
+  // No shape is used more than twice, so a silhouette narrows a summit down to two names.
+  var shapes = Shape.all.map(shape => shape)
+  rng.shuffle(edit shapes)
+
+  List.filled_by(peak_count, id => Peak {
+    name: chosen_names[id],
+    shape: shapes[id / 2],
+    spot: spots[id],
+    height: 10 * rng.between(480, 525),
+  })
+}
+
+fn scatter(edit rng: Rng) -> List<Spot> {
+  var spots = List<Spot>()
+  while spots.size < peak_count {
+    spot = Spot { east: inland_coordinate(edit rng), north: inland_coordinate(edit rng) }
+
+    // Evicting a lone neighbor, in place of giving way to it, keeps the search from getting stuck.
+    if spots.count(other => other.distance_to(spot) < min_spacing) <= 1 {
+      spots.retain(other => other.distance_to(spot) >= min_spacing)
+      spots.push(spot)
+    }
+  }
+
+  spots
+}
+
+fn inland_coordinate(edit rng: Rng) -> terrain.Coordinate {
+  spot_step * rng.between(margin / spot_step, (terrain.extent - margin) / spot_step)
+}
+
+test "peaks stand apart, have their own names, and share a shape with one other at most" (
+  seed: Int,
+) {
+  var rng = random.new(seed)
+  peaks = invent(edit rng)
+  for peak in peaks {
+    expect peaks.count(other => other.spot.distance_to(peak.spot) < 4_000) == 1
+    expect peaks.count(other => other.name == peak.name) == 1
+    expect peaks.count(other => other.shape == peak.shape) <= 2
+  }
+}
