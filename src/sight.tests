@@ -1,0 +1,50 @@
+import ./angle { degree }
+import ./terrain { center }
+
+// It stands 1,000 m above the plain, 8 km north of the center.
+const horn = Peak {
+  name: "Far",
+  shape: :horn,
+  spot: Spot { east: 10_000, north: 18_000 },
+  height: 5_000,
+}
+
+// A plain with the horn on it, and a wall a quarter of the way there.
+fn behind_wall(wall_height: F64) -> Terrain {
+  Terrain(point => {
+    wall = if 12_000.0 <= point.y <= 12_100.0 { wall_height } else { 0.0 }
+    max(4_000.0 + wall, 5_000.0 - (point - horn.spot.point()).length())
+  })
+}
+
+test "a rising ridge hides a peak from the bottom up" {
+  expect visibility(behind_wall(190.0), center, horn) == :clear
+  expect visibility(behind_wall(210.0), center, horn) == :tip
+  expect visibility(behind_wall(260.0), center, horn) == :hidden
+}
+
+test "a ridge at the player's back hides nothing ahead" {
+  expect visibility(behind_wall(900.0), Spot { east: 10_000, north: 13_000 }, horn) == :clear
+}
+
+test "a peak's shape can't be told from on top of it" {
+  expect visibility(behind_wall(0.0), horn.spot, horn) == :tip
+}
+
+test "the skyline is whatever stands highest in the view" {
+  // The horn is atan(998 / 8000) = 7.11° up, and the high wall is atan(498 / 2000) = 13.98° up.
+  low = behind_wall(100.0)
+  expect angle.in_degrees(summit_elevation(low, center, horn)) == "7.1°"
+  expect (skyline(low, center, 0) - 711 * degree / 100).abs() < degree / 10
+  expect (skyline(behind_wall(500.0), center, 0) - 1_398 * degree / 100).abs() < degree / 5
+  expect skyline(low, center, 180 * degree) == 0
+}
+
+test "there's only the horizon to see when looking off the map" {
+  expect skyline(behind_wall(0.0), Spot { east: 0, north: 0 }, 225 * degree) == 0
+}
+
+test "a line that grazes two ridges shows the nearer" {
+  samples = [10, 30, 20, 30, 50].map(slope => Sample { distance: 1.0, slope })
+  expect first_hits(samples, [0, 20, 30, 31, 51]) == [0, 1, 1, 4, 5]
+}
