@@ -7,8 +7,8 @@ import ./terrain { Point, Terrain }
 
 pub data Mountains { ground: Terrain, peaks: List<Peak> } where peaks.size == peak_count
 
-const valley_floor = 2_750.0
-const ridge_height = 1_650.0
+const valley_floor = 3_000.0
+const ridge_height = 1_150.0
 
 // The range sinks into the clouds within this distance of the map's edge, so that everything in
 // sight is on the map.

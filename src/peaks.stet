@@ -36,8 +36,8 @@ const names: List<Text> = [
 ]
 
 // Peaks stay this far from the map's edge, and from each other.
-const margin = 3_000
-const min_spacing = 4_000
+const margin = 2_500
+const min_spacing = 5_000
 
 pub fn invent(edit rng: Rng) -> List<Peak> {
   claim result.size == peak_count
@@ -53,7 +53,7 @@ pub fn invent(edit rng: Rng) -> List<Peak> {
     name: chosen_names[id],
     shape: shapes[id / 2],
     spot: spots[id],
-    height: 10 * rng.between(480, 525),
+    height: 10 * rng.between(460, 500),
   })
 }
 
@@ -82,7 +82,7 @@ test "peaks stand apart, have their own names, and share a shape with one other 
   var rng = random.new(seed)
   peaks = invent(edit rng)
   for peak in peaks {
-    expect peaks.count(other => other.spot.distance_to(peak.spot) < 4_000) == 1
+    expect peaks.count(other => other.spot.distance_to(peak.spot) < 5_000) == 1
     expect peaks.count(other => other.name == peak.name) == 1
     expect peaks.count(other => other.shape == peak.shape) <= 2
   }

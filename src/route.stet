@@ -1,0 +1,124 @@
+// Chooses the passes of a trek, which are the places that the player starts from.
+import random { Rng }
+import ./angle { Bearing, degree }
+import ./mountains { Mountains }
+import ./sight
+import ./terrain { Spot, Terrain, extent, spot_step }
+
+pub const pass_count = 5
+
+pub type Route { pub readonly range: Mountains, pub readonly passes: List<Spot> }
+  claim @passes.size == pass_count
+  claim every pass in @passes { has_landmarks(@range, pass) }
+
+// A range that has too few good passes is thrown away for the seed's next one.
+pub fn Route.new(edit rng: Rng) -> Route {
+  loop {
+    range = mountains.invent(edit rng)
+    if choose_passes(range, edit rng) is some(passes) { return Route { range, passes } }
+  }
+}
+
+const min_spacing = 1_500
+
+fn choose_passes(range: Mountains, edit rng: Rng) -> List<Spot>? {
+  claim if result is some(passes) {
+    passes.size == pass_count and every pass in passes { has_landmarks(range, pass) }
+  }
+
+  var candidates = saddles(range.ground), chosen = List<Spot>()
+  rng.shuffle(edit candidates)
+  for spot in candidates {
+    if chosen.any(other => other.distance_to(spot) < min_spacing) { continue }
+    if has_landmarks(range, spot) and has_open_sky(range.ground, spot) { chosen.push(spot) }
+    if chosen.size == pass_count { return chosen }
+  }
+
+  none
+}
+
+// Whether three mapped peaks are in clear sight, and well spread out.
+fn has_landmarks(range: Mountains, spot: Spot) -> Bool {
+  in_sight = range.peaks.filter(peak => sight.visibility(range.ground, spot, peak) is :clear)
+  is_well_spread(in_sight.map(peak => spot.bearing_to(peak.spot)))
+}
+
+// From the circle through three peaks, every spot sees the same angles between them. Peaks that
+// surround the player keep her well inside that circle, where the angles fix one spot.
+fn is_well_spread(bearings: [Bearing]) -> Bool {
+  // Some three of them are all at least 60° apart.
+  claim if result {
+    any a in bearings {
+      any b in bearings {
+        any c in bearings { are_apart(a, b) and are_apart(b, c) and are_apart(c, a) }
+      }
+    }
+  }
+
+  // Whichever way she faces, they aren't all on one side of her.
+  claim if result {
+    every facing: Bearing {
+      any bearing in bearings { is_on_the_left(bearing, facing) }
+    }
+  }
+
+  for a in bearings {
+    for b in bearings {
+      for c in bearings {
+        if is_good_gap(a, b) and is_good_gap(b, c) and is_good_gap(c, a) { return true }
+      }
+    }
+  }
+
+  false
+}
+
+fn is_good_gap(from: Bearing, to: Bearing) -> Bool {
+  60 * degree <= angle.clockwise(from, to) <= 170 * degree
+}
+
+spec fn are_apart(a: Bearing, b: Bearing) -> Bool { 60 * degree <= (a - b).abs() <= 300 * degree }
+
+spec fn is_on_the_left(bearing: Bearing, facing: Bearing) -> Bool {
+  0 < facing - bearing < 180 * degree or bearing - facing > 180 * degree
+}
+
+// Whether the whole skyline is low enough to see without looking up.
+fn has_open_sky(ground: Terrain, spot: Spot) -> Bool {
+  for degrees in 0..360 by 3 {
+    if sight.skyline(ground, spot, degrees * degree) > 19 * degree { return false }
+  }
+
+  true
+}
+
+const min_pass_height = terrain.cloud_top + 300.0
+
+fn saddles(ground: Terrain) -> List<Spot> {
+  var found = List<Spot>()
+  for north in 0..=extent by spot_step {
+    for east in 0..=extent by spot_step {
+      spot = Spot { east, north }
+      is_high = ground.height_at(spot.point()) >= min_pass_height
+      if is_high and is_saddle(ground, spot, 100.0) and is_saddle(ground, spot, 300.0) {
+        found.push(spot)
+      }
+    }
+  }
+
+  found
+}
+
+// On a walk round a pass, the ground is above it twice and below it twice.
+fn is_saddle(ground: Terrain, spot: Spot, radius: F64) -> Bool {
+  height = ground.height_at(spot.point())
+  var crossings = 0, was_above = false
+  for step in 0..=12 {
+    way = terrain.direction(angle.turn(0, step * 30 * degree))
+    is_above = ground.height_at(spot.point() + way * radius) > height
+    if step > 0 and is_above != was_above { crossings += 1 }
+    was_above = is_above
+  }
+
+  crossings >= 4
+}
