@@ -1,0 +1,92 @@
+// Pictures made of block characters. Each cell holds two pixels by two, so a pixel is about twice
+// as tall as it's wide.
+import shading { Rgb }
+import extra/tui { Frame, Style }
+
+// A terminal with few colors or none gets a line drawing, of just the pixels that are inked.
+pub type Medium = paint | ink
+
+pub data Pixel { color: Rgb, is_inked: Bool = false }
+
+pub type Picture { pub readonly width: Size, pub readonly height: Size, pixels: List<Pixel> }
+
+// A black picture that will fill this frame.
+pub fn Picture.new(frame: Frame) -> Picture {
+  (width, height) = (2 * frame.columns, 2 * frame.rows)
+  Picture { width, height, pixels: List.filled(width * height, Pixel { color: shading.black }) }
+}
+
+pub fn Picture.at(self, x: Int, y: Int) -> Pixel {
+  require 0 <= x < @width and 0 <= y < @height
+
+  @pixels[y * @width + x]
+}
+
+// What falls outside the picture is clipped.
+pub fn Picture.set(edit self, x: Int, y: Int, pixel: Pixel) {
+  if 0 <= x < @width and 0 <= y < @height { @pixels[y * @width + x] = pixel }
+}
+
+// Sets a pixel that has to show in either medium.
+pub fn Picture.ink(edit self, x: Int, y: Int, color: Rgb) {
+  @set(x, y, Pixel { color, is_inked: true })
+}
+
+pub fn Picture.draw(self, edit frame: Frame, medium: Medium) {
+  for y in 0..@height by 2 {
+    for x in 0..@width by 2 {
+      cell = [@at(x, y), @at(x + 1, y), @at(x, y + 1), @at(x + 1, y + 1)]
+      (block, style) = match medium {
+        :paint => in_two_colors(cell)
+        :ink => (block_where(cell, pixel => pixel.is_inked), Style {})
+      }
+
+      frame.put(x / 2, y / 2, blocks[block], style)
+    }
+  }
+}
+
+// An index has a bit for each filled quarter, in reading order.
+const blocks: List<Text> = [
+  " ", "▘", "▝", "▀", "▖", "▌", "▞", "▛", "▗", "▚", "▐", "▜", "▄", "▙", "▟", "█",
+]
+
+fn block_where(cell: [Pixel; 4], is_filled: fn(Pixel) -> Bool) -> Int {
+  var block = 0
+  for quarter, pixel in cell {
+    if is_filled(pixel) { block += 1 << quarter }
+  }
+
+  block
+}
+
+// A cell can only have two colors, so its pixels take sides with the two that differ most.
+fn in_two_colors(cell: [Pixel; 4]) -> (Int, Style) {
+  var front = cell[0].color, back = front
+  for a in cell {
+    for b in cell {
+      if difference(a.color, b.color) > difference(front, back) {
+        (front, back) = (b.color, a.color)
+      }
+    }
+  }
+
+  block = block_where(cell, pixel => difference(pixel.color, front) < difference(pixel.color, back))
+  (block, Style { color: average(cell, block), background: average(cell, 15 - block) })
+}
+
+fn difference(a: Rgb, b: Rgb) -> F32 { (a.r - b.r).abs() + (a.g - b.g).abs() + (a.b - b.b).abs() }
+
+fn average(cell: [Pixel; 4], block: Int) -> tui.Color {
+  var total = shading.black, count: F32 = 0.0
+  for quarter, pixel in cell {
+    if ((block >> quarter) & 1) == 1 { (total, count) = (total + pixel.color, count + 1.0) }
+  }
+
+  if block == 0 { :usual } else { terminal_color(total * (1.0 / count)) }
+}
+
+pub fn terminal_color(color: Rgb) -> tui.Color {
+  bytes = color.opaque().to_packed().le_bytes()
+  :rgb(bytes[0], bytes[1], bytes[2])
+}
