@@ -83,10 +83,12 @@ spec fn is_on_the_left(bearing: Bearing, facing: Bearing) -> Bool {
   0 < facing - bearing < 180 * degree or bearing - facing > 180 * degree
 }
 
+const steepest_skyline: sight.Slope = 340_000  // about 19°
+
 // Whether the whole skyline is low enough to see without looking up.
 fn has_open_sky(ground: Terrain, spot: Spot) -> Bool {
   for degrees in 0..360 by 3 {
-    if sight.skyline(ground, spot, degrees * degree) > 19 * degree { return false }
+    if sight.skyline(ground, spot, degrees * degree) > steepest_skyline { return false }
   }
 
   true

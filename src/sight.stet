@@ -9,15 +9,11 @@ const eye_height = 2.0
 // How steeply a line of sight climbs, in millimeters for each kilometer.
 pub type Slope = Int
 
-const slope_scale = 1_000_000.0
+pub const slope_scale = 1_000_000.0
 
-pub fn slope_of(rise: F64, distance: F64) -> Slope {
+fn slope_of(rise: F64, distance: F64) -> Slope {
   (slope_scale * rise / distance).to_int() else panic("a line of sight is vertical")
 }
-
-pub fn slope_at(elevation: Int) -> Slope { slope_of(angle.to_radians(elevation).tan(), 1.0) }
-
-pub fn elevation_of(slope: Slope) -> Int { angle.from_radians((F64(slope) / slope_scale).atan()) }
 
 pub data Eye { point: Point, height: F64 }
 
@@ -85,11 +81,11 @@ spec fn is_behind_a_ridge(samples: [Sample], at: Size) -> Bool {
   at < samples.size and any nearer in 0..at { samples[nearer].slope >= samples[at].slope }
 }
 
-// The elevation at which the sky begins. Where no ground rises above the sea of cloud, that's 0.
-pub fn skyline(ground: Terrain, from: Spot, bearing: Bearing) -> Int {
+// The slope at which the sky begins. Where no ground rises above the sea of cloud, that's 0.
+pub fn skyline(ground: Terrain, from: Spot, bearing: Bearing) -> Slope {
   var highest = 0
   for sample in profile(ground, Eye(ground, from), bearing) { highest = max(highest, sample.slope) }
-  elevation_of(highest)
+  highest
 }
 
 // A peak is `clear` if enough of it shows to tell its shape.
@@ -108,12 +104,12 @@ pub fn visibility(ground: Terrain, from: Spot, peak: Peak) -> Visibility {
   in_front = profile(ground, eye, from.bearing_to(peak.spot))
     .filter(sample => sample.distance < distance - crown_radius)
   to_shoulder = slope_of(F64(peak.height - clear_depth) - eye.height, distance)
-  to_summit = slope_of(F64(peak.height) - eye.height, distance)
-  hits = first_hits(in_front, [to_shoulder, to_summit])
+  hits = first_hits(in_front, [to_shoulder, summit_slope(ground, from, peak)])
   if hits[0] == in_front.size { :clear } else if hits[1] == in_front.size { :tip } else { :hidden }
 }
 
-pub fn summit_elevation(ground: Terrain, from: Spot, peak: Peak) -> Int {
-  rise = F64(peak.height) - Eye(ground, from).height
-  angle.from_radians(rise.atan2(F64(from.distance_to(peak.spot))))
+pub fn summit_slope(ground: Terrain, from: Spot, peak: Peak) -> Slope {
+  require from != peak.spot
+
+  slope_of(F64(peak.height) - Eye(ground, from).height, F64(from.distance_to(peak.spot)))
 }
