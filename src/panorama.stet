@@ -1,0 +1,103 @@
+// Paints the view from a pass.
+import shading { Rgb, smoothstep, srgb }
+import vectors { Vec3 }
+import ./angle { Bearing }
+import ./gaze { Lens }
+import ./mountains { noise }
+import ./picture { Picture, Pixel }
+import ./sight { Eye, Sample, Slope }
+import ./terrain { Point, Spot, Terrain, cloud_top }
+
+pub table Weather | sky: Rgb       | haze: Rgb      | sunlight: Rgb  | shade: Rgb {
+  clear           | srgb(0x2f6fc4) | srgb(0xb4d2ee) | srgb(0xfff4e0) | srgb(0x647ca8)
+  rosy            | srgb(0x4a5ca8) | srgb(0xf0c4c4) | srgb(0xffd0bc) | srgb(0x686c9c)
+  frosty          | srgb(0x183c8c) | srgb(0x94bce4) | srgb(0xf8fcff) | srgb(0x587098)
+  golden          | srgb(0x4884b4) | srgb(0xf0dcb0) | srgb(0xffe4ac) | srgb(0x687490)
+  glowing         | srgb(0x383878) | srgb(0xf0a884) | srgb(0xffb488) | srgb(0x605c90)
+}
+
+// The sun's bearing is drawn by lot, or the shadows would be a compass.
+pub data Scene { spot: Spot, weather: Weather, sun: Bearing }
+
+pub fn paint(edit picture: Picture, ground: Terrain, scene: Scene, lens: Lens) {
+  eye = Eye(ground, scene.spot)
+
+  // These run from the bottom row up to one above the top, which shows whether that row is a crest.
+  lines = List.filled_by(picture.height + 1, up => lens.slope_at(picture.height - 1 - up))
+  for x in 0..picture.width {
+    bearing = lens.bearing_at(x)
+    samples = sight.profile(ground, eye, bearing)
+    hits = sight.first_hits(samples, lines)
+    surfaces = List.filled_by(lines.size, up => surface(eye, lines[up], samples.get(hits[up])))
+    way = terrain.direction(bearing)
+    for up in 0..picture.height {
+      color = match surfaces[up] {
+        :sky => sky_color(scene.weather, lines[up])
+        :cloud(distance) => cloud_color(scene.weather, eye.point + way * distance, distance)
+        :ground(distance) => ground_color(ground, scene, eye.point + way * distance, distance)
+      }
+
+      is_crest = surfaces[up] is :ground(_)
+        and (surfaces[up + 1] is not :ground(_) or hides_a_valley(samples[hits[up]..hits[up + 1]]))
+      picture.set(x, picture.height - 1 - up, Pixel { color, is_inked: is_crest })
+    }
+  }
+}
+
+// What a line of sight ends at, and how far away.
+type Surface = sky | cloud(F64) | ground(F64)
+
+fn surface(eye: Eye, line: Slope, hit: Sample?) -> Surface {
+  if line < 0 {
+    to_cloud = (cloud_top - eye.height) * sight.slope_scale / F64(line)
+    if to_cloud < (hit?.distance else F64.infinity()) { return :cloud(to_cloud) }
+  }
+
+  if hit is some(sample) { :ground(sample.distance) } else { :sky }
+}
+
+// Whether a good stretch of this ground is out of sight behind an earlier part of it.
+fn hides_a_valley(samples: [Sample]) -> Bool {
+  var crest = samples.first() else return false
+  for sample in samples {
+    if sample.slope > crest.slope { crest = sample }
+    if sample.distance - crest.distance > 700.0 { return true }
+  }
+
+  false
+}
+
+fn sky_color(weather: Weather, line: Slope) -> Rgb {
+  weather.sky.mix(weather.haze, shading.exp(F32(line) / -90_000.0))
+}
+
+fn cloud_color(weather: Weather, point: Point, distance: F64) -> Rgb {
+  billow = F32(0.6 * noise(point, 700.0) + 0.4 * noise(point, 230.0))
+  color = weather.shade + weather.sunlight * (0.4 + 0.5 * billow)
+  through_air(color, weather, distance / 2.0)
+}
+
+const rock = srgb(0x6c625c)
+const snow = srgb(0xffffff)
+
+fn ground_color(ground: Terrain, scene: Scene, point: Point, distance: F64) -> Rgb {
+  height = ground.height_at(point)
+  normal = ground.normal_at(point, 30.0)
+  grain = noise(point, 60.0)
+
+  // Snow lies on high ground that isn't too steep to hold it.
+  snow_cover = smoothstep(4_050.0, 4_250.0, F32(height + 200.0 * grain))
+    * smoothstep(0.45, 0.65, F32(normal.z))
+  material = (rock * F32(0.8 + 0.4 * grain)).mix(snow, snow_cover)
+
+  to_sun = Vec3.of(terrain.direction(scene.sun) * 0.8, 0.6)
+  light = scene.weather.shade + scene.weather.sunlight * F32(max(normal.dot(to_sun), 0.0))
+
+  // Slopes fade as they near the clouds, which sets each ridge off from the one in front.
+  fog = 0.5 * smoothstep(220.0, 0.0, F32(height - cloud_top))
+  through_air((material * light).mix(scene.weather.haze, fog), scene.weather, distance)
+}
+
+fn through_air(color: Rgb, weather: Weather, distance: F64) -> Rgb {
+  weather.haze.mix(weather.sky, 0.45).mix(color, shading.exp(F32(distance) / -19_000.0))
+}

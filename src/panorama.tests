@@ -1,0 +1,50 @@
+import extra/tui { Frame }
+import ./angle { degree }
+import ./gaze { Gaze }
+
+const scene = Scene { spot: terrain.center, weather: :clear, sun: 0 }
+
+// A plain with a wall 500 m high across it, 2 km north of the player, and a ridge 4 km beyond that.
+fn walled_plain(ridge_height: F64) -> Terrain {
+  Terrain(point => {
+    wall = if 12_000.0 <= point.y <= 12_100.0 { 500.0 } else { 0.0 }
+    4_000.0 + max(wall, ridge_height - (point.y - 16_000.0).abs())
+  })
+}
+
+fn view(ground: Terrain, gaze: Gaze) -> Picture {
+  var picture = Picture(Frame.new((40, 12)))
+  paint(edit picture, ground, scene, Lens(gaze, picture.width, picture.height))
+  picture
+}
+
+fn crests_in_the_middle(picture: Picture) -> Int {
+  List.filled_by(picture.height, y => picture.at(40, y)).count(pixel => pixel.is_inked)
+}
+
+test "a ridge behind a wall changes no pixel, until it's high enough to show over the top" {
+  north = Gaze { heading: 0 }
+  bare = view(walled_plain(0.0), north)
+  expect view(walled_plain(1_400.0), north) == bare and crests_in_the_middle(bare) == 1
+
+  overtopped = view(walled_plain(1_900.0), north)
+  expect crests_in_the_middle(overtopped) == 2
+  for y in Lens(north, 80, 24).y_of(245_000)..24 { expect overtopped.at(40, y) == bare.at(40, y) }
+}
+
+test "a tower to the north-east is right of north, and left of east" {
+  tower = Spot { east: 12_000, north: 12_000 }
+  ground =
+    Terrain(point => if (point - tower.point()).length() < 100.0 { 4_600.0 } else { 4_000.0 })
+  (heading, x) = each((25, 65), (65, 15))
+  picture = view(ground, Gaze { heading: heading * degree })
+  expect picture.at(x, 10) != picture.at(40, 10) and picture.at(80 - x, 10) == picture.at(40, 10)
+}
+
+test "clouds hide the ground under them, and a ridge hides the clouds behind it" {
+  eye = Eye { point: terrain.center.point(), height: cloud_top + 100.0 }
+  expect surface(eye, -100_000, Sample { distance: 1_200.0, slope: 0 }) == :cloud(1_000.0)
+  expect surface(eye, -100_000, Sample { distance: 800.0, slope: 0 }) == :ground(800.0)
+  expect surface(eye, -100_000, none) == :cloud(1_000.0)
+  expect surface(eye, 0, none) == :sky
+}
