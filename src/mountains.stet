@@ -8,7 +8,7 @@ import ./terrain { Point, Terrain }
 pub data Mountains { ground: Terrain, peaks: List<Peak> } where peaks.size == peak_count
 
 const valley_floor = 3_000.0
-const ridge_height = 1_150.0
+const ridge_height = 1_450.0
 
 // The range sinks into the clouds within this distance of the map's edge, so that everything in
 // sight is on the map.
@@ -38,7 +38,8 @@ fn ridges(point: Point) -> F64 {
     size *= 0.47
   }
 
-  valley_floor + ridge_height * total
+  // Crests rise and dip along their length, into nameless tops and the passes between them.
+  valley_floor + ridge_height * total * (0.62 + 0.38 * noise(turned, 1_300.0))
 }
 
 fn peak_sides(summits: [Peak], point: Point, noise_origin: Point) -> F64 {

@@ -68,36 +68,43 @@ fn hides_a_valley(samples: [Sample]) -> Bool {
 }
 
 fn sky_color(weather: Weather, line: Slope) -> Rgb {
-  weather.sky.mix(weather.haze, shading.exp(F32(line) / -90_000.0))
+  weather.sky.mix(weather.haze, shading.exp(F32(line) / -120_000.0))
 }
 
 fn cloud_color(weather: Weather, point: Point, distance: F64) -> Rgb {
   billow = F32(0.6 * noise(point, 700.0) + 0.4 * noise(point, 230.0))
   color = weather.shade + weather.sunlight * (0.4 + 0.5 * billow)
-  through_air(color, weather, distance / 2.0)
+  weather.haze.mix(color, shading.exp(F32(distance) / -60_000.0))
 }
 
+const turf = srgb(0x525844)
 const rock = srgb(0x6c625c)
 const snow = srgb(0xffffff)
 
 fn ground_color(ground: Terrain, scene: Scene, point: Point, distance: F64) -> Rgb {
   height = ground.height_at(point)
   normal = ground.normal_at(point, 30.0)
-  grain = noise(point, 60.0)
 
-  // Snow lies on high ground that isn't too steep to hold it.
-  snow_cover = smoothstep(4_050.0, 4_250.0, F32(height + 200.0 * grain))
-    * smoothstep(0.45, 0.65, F32(normal.z))
-  material = (rock * F32(0.8 + 0.4 * grain)).mix(snow, snow_cover)
+  // Stones show only near by. Farther off they'd be smaller than a pixel, and would just flicker.
+  nearness = (-distance / 350.0).exp()
+  stones = nearness * (noise(point, 3.0) + noise(point, 14.0) - 1.0)
+  grain = stones + noise(point, 130.0) - 0.5
+  strata = 0.15 * (height / 17.0 + 3.0 * grain).sin() * (1.0 - normal.z)
+
+  // Snow lies on high ground that isn't too steep to hold it, and in patches lower down.
+  snow_cover = smoothstep(3_900.0, 4_100.0, F32(height + 400.0 * grain))
+    * smoothstep(0.42, 0.62, F32(normal.z))
+  bare = turf.mix(rock, smoothstep(3_500.0, 3_900.0, F32(height + 500.0 * grain)))
+  material = (bare * F32(1.0 + 0.6 * grain + 2.0 * strata)).mix(snow, snow_cover)
 
   to_sun = Vec3.of(terrain.direction(scene.sun) * 0.8, 0.6)
   light = scene.weather.shade + scene.weather.sunlight * F32(max(normal.dot(to_sun), 0.0))
 
   // Slopes fade as they near the clouds, which sets each ridge off from the one in front.
-  fog = 0.5 * smoothstep(220.0, 0.0, F32(height - cloud_top))
+  fog = 0.5 * smoothstep(140.0, 0.0, F32(height - cloud_top))
   through_air((material * light).mix(scene.weather.haze, fog), scene.weather, distance)
 }
 
 fn through_air(color: Rgb, weather: Weather, distance: F64) -> Rgb {
-  weather.haze.mix(weather.sky, 0.45).mix(color, shading.exp(F32(distance) / -19_000.0))
+  weather.haze.mix(weather.sky, 0.7).mix(color, shading.exp(F32(distance) / -17_000.0))
 }

@@ -29,7 +29,7 @@ test "a ridge behind a wall changes no pixel, until it's high enough to show ove
 
   overtopped = view(walled_plain(1_900.0), north)
   expect crests_in_the_middle(overtopped) == 2
-  for y in Lens(north, 80, 24).y_of(245_000)..24 { expect overtopped.at(40, y) == bare.at(40, y) }
+  for y in Lens(north, 80, 24).y_of(241_000)..24 { expect overtopped.at(40, y) == bare.at(40, y) }
 }
 
 test "a tower to the north-east is right of north, and left of east" {

@@ -21,8 +21,8 @@ pub fn Peak.title(self) -> Text { "{@name} {@shape.title}" }
 // How far below its summit a peak's side is, at this distance from the summit.
 pub fn Shape.fall(self, distance: F64) -> F64 {
   match self {
-    :horn => 0.5 * distance + 0.65 * min(distance, 650.0)
-    :dome => if distance < 750.0 { distance * distance / 1_200.0 } else { 0.62 * distance + 4.0 }
+    :horn => 0.45 * distance + 0.8 * min(distance, 600.0)
+    :dome => 520.0 * min(distance / 850.0, 1.0).pow(2.5) + 0.5 * max(distance - 850.0, 0.0)
     :mesa => 0.03 * distance
       + (distance - 520.0).clamp(0.0, 110.0) * 3.0
       + 0.5 * max(distance - 630.0, 0.0)

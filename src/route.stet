@@ -94,7 +94,7 @@ fn has_open_sky(ground: Terrain, spot: Spot) -> Bool {
   true
 }
 
-const min_pass_height = terrain.cloud_top + 300.0
+const min_pass_height = terrain.cloud_top + 250.0
 
 fn saddles(ground: Terrain) -> List<Spot> {
   var found = List<Spot>()

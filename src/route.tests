@@ -27,7 +27,7 @@ test "a saddle is a pass, and a hilltop or a hillside isn't" {
 // Walks the straight line from the player's eye toward a point just under the summit, as far as the
 // peak's own sides. It shares no code with the sight module.
 fn is_line_clear(ground: Terrain, from: Spot, peak: Peak) -> Bool {
-  start = ground.height_at(from.point()) + 2.0
+  start = ground.height_at(from.point()) + 10.0
   length = from.distance_to(peak.spot)
   for meters in 10..length - 750 by 5 {
     share = F64(meters) / F64(length)

@@ -4,7 +4,8 @@ import ./angle { Bearing }
 import ./peaks { Peak }
 import ./terrain { Point, Spot, Terrain }
 
-const eye_height = 2.0
+// The grid flattens the crest of a pass, which would fill half the view from a person's own height.
+const eye_height = 10.0
 
 // How steeply a line of sight climbs, in millimeters for each kilometer.
 pub type Slope = Int
@@ -33,7 +34,7 @@ pub fn profile(ground: Terrain, eye: Eye, bearing: Bearing) -> List<Sample> {
     samples.push(Sample { distance, slope: slope_of(rise, distance) })
 
     // Near ground looks larger, so it's sampled more closely.
-    distance += min(distance / 10.0, 25.0)
+    distance += min(distance / 25.0, 25.0)
   }
 
   samples

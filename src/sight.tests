@@ -32,11 +32,11 @@ test "a peak's shape can't be told from on top of it" {
 }
 
 test "the skyline is whatever stands highest in the view" {
-  // The horn rises 998 m in 8 km, and the high wall 498 m in 2 km. Samples are 25 m apart.
+  // The horn rises 990 m in 8 km, and the high wall 490 m in 2 km. Samples are 25 m apart.
   low = behind_wall(100.0)
-  expect summit_slope(low, center, horn) == 124_750
-  expect (skyline(low, center, 0) - 124_750).abs() < 1_700
-  expect (skyline(behind_wall(500.0), center, 0) - 249_000).abs() < 3_200
+  expect summit_slope(low, center, horn) == 123_750
+  expect (skyline(low, center, 0) - 123_750).abs() < 1_700
+  expect (skyline(behind_wall(500.0), center, 0) - 245_000).abs() < 3_200
   expect skyline(low, center, 180 * degree) == 0
 }
 

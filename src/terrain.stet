@@ -4,7 +4,7 @@ import vectors { Vec2, Vec3, vec2, vec3 }
 import ./angle { Bearing }
 
 pub const extent = 20_000
-pub const cloud_top = 3_300.0
+pub const cloud_top = 3_400.0
 
 const grid_step = 50
 const cells = extent / grid_step
