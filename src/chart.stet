@@ -1,0 +1,72 @@
+// The map: the terrain from above with north at the top, and the names of its peaks.
+import shading { Rgb, smoothstep, srgb }
+import vectors { vec2, vec3 }
+import extra/tui { Frame, Style }
+import ./peaks { Peak }
+import ./picture { Picture, Pixel }
+import ./terrain { Point, Spot, Terrain, cloud_top, extent }
+
+// The middle of a cell or a pixel, where the map is divided into this many of them.
+fn point_at(x: Int, y: Int, width: Size, height: Size) -> Point {
+  vec2((F64(x) + 0.5) / F64(width), 1.0 - (F64(y) + 0.5) / F64(height)) * F64(extent)
+}
+
+// The cell or the pixel that a point of the map is in.
+fn position_of(point: Point, width: Size, height: Size) -> (Int, Int) {
+  // With the extra meter, the east and south edges fall in the last column and row.
+  shares = vec2(point.x, F64(extent) - point.y) * (1.0 / F64(extent + 1))
+  ((shares.x * F64(width)).to_int_clamped(), (shares.y * F64(height)).to_int_clamped())
+}
+
+pub fn paint(edit picture: Picture, ground: Terrain) {
+  for y in 0..picture.height {
+    for x in 0..picture.width {
+      point = point_at(x, y, picture.width, picture.height)
+      picture.set(x, y, Pixel { color: color_at(ground, point) })
+    }
+  }
+}
+
+const cloud_color = srgb(0xb4c8dc)
+
+fn color_at(ground: Terrain, point: Point) -> Rgb {
+  height = ground.height_at(point)
+  if height < cloud_top { return cloud_color }
+
+  tint = srgb(0x6c8c64)
+    .mix(srgb(0xb09468), smoothstep(3_500.0, 3_850.0, F32(height)))
+    .mix(srgb(0xf8f4ec), smoothstep(3_850.0, 4_400.0, F32(height)))
+
+  // As on most maps, the light comes from the north-west.
+  tint * F32(0.3 + 0.95 * max(ground.normal_at(point, 200.0).dot(vec3(-0.55, 0.55, 0.63)), 0.0))
+}
+
+// Stands in for `paint` where there are no colors.
+pub fn stipple(edit frame: Frame, ground: Terrain) {
+  for row in 0..frame.rows {
+    for column in 0..frame.columns {
+      height = ground.height_at(point_at(column, row, frame.columns, frame.rows))
+      mark = if height < cloud_top { "~" } else if height < 3_800.0 { " " } else { ":" }
+      frame.put(column, row, mark, Style { dim: true })
+    }
+  }
+}
+
+const lettering = Style { color: :rgb(40, 28, 20), background: :rgb(248, 240, 220) }
+
+// Each peak has its number from the legend, and as much of its name as the map has room for.
+pub fn label_peaks(edit frame: Frame, peaks: [Peak]) {
+  for id, peak in peaks {
+    (column, row) = position_of(peak.spot.point(), frame.columns, frame.rows)
+    frame.put(column, row, "▲{id + 1}", Style { ..lettering, bold: true })
+    if frame.columns >= 30 {
+      name = if frame.columns >= 56 { peak.title() } else { peak.name }
+      frame.put(column + 1 - name.size.ceil_div(2), row + 1, name, lettering)
+    }
+  }
+}
+
+pub fn mark(edit frame: Frame, spot: Spot, symbol: Str, style: Style) {
+  (column, row) = position_of(spot.point(), frame.columns, frame.rows)
+  frame.put(column, row, symbol, style)
+}

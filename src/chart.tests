@@ -1,0 +1,39 @@
+import random
+
+test "north is up and east is right, and a mark in any corner is on the map" {
+  var frame = Frame.new((3, 2))
+  mark(edit frame, Spot { east: 0, north: extent }, "a", Style {})
+  mark(edit frame, Spot { east: extent, north: extent }, "b", Style {})
+  mark(edit frame, Spot { east: 0, north: 0 }, "c", Style {})
+  mark(edit frame, Spot { east: extent, north: 0 }, "d", Style {})
+  expect frame.text().lines() == ["a b", "c d"]
+}
+
+test "an island in the north-east is drawn at the top right, in both media" {
+  ground = Terrain(point => if min(point.x, point.y) > 10_000.0 { 4_000.0 } else { 3_000.0 })
+  var frame = Frame.new((4, 2)), picture = Picture(frame)
+  stipple(edit frame, ground)
+  expect frame.text().lines() == ["~~::", "~~~~"]
+
+  paint(edit picture, ground)
+  for y in 0..4 {
+    for x in 0..8 {
+      expect (picture.at(x, y).color != cloud_color) == (x >= 4 and y < 2)
+    }
+  }
+}
+
+test "no peak's label covers another's, or runs off the map" (seed: Int) {
+  var rng = random.new(seed)
+  summits = peaks.invent(edit rng)
+  for rows in 8..50 {
+    var frame = Frame.new((2 * rows, rows))
+    label_peaks(edit frame, summits)
+    text = frame.text()
+    for id, peak in summits {
+      expect text.contains("▲{id + 1}")
+      expect rows < 15 or text.contains(peak.name)
+      expect rows < 28 or text.contains(peak.title())
+    }
+  }
+}
