@@ -1,8 +1,9 @@
 // What each key does.
 import extra/term_ui as ui
 import extra/tui { Key }
+import ./app { App }
 import ./gaze { nudges_per_stride }
-import ./trek { Trek }
+import ./terrain { spot_step }
 
 table Arrow | key: Key | letter: Char | x: Int | y: Int {
   left      | :left    | 'a'          | -1     | 0
@@ -11,29 +12,42 @@ table Arrow | key: Key | letter: Char | x: Int | y: Int {
   down      | :down    | 's'          | 0      | -1
 }
 
-table Pace | nudges: Int {
-  usual    | nudges_per_stride
-  fine     | 1
+table Pace | nudges: Int       | meters: Int {
+  usual    | nudges_per_stride | 5 * spot_step
+  fine     | 1                 | spot_step
 }
 
-pub fn handle(edit trek: Trek) {
+pub fn hints(app: App) -> Str {
+  match app.focus {
+    :skyline => "←→↑↓ look  +/- zoom  Tab map  q quit"
+    :map => "←→↑↓ move  Shift finer  Tab view  q quit"
+  }
+}
+
+pub fn handle(edit app: App) {
   for arrow in Arrow.all {
-    if ui.is_pressed(arrow.key) or is_typed(arrow.letter) { steer(edit trek, arrow, :usual) }
+    if ui.is_pressed(arrow.key) or is_typed(arrow.letter) { steer(edit app, arrow, :usual) }
 
     // Some terminals keep Shift and an arrow to themselves, so capitals do the same.
     if ui.is_pressed(arrow.key, mods: :shift) or is_typed(arrow.letter.upper_ascii()) {
-      steer(edit trek, arrow, :fine)
+      steer(edit app, arrow, :fine)
     }
   }
 
-  if is_typed('+') or is_typed('=') { trek.zoom(1) }
-  if is_typed('-') { trek.zoom(-1) }
+  if is_typed('+') or is_typed('=') { app.trek.zoom(1) }
+  if is_typed('-') { app.trek.zoom(-1) }
+  if ui.is_pressed(:tab) or is_typed('m') { app.switch_focus() }
   if is_typed('q') { ui.quit() }
 }
 
 fn is_typed(char: Char) -> Bool { ui.is_pressed(:char(char)) }
 
-fn steer(edit trek: Trek, arrow: Arrow, pace: Pace) {
-  trek.pan(arrow.x * pace.nudges)
-  trek.tilt(arrow.y * pace.nudges)
+fn steer(edit app: App, arrow: Arrow, pace: Pace) {
+  match app.focus {
+    :skyline => {
+      app.trek.pan(arrow.x * pace.nudges)
+      app.trek.tilt(arrow.y * pace.nudges)
+    }
+    :map => app.trek.move_guess(arrow.x * pace.meters, arrow.y * pace.meters)
+  }
 }

@@ -4,8 +4,8 @@ import io
 import screen_io { ScreenIo }
 import terminal
 import extra/term_ui as ui
+import ./app { App }
 import ./picture { Medium }
-import ./trek { Trek }
 import ./view
 
 // Work out which mountain pass you're on from its skyline.
@@ -19,11 +19,11 @@ Options is cli.Cli {}
 const time_to_stop = 5s
 
 // Takes over the terminal, runs the view until it ends, and then puts the terminal back.
-fn run_on_screen(edit trek: Trek) -> ui.Ending {
+fn run_on_screen(edit app: App) -> ui.Ending {
   medium: Medium = if terminal.palette(:output) is :ansi256 | :true_color { :paint } else { :ink }
   (ending, received) = terminal.full_screen(time_to_stop, screen => with ScreenIo = screen.io() {
     options = ui.Options { uses_mouse: false, uses_alt: false }
-    ui.run(edit trek, options, (edit draft, edit provider) => with ui.View = edit provider {
+    ui.run(edit app, options, (edit draft, edit provider) => with ui.View = edit provider {
       view.show(edit draft, medium)
     })
   })
@@ -35,8 +35,8 @@ fn run_on_screen(edit trek: Trek) -> ui.Ending {
 
 fn main() -> u8 {
   options = cli.read<Options>("lost") catch e { return cli.report(e) }
-  var trek = Trek(options.seed else Random.below(1_000_000))
-  ending = run_on_screen(edit trek) catch e {
+  var app = App(options.seed else Random.below(1_000_000))
+  ending = run_on_screen(edit app) catch e {
     return io.report(1, "lost: can't use the terminal: {e}")
   }
 

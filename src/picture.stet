@@ -41,7 +41,8 @@ pub fn Picture.draw(self, edit frame: Frame, medium: Medium) {
         :ink => (block_where(cell, pixel => pixel.is_inked), Style {})
       }
 
-      frame.put(x / 2, y / 2, blocks[block], style)
+      // A line drawing leaves alone whatever is between its lines.
+      if medium is :paint or block != 0 { frame.put(x / 2, y / 2, blocks[block], style) }
     }
   }
 }

@@ -6,9 +6,15 @@ import ./mountains { Mountains }
 import ./panorama { Scene, Weather }
 import ./route { Route }
 import ./sight
+import ./terrain { Spot, extent }
 
 // The state is copied for each key, so the terrain is frozen, to be shared among the copies.
-pub type Trek { route: Frozen<Route>, pub readonly scene: Scene, pub readonly gaze: Gaze }
+pub type Trek {
+  route: Frozen<Route>,
+  pub readonly scene: Scene,
+  pub readonly gaze: Gaze,
+  pub readonly guess: Spot = terrain.center,
+}
 
 pub fn Trek.new(seed: Int) -> Trek {
   var rng = random.new(seed)
@@ -25,4 +31,12 @@ pub fn Trek.tilt(edit self, nudges: Int) { @gaze = @gaze.tilted(nudges) }
 
 pub fn Trek.zoom(edit self, steps: Int) {
   @gaze = @gaze.zoomed(steps, sight.skyline(@range().ground, @scene.spot, @gaze.heading))
+}
+
+// The marker stops at the map's edge.
+pub fn Trek.move_guess(edit self, east: Int, north: Int) {
+  @guess = Spot {
+    east: (@guess.east + east).clamp(0, extent),
+    north: (@guess.north + north).clamp(0, extent),
+  }
 }

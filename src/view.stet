@@ -1,19 +1,29 @@
 // Lays out the screen.
 import extra/term_ui as ui
-import ./gaze { Lens }
+import ./app { App }
 import ./keys
-import ./panorama
-import ./picture { Medium, Picture }
-import ./trek { Trek }
+import ./lookout
+import ./map_case
+import ./picture { Medium }
+import ./theme
 
 // This runs again after every key or timer, so it changes the state only inside a handler.
-pub fn show(edit trek: Trek, medium: Medium) {
-  ui.canvas((edit frame) => {
-    var picture = Picture(frame)
-    lens = Lens(trek.gaze, picture.width, picture.height)
-    panorama.paint(edit picture, trek.range().ground, trek.scene, lens)
-    picture.draw(edit frame, medium)
-  })
+pub fn show(edit app: App, medium: Medium) {
+  ui.label("Lost Above the Clouds", style: theme.heading)
+  ui.with_size((columns, rows) => panes(app, columns, rows, medium))
+  ui.label(keys.hints(app), style: theme.muted)
+  keys.handle(edit app)
+}
 
-  keys.handle(edit trek)
+const min_map_rows = 9
+const min_lookout_rows = 6
+
+fn panes(app: App, columns: Size, rows: Size, medium: Medium) {
+  wanted = if app.focus is :map { rows } else { rows * 2 / 5 }
+  map_rows = max(min(wanted, (columns - map_case.papers_width) / 2), min_map_rows)
+  if app.focus is :skyline or rows - map_rows >= min_lookout_rows {
+    ui.canvas((edit frame) => lookout.draw(edit frame, app.trek, medium))
+  }
+
+  map_case.show(app, map_rows, medium)
 }

@@ -1,0 +1,20 @@
+// The colors that mean the same thing in the view, on the map and in the panels.
+import shading { Rgb, srgb }
+import extra/tui { Style }
+import ./picture
+
+pub const guess_color = srgb(0xff2c9c)
+pub const guess_symbol = "+"
+
+pub const heading = Style { bold: true }
+pub const muted = Style { dim: true }
+
+// Dark text on a patch of color, which still stands out where there are no colors.
+pub fn badge(color: Rgb) -> Style {
+  Style {
+    color: picture.terminal_color(color),
+    background: :rgb(16, 16, 24),
+    bold: true,
+    reverse: true,
+  }
+}
