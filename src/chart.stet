@@ -2,6 +2,7 @@
 import shading { Rgb, smoothstep, srgb }
 import vectors { vec2, vec3 }
 import extra/tui { Frame, Style }
+import ./angle { Bearing }
 import ./peaks { Peak }
 import ./picture { Picture, Pixel }
 import ./terrain { Point, Spot, Terrain, cloud_top, extent }
@@ -49,6 +50,19 @@ pub fn stipple(edit frame: Frame, ground: Terrain) {
       mark = if height < cloud_top { "~" } else if height < 3_800.0 { " " } else { ":" }
       frame.put(column, row, mark, Style { dim: true })
     }
+  }
+}
+
+// Draws a line from a spot to the edge of the map, with one pixel for each row or column it
+// crosses.
+pub fn draw_ray(edit picture: Picture, from: Spot, bearing: Bearing, color: Rgb) {
+  way = terrain.direction(bearing)
+  pixels_across = way.times(vec2(F64(picture.width), F64(picture.height))).max_abs_component()
+  var point = from.point()
+  while terrain.is_on_map(point) {
+    (x, y) = position_of(point, picture.width, picture.height)
+    picture.ink(x, y, color)
+    point += way * (F64(extent) / pixels_across)
   }
 }
 

@@ -11,7 +11,7 @@ test "north is up and east is right, and a mark in any corner is on the map" {
 
 test "an island in the north-east is drawn at the top right, in both media" {
   ground = Terrain(point => if min(point.x, point.y) > 10_000.0 { 4_000.0 } else { 3_000.0 })
-  var frame = Frame.new((4, 2)), picture = Picture(frame)
+  var frame = Frame.new((4, 2)), picture = Picture(4, 2)
   stipple(edit frame, ground)
   expect frame.text().lines() == ["~~::", "~~~~"]
 
@@ -36,4 +36,11 @@ test "no peak's label covers another's, or runs off the map" (seed: Int) {
       expect rows < 28 or text.contains(peak.title())
     }
   }
+}
+
+test "a ray runs from its spot to the edge" {
+  var frame = Frame.new((4, 2)), picture = Picture(4, 2)
+  draw_ray(edit picture, Spot { east: 6_000, north: 18_000 }, 90 * angle.degree, shading.white)
+  picture.draw(edit frame, :ink)
+  expect frame.text().trim_end() == " ▀▀▀"
 }

@@ -87,14 +87,17 @@ pub fn Lens.slope_at(self, y: Int) -> Slope {
   @gaze.tilt + ((@height / 2 - y) * @vertical_stride()).floor_div(@pixels_per_stride)
 }
 
+// How wide an angle is in the picture, to the nearest pixel.
+pub fn Lens.pixels_in(self, amount: Int) -> Int {
+  (2 * amount * @pixels_per_stride + @stride()).floor_div(2 * @stride())
+}
+
 // The nearest column of pixels, which may be outside the picture.
 pub fn Lens.x_of(self, bearing: Bearing) -> Int {
-  @width / 2 + divide_rounding(angle.offset(@gaze.heading, bearing) * @pixels_per_stride, @stride())
+  @width / 2 + @pixels_in(angle.offset(@gaze.heading, bearing))
 }
 
 // The highest row of pixels that's at or below this slope, which may be outside the picture.
 pub fn Lens.y_of(self, slope: Slope) -> Int {
   @height / 2 - ((slope - @gaze.tilt) * @pixels_per_stride).floor_div(@vertical_stride())
 }
-
-fn divide_rounding(amount: Int, by: Int) -> Int { (2 * amount + by).floor_div(2 * by) }

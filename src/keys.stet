@@ -3,6 +3,7 @@ import extra/term_ui as ui
 import extra/tui { Key }
 import ./app { App }
 import ./gaze { nudges_per_stride }
+import ./peaks { peak_count }
 import ./terrain { spot_step }
 
 table Arrow | key: Key | letter: Char | x: Int | y: Int {
@@ -19,7 +20,7 @@ table Pace | nudges: Int       | meters: Int {
 
 pub fn hints(app: App) -> Str {
   match app.focus {
-    :skyline => "←→↑↓ look  +/- zoom  Tab map  q quit"
+    :skyline => "←→↑↓ look  +/- zoom  Space measure  1-7 name  x erase  Tab map  q quit"
     :map => "←→↑↓ move  Shift finer  Tab view  q quit"
   }
 }
@@ -34,6 +35,12 @@ pub fn handle(edit app: App) {
     }
   }
 
+  for peak in 0..peak_count {
+    if is_typed(Char(u8('1') + u8(peak))) { app.trek.name_summit(peak) }
+  }
+
+  if is_typed('x') { app.trek.erase_sighting() }
+  if is_typed(' ') { app.trek.toggle_pin() }
   if is_typed('+') or is_typed('=') { app.trek.zoom(1) }
   if is_typed('-') { app.trek.zoom(-1) }
   if ui.is_pressed(:tab) or is_typed('m') { app.switch_focus() }

@@ -1,13 +1,92 @@
-// The part of the screen that shows the view from the pass.
-import extra/tui { Frame }
+// The part of the screen that shows the view from the pass, with the player's instruments over it.
+import shading { Rgb }
+import extra/tui { Frame, Style }
+import ./angle { Bearing, degree }
 import ./gaze { Lens }
 import ./panorama
 import ./picture { Medium, Picture }
+import ./sight
+import ./theme
 import ./trek { Trek }
 
+// The last row is the dial, and the picture has the rest.
 pub fn draw(edit frame: Frame, trek: Trek, medium: Medium) {
-  var picture = Picture(frame)
+  if frame.rows == 0 { return }
+
+  var picture = Picture(frame.columns, frame.rows - 1)
   lens = Lens(trek.gaze, picture.width, picture.height)
   panorama.paint(edit picture, trek.range().ground, trek.scene, lens)
+
+  pointers = pointers_of(trek)
+  for pointer in pointers { draw_hairline(edit picture, trek, lens, pointer) }
   picture.draw(edit frame, medium)
+  for pointer in pointers {
+    put_at(
+      edit frame,
+      lens,
+      pointer.bearing,
+      pointer.row,
+      pointer.label,
+      theme.badge(pointer.color),
+    )
+  }
+
+  draw_dial(edit frame, trek, lens)
+}
+
+// A label in the sky, with a line down toward the skyline.
+data Pointer { bearing: Bearing, color: Rgb, label: Text, row: Int }
+
+fn pointers_of(trek: Trek) -> List<Pointer> {
+  var pointers = trek.notebook.sightings.map(sighting => Pointer {
+    bearing: trek.bearing_of(sighting.reading),
+    color: theme.sighting_color,
+    label: "{sighting.peak + 1}?",
+    row: 0,
+  })
+
+  var crosshair = Pointer {
+    bearing: trek.gaze.heading,
+    color: theme.crosshair_color,
+    label: "",
+    row: 1,
+  }
+
+  if trek.pin is some(pin) {
+    pointers.push(Pointer { bearing: pin, color: theme.pin_color, label: "pin", row: 1 })
+    crosshair.label = " {angle.in_degrees(angle.offset(pin, trek.gaze.heading).abs())} from pin "
+  }
+
+  pointers + [crosshair]
+}
+
+// It stops short of the skyline, so as not to cover the summit that it points at.
+fn draw_hairline(edit picture: Picture, trek: Trek, lens: Lens, pointer: Pointer) {
+  skyline = lens.y_of(sight.skyline(trek.range().ground, trek.scene.spot, pointer.bearing))
+  for y in 0..picture.height {
+    if y < skyline - 2 or y > max(skyline + 2, picture.height - 3) {
+      picture.ink(lens.x_of(pointer.bearing), y, pointer.color)
+    }
+  }
+}
+
+fn draw_dial(edit frame: Frame, trek: Trek, lens: Lens) {
+  row = frame.rows - 1
+  step =
+    [1, 2, 5, 10, 20, 30].first_where(degrees => lens.pixels_in(degrees * degree) >= 16) else 90
+  for degrees in 0..360 by step {
+    bearing = trek.bearing_of(degrees * degree)
+    is_under_readout = lens.pixels_in(angle.offset(trek.gaze.heading, bearing).abs()) < 13
+    if not is_under_readout {
+      put_at(edit frame, lens, bearing, row, "{degrees}", theme.muted)
+    }
+  }
+
+  readout = " {angle.in_degrees(trek.reading())} "
+  put_at(edit frame, lens, trek.gaze.heading, row, readout, theme.badge(theme.crosshair_color))
+}
+
+// Centers text on a bearing.
+fn put_at(edit frame: Frame, lens: Lens, bearing: Bearing, row: Int, text: Str, style: Style) {
+  frame.put(lens.x_of(bearing).floor_div(2) - (text.char_count() - 1) / 2, row, text, style)
 }

@@ -1,8 +1,11 @@
 // The part of the screen that shows the map and the papers beside it.
 import extra/term_ui as ui
 import extra/tui { Frame, Style }
+import ./angle { degree }
 import ./app { App }
 import ./chart
+import ./notebook { Gap }
+import ./peaks { peak_count }
 import ./picture { Medium, Picture }
 import ./sight
 import ./theme
@@ -11,24 +14,35 @@ import ./trek { Trek }
 // The columns that the papers need, with their gap, when they're one above the other.
 pub const papers_width = 38
 
+const paper_height = peak_count + 1
+
 // A square map is twice as many columns wide as it's rows high.
 pub fn show(app: App, rows: Size, medium: Medium) {
   ui.row(height: :fixed(rows), gap: 2, () => {
     ui.canvas(width: :fixed(2 * rows), (edit frame) => draw_map(edit frame, app.trek, medium))
-    legend(app)
+    if rows >= 2 * paper_height + 1 { ui.column(gap: 1, () => papers(app)) } else { papers(app) }
   })
 }
 
 fn draw_map(edit frame: Frame, trek: Trek, medium: Medium) {
-  var picture = Picture(frame)
+  var picture = Picture(frame.columns, frame.rows)
   match medium {
     :paint => chart.paint(edit picture, trek.range().ground)
     :ink => chart.stipple(edit frame, trek.range().ground)
   }
 
+  for arm in trek.notebook.arms(trek.range().peaks, trek.guess) {
+    chart.draw_ray(edit picture, trek.guess, arm, theme.guess_color)
+  }
+
   picture.draw(edit frame, medium)
   chart.label_peaks(edit frame, trek.range().peaks)
   chart.mark(edit frame, trek.guess, theme.guess_symbol, theme.badge(theme.guess_color))
+}
+
+fn papers(app: App) {
+  legend(app)
+  angle_table(app.trek)
 }
 
 // The map is too coarse to judge lines of sight by, so while it's open, the legend says which peaks
@@ -46,4 +60,28 @@ fn legend(app: App) {
       }
     }
   })
+}
+
+fn angle_table(trek: Trek) {
+  gaps = trek.notebook.gaps(trek.range().peaks, trek.guess)
+  ui.column(width: :fill, () => {
+    ui.label("Angle    seen  from {theme.guess_symbol}     off", style: theme.heading)
+    for gap in gaps { angle_row(gap) }
+    if gaps.size < 3 {
+      ui.text(
+        "Aim at a summit, and press the number of the peak you take it for. Name three.",
+        style: theme.muted,
+      )
+    }
+  })
+}
+
+// An angle is shown as fitting if it's this close, which is about what one fine step can change it.
+const good_fit = 2 * degree
+
+fn angle_row(gap: Gap) {
+  figures =
+    [gap.measured, gap.mapped, gap.misfit()].map(amount => angle.in_degrees(amount).pad_start(8))
+  style = if gap.misfit().abs() <= good_fit { theme.good } else { Style {} }
+  ui.label("{gap.from + 1} → {gap.to + 1}{figures.join("")}", style: style)
 }

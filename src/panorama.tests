@@ -1,4 +1,3 @@
-import extra/tui { Frame }
 import ./angle { degree }
 import ./gaze { Gaze }
 
@@ -13,7 +12,7 @@ fn walled_plain(ridge_height: F64) -> Terrain {
 }
 
 fn view(ground: Terrain, gaze: Gaze) -> Picture {
-  var picture = Picture(Frame.new((40, 12)))
+  var picture = Picture(40, 12)
   paint(edit picture, ground, scene, Lens(gaze, picture.width, picture.height))
   picture
 }

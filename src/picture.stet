@@ -10,9 +10,9 @@ pub data Pixel { color: Rgb, is_inked: Bool = false }
 
 pub type Picture { pub readonly width: Size, pub readonly height: Size, pixels: List<Pixel> }
 
-// A black picture that will fill this frame.
-pub fn Picture.new(frame: Frame) -> Picture {
-  (width, height) = (2 * frame.columns, 2 * frame.rows)
+// A black picture that will fill this many cells.
+pub fn Picture.new(columns: Size, rows: Size) -> Picture {
+  (width, height) = (2 * columns, 2 * rows)
   Picture { width, height, pixels: List.filled(width * height, Pixel { color: shading.black }) }
 }
 

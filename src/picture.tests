@@ -1,7 +1,7 @@
 const red = shading.srgb(0xff0000)
 
 fn drawn(dots: [(Int, Int)], medium: Medium) -> Frame {
-  var frame = Frame.new((2, 1)), picture = Picture(frame)
+  var frame = Frame.new((2, 1)), picture = Picture(2, 1)
   for (x, y) in dots { picture.ink(x, y, red) }
   picture.draw(edit frame, medium)
   frame

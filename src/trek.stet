@@ -1,18 +1,25 @@
 // The state of a game, and what the player can do to it. This knows nothing about the screen.
-import random { Rng }
-import ./angle { full_circle }
+import random
+import ./angle { Bearing, full_circle }
 import ./gaze { Gaze }
 import ./mountains { Mountains }
-import ./panorama { Scene, Weather }
+import ./notebook { Notebook, Reading, Sighting }
+import ./panorama { Scene }
+import ./peaks { PeakId }
 import ./route { Route }
 import ./sight
 import ./terrain { Spot, extent }
 
-// The state is copied for each key, so the terrain is frozen, to be shared among the copies.
 pub type Trek {
+  // The state is copied for each key, and the copies share this.
   route: Frozen<Route>,
   pub readonly scene: Scene,
+  // The way that she faced when the mist lifted, which is drawn by lot.
+  dial_zero: Bearing,
   pub readonly gaze: Gaze,
+  // A direction that she's measuring from.
+  pub readonly pin: Bearing? = none,
+  pub readonly notebook: Notebook = Notebook(),
   pub readonly guess: Spot = terrain.center,
 }
 
@@ -20,10 +27,16 @@ pub fn Trek.new(seed: Int) -> Trek {
   var rng = random.new(seed)
   planned = Route(edit rng)
   scene = Scene { spot: planned.passes[0], weather: :clear, sun: rng.below(full_circle) }
-  Trek { route: Frozen.of(planned), scene, gaze: Gaze { heading: rng.below(full_circle) } }
+  dial_zero = rng.below(full_circle)
+  Trek { route: Frozen.of(planned), scene, dial_zero, gaze: Gaze { heading: dial_zero } }
 }
 
 pub fn Trek.range(self) -> read Mountains { @route.range }
+
+// What the dial shows under the crosshair.
+pub fn Trek.reading(self) -> Reading { angle.clockwise(@dial_zero, @gaze.heading) }
+
+pub fn Trek.bearing_of(self, reading: Reading) -> Bearing { angle.turn(@dial_zero, reading) }
 
 pub fn Trek.pan(edit self, nudges: Int) { @gaze = @gaze.panned(nudges) }
 
@@ -32,6 +45,17 @@ pub fn Trek.tilt(edit self, nudges: Int) { @gaze = @gaze.tilted(nudges) }
 pub fn Trek.zoom(edit self, steps: Int) {
   @gaze = @gaze.zoomed(steps, sight.skyline(@range().ground, @scene.spot, @gaze.heading))
 }
+
+// Moves the pin to the crosshair, or takes it away if it's there already.
+pub fn Trek.toggle_pin(edit self) {
+  @pin = if @pin == @gaze.heading { none } else { @gaze.heading }
+}
+
+pub fn Trek.name_summit(edit self, peak: PeakId) {
+  @notebook.record(Sighting { peak, reading: @reading() })
+}
+
+pub fn Trek.erase_sighting(edit self) { @notebook.erase_nearest(@reading()) }
 
 // The marker stops at the map's edge.
 pub fn Trek.move_guess(edit self, east: Int, north: Int) {

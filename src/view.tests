@@ -32,3 +32,19 @@ test "on the map the arrows move the marker, as far as the edge, and leave the v
   _ = play(edit app, "as".repeat(25))
   expect app.trek.guess == Spot { east: 0, north: 0 } and app.trek.gaze == gaze
 }
+
+test "the pin measures the shorter way round, until it's taken away" {
+  var app = App(1)
+  expect play(edit app, "d aaa+A").text().contains(" 12.5° from pin")
+  expect not play(edit app, "  ").text().contains("pin")
+}
+
+test "naming summits lists the angles between them, and x takes a name back" {
+  var app = App(1)
+  screen = play(edit app, "3dddddD7").text()
+  expect screen.contains("3 → 7   21.0°") and screen.contains("7 → 3  339.0°")
+  expect screen.contains("3?") and screen.contains("7?")
+
+  erased = play(edit app, "x").text()
+  expect erased.contains("3?") and not erased.contains("7?")
+}
