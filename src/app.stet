@@ -11,3 +11,10 @@ pub fn App.new(seed: Int) -> App { App { trek: Trek(seed) } }
 pub fn App.switch_focus(edit self) {
   @focus = if @focus is :map { :skyline } else { :map }
 }
+
+pub fn App.mark_guess(edit self) {
+  if @focus is :map and not @trek.has_guessed {
+    @trek.mark_guess()
+    @focus = :skyline
+  }
+}

@@ -1,7 +1,7 @@
 // What each key does.
 import extra/term_ui as ui
 import extra/tui { Key }
-import ./app { App }
+import ./app { App, Focus }
 import ./gaze { nudges_per_stride }
 import ./peaks { peak_count }
 import ./terrain { spot_step }
@@ -18,11 +18,11 @@ table Pace | nudges: Int       | meters: Int {
   fine     | 1                 | spot_step
 }
 
-pub fn hints(app: App) -> Str {
-  match app.focus {
-    :skyline => "←→↑↓ look  +/- zoom  Space measure  1-7 name  x erase  Tab map  q quit"
-    :map => "←→↑↓ move  Shift finer  Tab view  q quit"
-  }
+pub table hints(focus: Focus, has_guessed: Bool) -> Str {
+  :skyline | false => "←→↑↓ look  +/- zoom  Space measure  1-7 name  x erase  Tab map  q quit"
+  :map     | false => "←→↑↓ move  Shift finer  Enter mark your guess  Tab view  q quit"
+  :skyline | true  => "←→↑↓ compare the skylines  +/- zoom  Tab map  q quit"
+  :map     | true  => "Tab view  q quit"
 }
 
 pub fn handle(edit app: App) {
@@ -44,6 +44,7 @@ pub fn handle(edit app: App) {
   if is_typed('+') or is_typed('=') { app.trek.zoom(1) }
   if is_typed('-') { app.trek.zoom(-1) }
   if ui.is_pressed(:tab) or is_typed('m') { app.switch_focus() }
+  if ui.is_pressed(:enter) { app.mark_guess() }
   if is_typed('q') { ui.quit() }
 }
 

@@ -2,6 +2,7 @@
 import shading { Rgb }
 import extra/tui { Frame, Style }
 import ./angle { Bearing, degree }
+import ./debrief
 import ./gaze { Lens }
 import ./panorama
 import ./picture { Medium, Picture }
@@ -19,7 +20,10 @@ pub fn draw(edit frame: Frame, trek: Trek, medium: Medium) {
 
   pointers = pointers_of(trek)
   for pointer in pointers { draw_hairline(edit picture, trek, lens, pointer) }
+  if trek.has_guessed { trace_guessed_skyline(edit picture, trek, lens, medium) }
   picture.draw(edit frame, medium)
+
+  if trek.has_guessed { label_summits(edit frame, trek, lens) }
   for pointer in pointers {
     put_at(
       edit frame,
@@ -68,6 +72,43 @@ fn draw_hairline(edit picture: Picture, trek: Trek, lens: Lens, pointer: Pointer
       picture.ink(lens.x_of(pointer.bearing), y, pointer.color)
     }
   }
+}
+
+// Both skylines have north in the same place, so they part wherever the guess misleads. Without
+// colors the line is dashed, and so it is along the picture's edge where it's too high or low to
+// fit.
+fn trace_guessed_skyline(edit picture: Picture, trek: Trek, lens: Lens, medium: Medium) {
+  var previous: Int? = none
+  for x in 0..picture.width {
+    exact = lens.y_of(sight.skyline(trek.range().ground, trek.guess, lens.bearing_at(x)))
+    y = max(min(exact, picture.height - 1), 0)
+    is_solid = medium is :paint and y == exact
+    if is_solid or x % 4 < 2 {
+      // Cliffs are joined up, so that the line has no gaps.
+      from = if previous is some(last) { last + (y - last).sign() } else { y }
+      for row in min(from, y)..=max(from, y) { picture.ink(x, row, theme.guess_color) }
+    }
+
+    previous = y
+  }
+}
+
+// Names the real summits, and numbers them again where they'd have stood from the guess.
+fn label_summits(edit frame: Frame, trek: Trek, lens: Lens) {
+  range = trek.range()
+  for landmark in debrief.landmarks(range, trek.guess) {
+    row = max(lens.y_of(landmark.slope).floor_div(2) - 1, 2)
+    label = "{landmark.peak + 1}"
+    put_at(edit frame, lens, landmark.bearing, row, label, theme.badge(theme.guess_color))
+  }
+
+  for landmark in debrief.landmarks(range, trek.scene.spot) {
+    row = max(lens.y_of(landmark.slope).floor_div(2) - 2, 1)
+    label = "{landmark.peak + 1} {range.peaks[landmark.peak].name}"
+    put_at(edit frame, lens, landmark.bearing, row, label, theme.badge(theme.truth_color))
+  }
+
+  frame.put(0, frame.rows - 2, " line: skyline from your guess ", theme.badge(theme.guess_color))
 }
 
 fn draw_dial(edit frame: Frame, trek: Trek, lens: Lens) {

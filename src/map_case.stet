@@ -4,6 +4,7 @@ import extra/tui { Frame, Style }
 import ./angle { degree }
 import ./app { App }
 import ./chart
+import ./debrief
 import ./notebook { Gap }
 import ./peaks { peak_count }
 import ./picture { Medium, Picture }
@@ -38,11 +39,14 @@ fn draw_map(edit frame: Frame, trek: Trek, medium: Medium) {
   picture.draw(edit frame, medium)
   chart.label_peaks(edit frame, trek.range().peaks)
   chart.mark(edit frame, trek.guess, theme.guess_symbol, theme.badge(theme.guess_color))
+  if trek.has_guessed {
+    chart.mark(edit frame, trek.scene.spot, theme.truth_symbol, theme.badge(theme.truth_color))
+  }
 }
 
 fn papers(app: App) {
   legend(app)
-  angle_table(app.trek)
+  if app.trek.has_guessed { verdicts(app.trek) } else { angle_table(app.trek) }
 }
 
 // The map is too coarse to judge lines of sight by, so while it's open, the legend says which peaks
@@ -84,4 +88,24 @@ fn angle_row(gap: Gap) {
     [gap.measured, gap.mapped, gap.misfit()].map(amount => angle.in_degrees(amount).pad_start(8))
   style = if gap.misfit().abs() <= good_fit { theme.good } else { Style {} }
   ui.label("{gap.from + 1} → {gap.to + 1}{figures.join("")}", style: style)
+}
+
+fn verdicts(trek: Trek) {
+  range = trek.range()
+  in_sight = debrief.landmarks(range, trek.scene.spot)
+  ui.column(width: :fill, () => {
+    ui.label(
+      "You were at {theme.truth_symbol}, and guessed {theme.guess_symbol}",
+      style: theme.heading,
+    )
+    for sighting in trek.notebook.sightings {
+      named = "{sighting.peak + 1}?"
+      match debrief.verdict(in_sight, sighting.peak, trek.bearing_of(sighting.reading)) {
+        :right(off) => ui.label("{named} was right, {angle.in_degrees(off)} off", style: theme.good)
+        :mistaken(peak) =>
+          ui.label("{named} was {peak + 1} {range.peaks[peak].title()}", style: theme.bad)
+        :unmapped => ui.label("{named} was no mapped summit", style: theme.bad)
+      }
+    }
+  })
 }

@@ -21,6 +21,7 @@ pub type Trek {
   pub readonly pin: Bearing? = none,
   pub readonly notebook: Notebook = Notebook(),
   pub readonly guess: Spot = terrain.center,
+  pub readonly has_guessed: Bool = false,
 }
 
 pub fn Trek.new(seed: Int) -> Trek {
@@ -52,15 +53,30 @@ pub fn Trek.toggle_pin(edit self) {
 }
 
 pub fn Trek.name_summit(edit self, peak: PeakId) {
-  @notebook.record(Sighting { peak, reading: @reading() })
+  if not @has_guessed { @notebook.record(Sighting { peak, reading: @reading() }) }
 }
 
-pub fn Trek.erase_sighting(edit self) { @notebook.erase_nearest(@reading()) }
+pub fn Trek.erase_sighting(edit self) {
+  if not @has_guessed { @notebook.erase_nearest(@reading()) }
+}
 
 // The marker stops at the map's edge.
 pub fn Trek.move_guess(edit self, east: Int, north: Int) {
+  if @has_guessed { return }
+
   @guess = Spot {
     east: (@guess.east + east).clamp(0, extent),
     north: (@guess.north + north).clamp(0, extent),
   }
+}
+
+pub fn Trek.mark_guess(edit self) {
+  @has_guessed = true
+  @gaze = Gaze { heading: @gaze.heading }
+  @pin = none
+}
+
+// How far the guess was from the pass, once it has been marked.
+pub fn Trek.miss(self) -> Size? {
+  if @has_guessed { @guess.distance_to(@scene.spot) } else { none }
 }

@@ -1,18 +1,25 @@
 // Lays out the screen.
 import extra/term_ui as ui
 import ./app { App }
+import ./debrief
 import ./keys
 import ./lookout
 import ./map_case
 import ./picture { Medium }
 import ./theme
+import ./trek { Trek }
 
 // This runs again after every key or timer, so it changes the state only inside a handler.
 pub fn show(edit app: App, medium: Medium) {
-  ui.label("Lost Above the Clouds", style: theme.heading)
+  ui.label(headline(app.trek), style: theme.heading)
   ui.with_size((columns, rows) => panes(app, columns, rows, medium))
-  ui.label(keys.hints(app), style: theme.muted)
+  ui.label(keys.hints(app.focus, app.trek.has_guessed), style: theme.muted)
   keys.handle(edit app)
+}
+
+fn headline(trek: Trek) -> Text {
+  miss = trek.miss() else return "Lost Above the Clouds"
+  "{miss.with_commas()} m off: {debrief.points(miss).with_noun("point", "points")}"
 }
 
 const min_map_rows = 9

@@ -1,5 +1,6 @@
 // These tests play the game by its keys, with no terminal.
 import extra/tui { Frame }
+import ./angle { degree }
 import ./terrain { Spot }
 
 fn play(edit app: App, typed: Str, size: (Int, Int) = (80, 24)) -> Frame {
@@ -47,4 +48,36 @@ test "naming summits lists the angles between them, and x takes a name back" {
 
   erased = play(edit app, "x").text()
   expect erased.contains("3?") and not erased.contains("7?")
+}
+
+// The keys that turn the bare eye to within half a degree of a bearing.
+fn keys_to_face(trek: Trek, bearing: angle.Bearing) -> Text {
+  degrees = (angle.clockwise(trek.gaze.heading, bearing) + degree / 2) / degree
+  "d".repeat(degrees / 4) + "D".repeat(degrees % 4)
+}
+
+test "after a guess, the screen says which summits she misread" {
+  var app = App(1)
+  [first, second, third, ..] =
+    debrief.landmarks(app.trek.range(), app.trek.scene.spot) else panic("too few")
+  _ = play(edit app, keys_to_face(app.trek, first.bearing) + "{first.peak + 1}")
+  before = play(edit app, keys_to_face(app.trek, second.bearing) + "{third.peak + 1}").text()
+  after = play(edit app, "\t\r").text()
+
+  real_name = "{second.peak + 1} {app.trek.range().peaks[second.peak].name}"
+  expect before.count(real_name) == 0 and after.count(real_name) == 2
+  expect after.contains("{first.peak + 1}? was right")
+  expect after.contains("{third.peak + 1}? was {real_name}")
+  expect after.contains("{terrain.center.distance_to(app.trek.scene.spot).with_commas()} m off")
+}
+
+test "a guess is marked only on the map, and can't be changed afterward" {
+  var app = App(1)
+  _ = play(edit app, "1\r")
+  expect not app.trek.has_guessed
+
+  _ = play(edit app, "\t\r")
+  (guess, notebook) = (app.trek.guess, app.trek.notebook)
+  _ = play(edit app, "x2\tddw\r")
+  expect app.trek.has_guessed and app.trek.guess == guess and app.trek.notebook == notebook
 }
