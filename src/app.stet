@@ -1,10 +1,17 @@
 // A trek, and the state of the interface around it.
+import random
 import ./trek { Trek }
 
 // What the arrow keys move, which also gets most of the screen.
 pub type Focus = skyline | map
 
-pub data App { trek: Trek, focus: Focus = :skyline }
+// A box of text over the screen, which takes the keys until it's closed.
+pub type Card = summary
+
+// The seeds that the game chooses are below this, so that they're easy to pass on.
+pub const seed_limit = 1_000_000
+
+pub data App { trek: Trek, focus: Focus = :skyline, card: Card? = none }
 
 pub fn App.new(seed: Int) -> App { App { trek: Trek(seed) } }
 
@@ -17,4 +24,20 @@ pub fn App.mark_guess(edit self) {
     @trek.mark_guess()
     @focus = :skyline
   }
+}
+
+pub fn App.go_on(edit self) {
+  match @trek.stage() {
+    :lost => {}
+    :found => {
+      @trek.walk_on()
+      @focus = :skyline
+    }
+    :finished => @card = :summary
+  }
+}
+
+pub fn App.start_another_trek(edit self) {
+  var rng = random.new(@trek.seed)
+  self = App(rng.below(seed_limit))
 }

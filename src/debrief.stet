@@ -26,6 +26,14 @@ pub proof fn closer_never_scores_less(near: Size, far: Size) {
   claim points(near) >= points(far)
 }
 
+pub table remark(earned: Int) -> Str {
+  1_000     => "Spot on!"
+  800..=999 => "Within a shout."
+  300..=799 => "Not far out."
+  1..=299   => "The wrong ridge."
+  else      => "Still lost."
+}
+
 // Where a mapped peak's summit stands in the view from some spot.
 pub data Landmark { peak: PeakId, bearing: Bearing, slope: Slope }
 

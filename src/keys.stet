@@ -5,6 +5,7 @@ import ./app { App, Focus }
 import ./gaze { nudges_per_stride }
 import ./peaks { peak_count }
 import ./terrain { spot_step }
+import ./trek { Stage }
 
 table Arrow | key: Key | letter: Char | x: Int | y: Int {
   left      | :left    | 'a'          | -1     | 0
@@ -18,11 +19,13 @@ table Pace | nudges: Int       | meters: Int {
   fine     | 1                 | spot_step
 }
 
-pub table hints(focus: Focus, has_guessed: Bool) -> Str {
-  :skyline | false => "←→↑↓ look  +/- zoom  Space measure  1-7 name  x erase  Tab map  q quit"
-  :map     | false => "←→↑↓ move  Shift finer  Enter mark your guess  Tab view  q quit"
-  :skyline | true  => "←→↑↓ compare the skylines  +/- zoom  Tab map  q quit"
-  :map     | true  => "Tab view  q quit"
+pub table hints(stage: Stage, focus: Focus) -> Str {
+  :lost     | :skyline => "←→↑↓ look  +/- zoom  Space measure  1-7 name  x erase  Tab map"
+  :lost     | :map     => "←→↑↓ move  Shift finer  Enter mark your guess  Tab view"
+  :found    | :skyline => "←→↑↓ compare the skylines  +/- zoom  Tab map  n next pass"
+  :found    | :map     => "Tab view  n next pass"
+  :finished | :skyline => "←→↑↓ compare the skylines  +/- zoom  Tab map  n end the trek"
+  :finished | :map     => "Tab view  n end the trek"
 }
 
 pub fn handle(edit app: App) {
@@ -45,6 +48,7 @@ pub fn handle(edit app: App) {
   if is_typed('-') { app.trek.zoom(-1) }
   if ui.is_pressed(:tab) or is_typed('m') { app.switch_focus() }
   if ui.is_pressed(:enter) { app.mark_guess() }
+  if is_typed('n') { app.go_on() }
   if is_typed('q') { ui.quit() }
 }
 

@@ -4,7 +4,7 @@ import io
 import screen_io { ScreenIo }
 import terminal
 import extra/term_ui as ui
-import ./app { App }
+import ./app { App, seed_limit }
 import ./picture { Medium }
 import ./view
 
@@ -35,7 +35,7 @@ fn run_on_screen(edit app: App) -> ui.Ending {
 
 fn main() -> u8 {
   options = cli.read<Options>("lost") catch e { return cli.report(e) }
-  var app = App(options.seed else Random.below(1_000_000))
+  var app = App(options.seed else Random.below(seed_limit))
   ending = run_on_screen(edit app) catch e {
     return io.report(1, "lost: can't use the terminal: {e}")
   }

@@ -38,7 +38,7 @@ fn choose_passes(range: Mountains, edit rng: Rng) -> List<Spot>? {
 }
 
 // Whether three mapped peaks are in clear sight, and well spread out.
-fn has_landmarks(range: Mountains, spot: Spot) -> Bool {
+pub fn has_landmarks(range: Mountains, spot: Spot) -> Bool {
   in_sight = range.peaks.filter(peak => sight.visibility(range.ground, spot, peak) is :clear)
   is_well_spread(in_sight.map(peak => spot.bearing_to(peak.spot)))
 }

@@ -1,18 +1,22 @@
 // The state of a game, and what the player can do to it. This knows nothing about the screen.
 import random
 import ./angle { Bearing, full_circle }
+import ./debrief
 import ./gaze { Gaze }
 import ./mountains { Mountains }
 import ./notebook { Notebook, Reading, Sighting }
-import ./panorama { Scene }
+import ./panorama { Scene, Weather }
 import ./peaks { PeakId }
-import ./route { Route }
+import ./route { Route, has_landmarks, pass_count }
 import ./sight
 import ./terrain { Spot, extent }
 
 pub type Trek {
+  pub readonly seed: Int,
   // The state is copied for each key, and the copies share this.
   route: Frozen<Route>,
+  // How far off she was at each pass before this one.
+  earlier_misses: List<Size>,
   pub readonly scene: Scene,
   // The way that she faced when the mist lifted, which is drawn by lot.
   dial_zero: Bearing,
@@ -23,13 +27,30 @@ pub type Trek {
   pub readonly guess: Spot = terrain.center,
   pub readonly has_guessed: Bool = false,
 }
+  claim @earlier_misses.size < pass_count
+
+  // She only ever stands where three well spread peaks are in sight.
+  claim has_landmarks(@route.range, @scene.spot)
 
 pub fn Trek.new(seed: Int) -> Trek {
   var rng = random.new(seed)
-  planned = Route(edit rng)
-  scene = Scene { spot: planned.passes[0], weather: :clear, sun: rng.below(full_circle) }
+  arrive(seed, Frozen.of(Route(edit rng)), [])
+}
+
+// The state as the mist lifts on the first pass that hasn't been guessed.
+fn arrive(seed: Int, take planned: Frozen<Route>, take earlier_misses: List<Size>) -> Trek {
+  require earlier_misses.size < pass_count
+
+  day = earlier_misses.size
+  var rng = random.stream(seed, day)
+  scene = Scene {
+    spot: planned.passes[day],
+    weather: Weather.all[day],
+    sun: rng.below(full_circle),
+  }
+
   dial_zero = rng.below(full_circle)
-  Trek { route: Frozen.of(planned), scene, dial_zero, gaze: Gaze { heading: dial_zero } }
+  Trek { seed, route: planned, earlier_misses, scene, dial_zero, gaze: Gaze { heading: dial_zero } }
 }
 
 pub fn Trek.range(self) -> read Mountains { @route.range }
@@ -39,7 +60,12 @@ pub fn Trek.reading(self) -> Reading { angle.clockwise(@dial_zero, @gaze.heading
 
 pub fn Trek.bearing_of(self, reading: Reading) -> Bearing { angle.turn(@dial_zero, reading) }
 
-pub fn Trek.pan(edit self, nudges: Int) { @gaze = @gaze.panned(nudges) }
+pub fn Trek.pan(edit self, nudges: Int) {
+  // Nothing else changes, so when the gaze comes back, the whole game is as it was.
+  claim identical(self, Trek { ..old self, gaze: (old @gaze).panned(nudges) })
+
+  @gaze = @gaze.panned(nudges)
+}
 
 pub fn Trek.tilt(edit self, nudges: Int) { @gaze = @gaze.tilted(nudges) }
 
@@ -79,4 +105,26 @@ pub fn Trek.mark_guess(edit self) {
 // How far the guess was from the pass, once it has been marked.
 pub fn Trek.miss(self) -> Size? {
   if @has_guessed { @guess.distance_to(@scene.spot) } else { none }
+}
+
+// The misses of all the guesses that have been marked.
+pub fn Trek.misses(self) -> List<Size> {
+  if @miss() is some(latest) { @earlier_misses + [latest] } else { @earlier_misses }
+}
+
+pub fn Trek.score(self) -> Int { @misses().sum(miss => debrief.points(miss)) }
+
+// This counts from 1.
+pub fn Trek.pass_number(self) -> Int { @earlier_misses.size + 1 }
+
+pub type Stage = lost | found | finished
+
+pub fn Trek.stage(self) -> Stage {
+  if not @has_guessed { :lost } else if @pass_number() < pass_count { :found } else { :finished }
+}
+
+pub fn Trek.walk_on(edit self) {
+  require @stage() is :found
+
+  self = arrive(@seed, @route, @misses())
 }

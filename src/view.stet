@@ -1,25 +1,38 @@
 // Lays out the screen.
 import extra/term_ui as ui
 import ./app { App }
+import ./cards
 import ./debrief
 import ./keys
 import ./lookout
 import ./map_case
 import ./picture { Medium }
+import ./route { pass_count }
 import ./theme
 import ./trek { Trek }
 
 // This runs again after every key or timer, so it changes the state only inside a handler.
 pub fn show(edit app: App, medium: Medium) {
-  ui.label(headline(app.trek), style: theme.heading)
+  title_bar(app.trek)
   ui.with_size((columns, rows) => panes(app, columns, rows, medium))
-  ui.label(keys.hints(app.focus, app.trek.has_guessed), style: theme.muted)
+  ui.label("{keys.hints(app.trek.stage(), app.focus)}  q quit", style: theme.muted)
+  cards.show(edit app)
   keys.handle(edit app)
 }
 
-fn headline(trek: Trek) -> Text {
-  miss = trek.miss() else return "Lost Above the Clouds"
-  "{miss.with_commas()} m off: {debrief.points(miss).with_noun("point", "points")}"
+fn title_bar(trek: Trek) {
+  ui.row(gap: 2, () => {
+    if trek.miss() is some(miss) {
+      points = debrief.points(miss)
+      outcome = "{miss.with_commas()} m off: {points.with_noun("point", "points")}"
+      ui.label(" {debrief.remark(points)} {outcome} ", style: theme.badge(theme.truth_color))
+    } else {
+      ui.label("Lost Above the Clouds", style: theme.heading)
+    }
+
+    ui.spacer()
+    ui.label("Pass {trek.pass_number()} of {pass_count}  Score {trek.score()}")
+  })
 }
 
 const min_map_rows = 9

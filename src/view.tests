@@ -9,6 +9,9 @@ fn play(edit app: App, typed: Str, size: (Int, Int) = (80, 24)) -> Frame {
   session.render((edit provider) => with ui.View = edit provider { show(edit app, :paint) })
 }
 
+// Each key redraws the screen, so this is quicker than `play`.
+fn press(edit app: App, typed: Str) { _ = play(edit app, typed, (8, 8)) }
+
 test "panning a full circle brings back the same screen, and half of one doesn't" {
   var app = App(1)
   for (zoom, key, half_circle) in [("", "d", 45), ("", "A", 180), ("+", "\x1b[D", 90)] {
@@ -27,10 +30,10 @@ test "the map names every peak" {
 test "on the map the arrows move the marker, as far as the edge, and leave the view alone" {
   var app = App(1)
   gaze = app.trek.gaze
-  _ = play(edit app, "\t\x1b[C\x1b[1;2A")
+  press(edit app, "\t\x1b[C\x1b[1;2A")
   expect app.trek.guess == Spot { east: 10_500, north: 10_100 }
 
-  _ = play(edit app, "as".repeat(25))
+  press(edit app, "as".repeat(25))
   expect app.trek.guess == Spot { east: 0, north: 0 } and app.trek.gaze == gaze
 }
 
@@ -60,7 +63,7 @@ test "after a guess, the screen says which summits she misread" {
   var app = App(1)
   [first, second, third, ..] =
     debrief.landmarks(app.trek.range(), app.trek.scene.spot) else panic("too few")
-  _ = play(edit app, keys_to_face(app.trek, first.bearing) + "{first.peak + 1}")
+  press(edit app, keys_to_face(app.trek, first.bearing) + "{first.peak + 1}")
   before = play(edit app, keys_to_face(app.trek, second.bearing) + "{third.peak + 1}").text()
   after = play(edit app, "\t\r").text()
 
@@ -73,11 +76,56 @@ test "after a guess, the screen says which summits she misread" {
 
 test "a guess is marked only on the map, and can't be changed afterward" {
   var app = App(1)
-  _ = play(edit app, "1\r")
+  press(edit app, "1\r")
   expect not app.trek.has_guessed
 
-  _ = play(edit app, "\t\r")
+  press(edit app, "\t\r")
   (guess, notebook) = (app.trek.guess, app.trek.notebook)
-  _ = play(edit app, "x2\tddw\r")
+  press(edit app, "x2\tddw\r")
   expect app.trek.has_guessed and app.trek.guess == guess and app.trek.notebook == notebook
+}
+
+// Finds the spot where the notebook's angles fit best, using only the notebook and the map.
+fn best_fit(trek: Trek) -> Spot {
+  spots =
+    List.filled_by(201 * 201, index => Spot { east: index % 201 * 100, north: index / 201 * 100 })
+  spots.min_by(spot => trek.notebook.gaps(trek.range().peaks, spot).sum(gap => gap.misfit().abs()))
+    else panic("there are no spots")
+}
+
+fn keys_to_move(from: Spot, to: Spot) -> Text {
+  (east, north) = ((to.east - from.east) / 100, (to.north - from.north) / 100)
+  (across, up) = (if east > 0 { "D" } else { "A" }, if north > 0 { "W" } else { "S" })
+  across.repeat(east.abs()) + up.repeat(north.abs())
+}
+
+test "a player who names the summits rightly and fits the angles gets full marks" {
+  set_time_limit(120s)
+  var app = App(each(1, 2))
+  for pass in 1..=5 {
+    expect play(edit app, "n").text().contains("Pass {pass} of 5")
+    expect app.trek.notebook.sightings.is_empty() and app.trek.guess == terrain.center
+    for landmark in debrief.landmarks(app.trek.range(), app.trek.scene.spot) {
+      press(edit app, keys_to_face(app.trek, landmark.bearing) + "{landmark.peak + 1}")
+    }
+
+    press(edit app, "\t{keys_to_move(app.trek.guess, best_fit(app.trek))}")
+    screen = play(edit app, "\r").text()
+    expect screen.contains("Spot on!") and screen.contains("Score {1_000 * pass}")
+    press(edit app, "n")
+  }
+
+  old_peaks = app.trek.range().peaks
+  expect play(edit app, "").text().contains("5000 out of 5000")
+  expect play(edit app, "\r").text().contains("Pass 1 of 5  Score 0")
+  expect app.trek.range().peaks != old_peaks
+}
+
+test "before a guess, the map and the papers look the same from every pass" {
+  var app = App(1)
+  typed = "1dddddddddd4dddddddddddddddddddd6\tddw"
+  first = play(edit app, typed).runs()
+  for _ in 2..=5 {
+    expect play(edit app, "\rn{typed}").runs()[1..] == first[1..]
+  }
 }
