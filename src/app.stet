@@ -6,12 +6,17 @@ import ./trek { Trek }
 pub type Focus = skyline | map
 
 // A box of text over the screen, which takes the keys until it's closed.
-pub type Card = summary
+pub type Card = help | summary
 
 // The seeds that the game chooses are below this, so that they're easy to pass on.
 pub const seed_limit = 1_000_000
 
-pub data App { trek: Trek, focus: Focus = :skyline, card: Card? = none }
+// How many more beats of the clock the mist takes to lift.
+pub type Mist = Int where 0 <= it <= full_mist
+
+pub const full_mist = 30
+
+pub data App { trek: Trek, focus: Focus = :skyline, card: Card? = none, mist: Mist = full_mist }
 
 pub fn App.new(seed: Int) -> App { App { trek: Trek(seed) } }
 
@@ -32,6 +37,7 @@ pub fn App.go_on(edit self) {
     :found => {
       @trek.walk_on()
       @focus = :skyline
+      @mist = full_mist
     }
     :finished => @card = :summary
   }

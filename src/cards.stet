@@ -6,7 +6,53 @@ import ./route { pass_count }
 import ./theme
 
 pub fn show(edit app: App) {
-  if app.card is some(:summary) { summary(edit app) }
+  match app.card {
+    some(:help) => help(edit app)
+    some(:summary) => summary(edit app)
+    none => {}
+  }
+}
+
+const instructions: List<(Text, Text)> = [
+  (
+    "Look",
+    "The arrows or WASD pan and tilt, and more finely with Shift. + and - work the binoculars. The dial's 0 isn't north.",
+  ),
+  ("Measure", "Space drops a pin. Pan away to read the angle from it."),
+  (
+    "Name",
+    "Tell the peaks by their shapes, and by their order round the horizon. Aim at one and press its number. x takes it back.",
+  ),
+  (
+    "Locate",
+    "Tab opens the map. Move the + until its arms meet the peaks you named and the angles agree. Three peaks fix a spot, and a fourth checks it. So do the peaks that are hidden.",
+  ),
+  ("Guess", "Enter marks the +, and draws its skyline over the real one."),
+]
+
+fn help(edit app: App) {
+  ui.dialog("help", "Lost Above the Clouds", width: :fixed(76), gap: 1, () => {
+    ui.text(
+      "You've climbed all day in mist, and reached a pass. But which? You have a map and binoculars, and no compass."
+    )
+    ui.column(
+      () => for (verb, advice) in instructions {
+        ui.row(() => {
+          ui.label(verb, style: theme.heading, width: :fixed(9))
+          ui.text(advice, width: :fill)
+        })
+      }
+    )
+
+    if ui.is_pressed(:enter, help: "look around")
+        or ui.is_pressed(:escape)
+        or ui.is_pressed(:char('?')) {
+      app.card = none
+    }
+
+    if ui.is_pressed(:char('q'), help: "quit") { ui.quit() }
+    ui.key_help()
+  })
 }
 
 fn summary(edit app: App) {

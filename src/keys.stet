@@ -49,6 +49,7 @@ pub fn handle(edit app: App) {
   if ui.is_pressed(:tab) or is_typed('m') { app.switch_focus() }
   if ui.is_pressed(:enter) { app.mark_guess() }
   if is_typed('n') { app.go_on() }
+  if is_typed('?') { app.card = :help }
   if is_typed('q') { ui.quit() }
 }
 

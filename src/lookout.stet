@@ -2,6 +2,7 @@
 import shading { Rgb }
 import extra/tui { Frame, Style }
 import ./angle { Bearing, degree }
+import ./app { App, full_mist }
 import ./debrief
 import ./gaze { Lens }
 import ./panorama
@@ -11,12 +12,14 @@ import ./theme
 import ./trek { Trek }
 
 // The last row is the dial, and the picture has the rest.
-pub fn draw(edit frame: Frame, trek: Trek, medium: Medium) {
+pub fn draw(edit frame: Frame, app: App, medium: Medium) {
   if frame.rows == 0 { return }
 
+  trek = app.trek
   var picture = Picture(frame.columns, frame.rows - 1)
   lens = Lens(trek.gaze, picture.width, picture.height)
   panorama.paint(edit picture, trek.range().ground, trek.scene, lens)
+  if app.mist > 0 { panorama.veil(edit picture, F64(app.mist) / F64(full_mist)) }
 
   pointers = pointers_of(trek)
   for pointer in pointers { draw_hairline(edit picture, trek, lens, pointer) }

@@ -36,6 +36,7 @@ fn run_on_screen(edit app: App) -> ui.Ending {
 fn main() -> u8 {
   options = cli.read<Options>("lost") catch e { return cli.report(e) }
   var app = App(options.seed else Random.below(seed_limit))
+  app.card = :help
   ending = run_on_screen(edit app) catch e {
     return io.report(1, "lost: can't use the terminal: {e}")
   }

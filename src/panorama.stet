@@ -1,6 +1,6 @@
 // Paints the view from a pass.
 import shading { Rgb, smoothstep, srgb }
-import vectors { Vec3 }
+import vectors { Vec3, vec2 }
 import ./angle { Bearing }
 import ./gaze { Lens }
 import ./mountains { noise }
@@ -107,4 +107,22 @@ fn ground_color(ground: Terrain, scene: Scene, point: Point, distance: F64) -> R
 
 fn through_air(color: Rgb, weather: Weather, distance: F64) -> Rgb {
   weather.haze.mix(weather.sky, 0.7).mix(color, shading.exp(F32(distance) / -17_000.0))
+}
+
+// Covers the picture with mist, which lifts in tatters from the bottom as `amount` falls from 1
+// to 0.
+pub fn veil(edit picture: Picture, amount: F64) {
+  for y in 0..picture.height {
+    for x in 0..picture.width {
+      place = vec2(F64(x) / 6.0, F64(y)) * (1.0 / F64(picture.height))
+      tatters = noise(place - vec2(amount, amount), 0.25)
+      thickness = smoothstep(0.0, 0.8, F32(2.5 * amount - place.y - 0.7 * tatters))
+      mist = srgb(0xb4bcc8).mix(srgb(0xe4e8f0), F32(tatters))
+      Pixel { color, is_inked } = picture.at(x, y)
+      picture.set(x, y, Pixel {
+        color: color.mix(mist, thickness),
+        is_inked: is_inked and thickness < 0.5,
+      })
+    }
+  }
 }

@@ -15,9 +15,10 @@ import ./trek { Trek }
 pub fn show(edit app: App, medium: Medium) {
   title_bar(app.trek)
   ui.with_size((columns, rows) => panes(app, columns, rows, medium))
-  ui.label("{keys.hints(app.trek.stage(), app.focus)}  q quit", style: theme.muted)
+  ui.label("{keys.hints(app.trek.stage(), app.focus)}  ? help  q quit", style: theme.muted)
   cards.show(edit app)
   keys.handle(edit app)
+  if app.mist > 0 and app.card is none and ui.every("mist", 50ms) { app.mist -= 1 }
 }
 
 fn title_bar(trek: Trek) {
@@ -42,7 +43,7 @@ fn panes(app: App, columns: Size, rows: Size, medium: Medium) {
   wanted = if app.focus is :map { rows } else { rows * 2 / 5 }
   map_rows = max(min(wanted, (columns - map_case.papers_width) / 2), min_map_rows)
   if app.focus is :skyline or rows - map_rows >= min_lookout_rows {
-    ui.canvas((edit frame) => lookout.draw(edit frame, app.trek, medium))
+    ui.canvas((edit frame) => lookout.draw(edit frame, app, medium))
   }
 
   map_case.show(app, map_rows, medium)

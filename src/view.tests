@@ -3,10 +3,16 @@ import extra/tui { Frame }
 import ./angle { degree }
 import ./terrain { Spot }
 
+fn render(edit session: ui.Session, edit app: App, medium: Medium = :paint) -> Frame {
+  session.render((edit provider) => with ui.View = edit provider { show(edit app, medium) })
+}
+
+// Types once the mist has lifted, and returns the screen.
 fn play(edit app: App, typed: Str, size: (Int, Int) = (80, 24)) -> Frame {
   var session = ui.Session.new(size)
+  app.mist = 0
   session.send_keys(typed)
-  session.render((edit provider) => with ui.View = edit provider { show(edit app, :paint) })
+  render(edit session, edit app)
 }
 
 // Each key redraws the screen, so this is quicker than `play`.
@@ -128,4 +134,42 @@ test "before a guess, the map and the papers look the same from every pass" {
   for _ in 2..=5 {
     expect play(edit app, "\rn{typed}").runs()[1..] == first[1..]
   }
+}
+
+test "the mist waits for the help to be closed, and then lifts" {
+  var app = App(1), session = ui.Session.new((80, 24))
+  session.send_keys("?")
+  expect render(edit session, edit app).text().contains("no compass")
+    and session.next_timeout() is none
+
+  session.send_keys("\r")
+  misty = render(edit session, edit app).runs()
+  while session.next_timeout() is some(wait) {
+    session.advance(wait)
+    _ = render(edit session, edit app)
+  }
+
+  expect app.mist == 0 and render(edit session, edit app).runs() != misty
+}
+
+test "any keys can be pressed on a screen of any size" (
+  choices: [u8; 30],
+  columns: u8,
+  rows: u8,
+  medium: Medium,
+) {
+  var app = App(1), session = ui.Session.new((Int(columns), Int(rows) / 4))
+  for choice in choices {
+    expect render(edit session, edit app, medium).columns == columns
+    events = session.active_events()
+    session.send_event(events[choice % events.size])
+  }
+}
+
+test "a guess can be on a summit, or under the clouds in a corner" {
+  var app = App(1)
+  spot = each(app.trek.range().peaks[0].spot, Spot { east: 0, north: 20_000 })
+  press(edit app, "1dd2\t{keys_to_move(app.trek.guess, spot)}")
+  expect play(edit app, "").text().contains("1 → 2")
+  expect play(edit app, "\r").text().contains("skyline from your guess")
 }

@@ -1,6 +1,6 @@
 // Types into the built program, PROGRAM, on a terminal of its own, and checks what it draws.
 //
-// Keep this to starting, a key or two and quitting. Test whole screens with a ui.Session.
+// It plays one pass. Whole screens are tested in src/view.tests.
 import exec
 import net
 import settings
@@ -29,7 +29,12 @@ fn main() {
   :started(child) = exec.start(program, options) else panic("it didn't start")
   terminal = Exec.stream(child, :input) else panic("it has no terminal")
   var screen = tui.Pane.new(80, 24, 0)
-  wait_for(terminal, edit screen, "▄")
+  wait_for(terminal, edit screen, "no compass")
+  for (keys, text) in [("\r ddd", "12.0° from pin"), ("\t\r", "m off"), ("n", "Pass 2 of 5")] {
+    terminal.add(keys.bytes)
+    wait_for(terminal, edit screen, text)
+  }
+
   terminal.add("q".bytes)
 
   // Read to the end, since it can't end while the terminal's buffer is full.
