@@ -28,15 +28,15 @@ pub fn paint(edit picture: Picture, ground: Terrain) {
   }
 }
 
-const cloud_color = srgb(0xb4c8dc)
+const cloud_color = srgb(0xd0d0e4)
 
 fn color_at(ground: Terrain, point: Point) -> Rgb {
   height = ground.height_at(point)
   if height < cloud_top { return cloud_color }
 
-  tint = srgb(0x6c8c64)
-    .mix(srgb(0xb09468), smoothstep(3_500.0, 3_850.0, F32(height)))
-    .mix(srgb(0xf8f4ec), smoothstep(3_850.0, 4_400.0, F32(height)))
+  tint = srgb(0x647864)
+    .mix(srgb(0x988470), smoothstep(3_500.0, 3_850.0, F32(height)))
+    .mix(srgb(0xece4d8), smoothstep(3_850.0, 4_400.0, F32(height)))
 
   // As on most maps, the light comes from the north-west.
   tint * F32(0.3 + 0.95 * max(ground.normal_at(point, 200.0).dot(vec3(-0.55, 0.55, 0.63)), 0.0))

@@ -39,7 +39,10 @@ pub fn paint(edit picture: Picture, ground: Terrain, scene: Scene, lens: Lens) {
 
       is_crest = surfaces[up] is :ground(_)
         and (surfaces[up + 1] is not :ground(_) or hides_a_valley(samples[hits[up]..hits[up + 1]]))
-      picture.set(x, picture.height - 1 - up, Pixel { color, is_inked: is_crest })
+
+      // A darker rim shows which ridge is in front, and keeps snow from melting into a pale sky.
+      rimmed = if is_crest { color * 0.7 } else { color }
+      picture.set(x, picture.height - 1 - up, Pixel { color: rimmed, is_inked: is_crest })
     }
   }
 }
@@ -92,7 +95,7 @@ fn ground_color(ground: Terrain, scene: Scene, point: Point, distance: F64) -> R
   strata = 0.15 * (height / 17.0 + 3.0 * grain).sin() * (1.0 - normal.z)
 
   // Snow lies on high ground that isn't too steep to hold it, and in patches lower down.
-  snow_cover = smoothstep(3_900.0, 4_100.0, F32(height + 400.0 * grain))
+  snow_cover = smoothstep(4_050.0, 4_250.0, F32(height + 300.0 * grain))
     * smoothstep(0.42, 0.62, F32(normal.z))
   bare = turf.mix(rock, smoothstep(3_500.0, 3_900.0, F32(height + 500.0 * grain)))
   material = (bare * F32(1.0 + 0.6 * grain + 2.0 * strata)).mix(snow, snow_cover)

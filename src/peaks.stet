@@ -8,10 +8,10 @@ pub const peak_count = 7
 pub type PeakId = Int where 0 <= it < peak_count
 
 pub table Shape | title: Str | icon: Str {
-  horn          | "Horn"     | "▂▅█▅▂"
-  dome          | "Dome"     | "▃▆▇▆▃"
-  mesa          | "Table"    | "▁▆▆▆▁"
-  needle        | "Needle"   | "▁▂█▂▁"
+  horn          | "Horn"     | "▁▃▆▃▁"
+  dome          | "Dome"     | "▃▅▆▅▃"
+  mesa          | "Table"    | "▁▅▅▅▁"
+  needle        | "Needle"   | "▁▁▇▁▁"
 }
 
 pub data Peak { name: Text, shape: Shape, spot: Spot, height: Int }
@@ -22,7 +22,7 @@ pub fn Peak.title(self) -> Text { "{@name} {@shape.title}" }
 pub fn Shape.fall(self, distance: F64) -> F64 {
   match self {
     :horn => 0.45 * distance + 0.8 * min(distance, 600.0)
-    :dome => 520.0 * min(distance / 850.0, 1.0).pow(2.5) + 0.5 * max(distance - 850.0, 0.0)
+    :dome => 560.0 * min(distance / 950.0, 1.0).pow(2.7) + 0.5 * max(distance - 950.0, 0.0)
     :mesa => 0.03 * distance
       + (distance - 520.0).clamp(0.0, 110.0) * 3.0
       + 0.5 * max(distance - 630.0, 0.0)
