@@ -66,6 +66,15 @@ pub fn draw_ray(edit picture: Picture, from: Spot, bearing: Bearing, color: Rgb)
   }
 }
 
+// Writes a label where that line reaches the edge.
+pub fn label_ray(edit frame: Frame, from: Spot, bearing: Bearing, label: Str, style: Style) {
+  step = terrain.direction(bearing) * F64(terrain.spot_step)
+  var end = from.point()
+  while terrain.is_on_map(end + step) { end += step }
+  (column, row) = position_of(end, frame.columns, frame.rows)
+  frame.put(column, row, label, style)
+}
+
 const lettering = Style { color: :rgb(40, 28, 20), background: :rgb(248, 240, 220) }
 
 // Each peak has its number from the legend, and as much of its name as the map has room for.

@@ -38,9 +38,13 @@ test "no peak's label covers another's, or runs off the map" (seed: Int) {
   }
 }
 
-test "a ray runs from its spot to the edge" {
+test "a ray runs from its spot to the edge, where its label is" {
   var frame = Frame.new((4, 2)), picture = Picture(4, 2)
-  draw_ray(edit picture, Spot { east: 6_000, north: 18_000 }, 90 * angle.degree, shading.white)
+  from = Spot { east: 6_000, north: 18_000 }
+  draw_ray(edit picture, from, 90 * angle.degree, shading.white)
   picture.draw(edit frame, :ink)
   expect frame.text().trim_end() == " ▀▀▀"
+
+  label_ray(edit frame, from, 90 * angle.degree, "7", Style {})
+  expect frame.text().trim_end() == " ▀▀7"
 }

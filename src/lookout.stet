@@ -120,8 +120,10 @@ fn draw_dial(edit frame: Frame, trek: Trek, lens: Lens) {
     [1, 2, 5, 10, 20, 30].first_where(degrees => lens.pixels_in(degrees * degree) >= 16) else 90
   for degrees in 0..360 by step {
     bearing = trek.bearing_of(degrees * degree)
-    is_under_readout = lens.pixels_in(angle.offset(trek.gaze.heading, bearing).abs()) < 13
-    if not is_under_readout {
+
+    // A number that's cut short by the readout or the edge would read as another.
+    from_middle = lens.pixels_in(angle.offset(trek.gaze.heading, bearing).abs())
+    if 13 <= from_middle < frame.columns - 2 {
       put_at(edit frame, lens, bearing, row, "{degrees}", theme.muted)
     }
   }

@@ -32,11 +32,18 @@ fn draw_map(edit frame: Frame, trek: Trek, medium: Medium) {
     :ink => chart.stipple(edit frame, trek.range().ground)
   }
 
-  for arm in trek.notebook.arms(trek.range().peaks, trek.guess) {
+  arms = trek.notebook.arms(trek.range().peaks, trek.guess)
+  for arm in arms {
     chart.draw_ray(edit picture, trek.guess, arm, theme.guess_color)
   }
 
   picture.draw(edit frame, medium)
+
+  for index, sighting in trek.notebook.sightings {
+    label = "{sighting.peak + 1}"
+    chart.label_ray(edit frame, trek.guess, arms[index], label, theme.badge(theme.guess_color))
+  }
+
   chart.label_peaks(edit frame, trek.range().peaks)
   chart.mark(edit frame, trek.guess, theme.guess_symbol, theme.badge(theme.guess_color))
   if trek.has_guessed {
