@@ -36,3 +36,12 @@ test "it says so if there's no terminal" {
   Terminal.attached = false
   expect main() == 1 and Log.lines.any(line => line.contains("can't use the terminal"))
 }
+
+test "--seed chooses the mountains" {
+  run_as_written()
+  Env.arguments = ["--seed", "7"]
+  Stdin.after(1s, "\r")
+  Stdin.after(1_010ms, "q")
+  expect main() == 0
+  expect App(7).trek.range().peaks.all(peak => Stdout.out.contains(peak.title()))
+}
