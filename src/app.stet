@@ -6,7 +6,7 @@ import ./trek { Trek }
 pub type Focus = skyline | map
 
 // A box of text over the screen, which takes the keys until it's closed.
-pub type Card = help | summary
+pub type Card = help | leaving | summary
 
 // The seeds that the game chooses are below this, so that they're easy to pass on.
 pub const seed_limit = 1_000_000

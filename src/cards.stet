@@ -8,6 +8,7 @@ import ./theme
 pub fn show(edit app: App) {
   match app.card {
     some(:help) => help(edit app)
+    some(:leaving) => leaving(edit app)
     some(:summary) => summary(edit app)
     none => {}
   }
@@ -21,7 +22,7 @@ const instructions: List<(Text, Text)> = [
   ("Measure", "Space drops a pin. Pan away to read the angle from it."),
   (
     "Name",
-    "Tell the peaks by their shapes, and by their order round the horizon. Aim at one and press its number. x takes it back.",
+    "Only the great snowy peaks are mapped. Tell them by their shapes, and by their order round the horizon. Aim at one and press its number. x takes it back.",
   ),
   (
     "Locate",
@@ -51,6 +52,14 @@ fn help(edit app: App) {
     }
 
     if ui.is_pressed(:char('q'), help: "quit") { ui.quit() }
+    ui.key_help()
+  })
+}
+
+fn leaving(edit app: App) {
+  ui.dialog("leaving", "Give up this trek?", () => {
+    if ui.is_pressed(:char('y'), help: "quit") { ui.quit() }
+    if ui.is_pressed(:char('n'), help: "carry on") or ui.is_pressed(:escape) { app.card = none }
     ui.key_help()
   })
 }

@@ -5,7 +5,7 @@ import ./app { App, Focus }
 import ./gaze { nudges_per_stride }
 import ./peaks { peak_count }
 import ./terrain { spot_step }
-import ./trek { Stage }
+import ./trek { Stage, Trek }
 
 table Arrow | key: Key | letter: Char | x: Int | y: Int {
   left      | :left    | 'a'          | -1     | 0
@@ -38,19 +38,27 @@ pub fn handle(edit app: App) {
     }
   }
 
-  for peak in 0..peak_count {
-    if is_typed(Char(u8('1') + u8(peak))) { app.trek.name_summit(peak) }
-  }
-
-  if is_typed('x') { app.trek.erase_sighting() }
-  if is_typed(' ') { app.trek.toggle_pin() }
-  if is_typed('+') or is_typed('=') { app.trek.zoom(1) }
-  if is_typed('-') { app.trek.zoom(-1) }
+  if app.focus is :skyline { use_instruments(edit app.trek) }
   if ui.is_pressed(:tab) or is_typed('m') { app.switch_focus() }
   if ui.is_pressed(:enter) { app.mark_guess() }
   if is_typed('n') { app.go_on() }
   if is_typed('?') { app.card = :help }
-  if is_typed('q') { ui.quit() }
+
+  // This key is next to two that pan and tilt.
+  if is_typed('q') {
+    if app.trek.is_under_way() { app.card = :leaving } else { ui.quit() }
+  }
+}
+
+fn use_instruments(edit trek: Trek) {
+  for peak in 0..peak_count {
+    if is_typed(Char(u8('1') + u8(peak))) { trek.name_summit(peak) }
+  }
+
+  if is_typed('x') { trek.erase_sighting() }
+  if is_typed(' ') { trek.toggle_pin() }
+  if is_typed('+') or is_typed('=') { trek.zoom(1) }
+  if is_typed('-') { trek.zoom(-1) }
 }
 
 fn is_typed(char: Char) -> Bool { ui.is_pressed(:char(char)) }

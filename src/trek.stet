@@ -123,6 +123,11 @@ pub fn Trek.stage(self) -> Stage {
   if not @has_guessed { :lost } else if @pass_number() < pass_count { :found } else { :finished }
 }
 
+// Whether quitting now would lose some of her work.
+pub fn Trek.is_under_way(self) -> Bool {
+  @stage() is not :finished and not (@misses().is_empty() and @notebook.sightings.is_empty())
+}
+
 pub fn Trek.walk_on(edit self) {
   require @stage() is :found
 

@@ -173,3 +173,20 @@ test "a guess can be on a summit, or under the clouds in a corner" {
   expect play(edit app, "").text().contains("1 → 2")
   expect play(edit app, "\r").text().contains("skyline from your guess")
 }
+
+test "a stray key on the map can't spoil the sightings" {
+  var app = App(1)
+  press(edit app, "1dddd2\t")
+  notebook = app.trek.notebook
+  press(edit app, "1x3")
+  expect app.trek.notebook == notebook
+}
+
+test "q asks first if there's work to lose" {
+  (typed, quits) =
+    each(("q", true), ("1qq", false), ("1qny", false), ("\t\rnq", false), ("1qy", true))
+  var app = App(1), session = ui.Session.new((80, 24))
+  session.send_keys(typed)
+  _ = render(edit session, edit app)
+  expect session.has_quit() == quits
+}

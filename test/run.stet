@@ -35,7 +35,7 @@ fn main() {
     wait_for(terminal, edit screen, text)
   }
 
-  terminal.add("q".bytes)
+  terminal.add("qy".bytes)
 
   // Read to the end, since it can't end while the terminal's buffer is full.
   while tasks.limit_waits(10s, () => terminal.next()) is not none {}
