@@ -85,7 +85,7 @@ fn trace_guessed_skyline(edit picture: Picture, trek: Trek, lens: Lens, medium: 
   for x in 0..picture.width {
     exact = lens.y_of(sight.skyline(trek.range().ground, trek.guess, lens.bearing_at(x)))
     y = max(min(exact, picture.height - 1), 0)
-    is_solid = medium is :paint and y == exact
+    is_solid = medium is not :ink and y == exact
     if is_solid or x % 4 < 2 {
       // Cliffs are joined up, so that the line has no gaps.
       from = if previous is some(last) { last + (y - last).sign() } else { y }

@@ -28,7 +28,7 @@ pub fn show(app: App, rows: Size, medium: Medium) {
 fn draw_map(edit frame: Frame, trek: Trek, medium: Medium) {
   var picture = Picture(frame.columns, frame.rows)
   match medium {
-    :paint => chart.paint(edit picture, trek.range().ground)
+    :paint | :wash => chart.paint(edit picture, trek.range().ground)
     :ink => chart.stipple(edit frame, trek.range().ground)
   }
 

@@ -4,7 +4,8 @@ import shading { Rgb }
 import extra/tui { Frame, Style }
 
 // A terminal with few colors or none gets a line drawing, of just the pixels that are inked.
-pub type Medium = paint | ink
+// A wash has one color to a cell. It's for behind a dialog, where dimming would speckle paint.
+pub type Medium = paint | wash | ink
 
 pub data Pixel { color: Rgb, is_inked: Bool = false }
 
@@ -38,11 +39,12 @@ pub fn Picture.draw(self, edit frame: Frame, medium: Medium) {
       cell = [@at(x, y), @at(x + 1, y), @at(x, y + 1), @at(x + 1, y + 1)]
       (block, style) = match medium {
         :paint => in_two_colors(cell)
+        :wash => (0, Style { background: average(cell, full_block) })
         :ink => (block_where(cell, pixel => pixel.is_inked), Style {})
       }
 
       // A line drawing leaves alone whatever is between its lines.
-      if medium is :paint or block != 0 { frame.put(x / 2, y / 2, blocks[block], style) }
+      if medium is not :ink or block != 0 { frame.put(x / 2, y / 2, blocks[block], style) }
     }
   }
 }
@@ -51,6 +53,8 @@ pub fn Picture.draw(self, edit frame: Frame, medium: Medium) {
 const blocks: List<Text> = [
   " ", "▘", "▝", "▀", "▖", "▌", "▞", "▛", "▗", "▚", "▐", "▜", "▄", "▙", "▟", "█",
 ]
+
+const full_block = 15
 
 fn block_where(cell: [Pixel; 4], is_filled: fn(Pixel) -> Bool) -> Int {
   var block = 0
@@ -73,7 +77,7 @@ fn in_two_colors(cell: [Pixel; 4]) -> (Int, Style) {
   }
 
   block = block_where(cell, pixel => difference(pixel.color, front) < difference(pixel.color, back))
-  (block, Style { color: average(cell, block), background: average(cell, 15 - block) })
+  (block, Style { color: average(cell, block), background: average(cell, full_block - block) })
 }
 
 fn difference(a: Rgb, b: Rgb) -> F32 { (a.r - b.r).abs() + (a.g - b.g).abs() + (a.b - b.b).abs() }

@@ -21,3 +21,8 @@ test "paint keeps both colors of an edge" {
 test "a dot outside the picture doesn't wrap round to another row" {
   expect drawn([(-1, 1), (4, 0), (0, 2), (0, -1)], :ink).text().is_blank()
 }
+
+test "a wash is all background, which dimming leaves alone" {
+  frame = drawn([(0, 0), (1, 0), (0, 1), (1, 1), (2, 0)], :wash)
+  expect frame.text().is_blank() and frame.runs()[0][0].style.background == :rgb(255, 0, 0)
+}

@@ -14,7 +14,8 @@ import ./trek { Trek }
 // This runs again after every key or timer, so it changes the state only inside a handler.
 pub fn show(edit app: App, medium: Medium) {
   title_bar(app.trek)
-  ui.with_size((columns, rows) => panes(app, columns, rows, medium))
+  backdrop: Medium = if app.card is not none and medium is :paint { :wash } else { medium }
+  ui.with_size((columns, rows) => panes(app, columns, rows, backdrop))
   ui.label("{keys.hints(app.trek.stage(), app.focus)}  ? help  q quit", style: theme.muted)
   cards.show(edit app)
   keys.handle(edit app)
