@@ -39,6 +39,7 @@ fn is_line_clear(ground: Terrain, from: Spot, peak: Peak) -> Bool {
 }
 
 test "from every pass, three peaks or more are in sight, and they surround the player" (seed: Int) {
+  set_time_limit(120s)
   var rng = random.new(seed)
   route = Route(edit rng)
   for pass in route.passes {

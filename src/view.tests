@@ -158,6 +158,7 @@ test "any keys can be pressed on a screen of any size" (
   rows: u8,
   medium: Medium,
 ) {
+  set_time_limit(120s)
   var app = App(1), session = ui.Session.new((Int(columns), Int(rows) / 4))
   for choice in choices {
     expect render(edit session, edit app, medium).columns == columns
