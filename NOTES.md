@@ -12,3 +12,15 @@
 4. When I pan a full circle, I get exactly the same view.
 5. Nothing tells me where I am, or where north is, until I have guessed.
 6. The skyline that's drawn after my guess is the one from the spot I marked, and a closer guess never scores less.
+
+## Other rules
+- The map is 20 km square with north at the top, and names seven peaks. Lesser tops have no names. Its edge is under the clouds, so nothing in sight is off the map.
+- The world is flat, and the eye is 10 m above the ground.
+- A trek's passes are saddles of one range, above the clouds and at least 1.5 km apart.
+- Zooming aims the binoculars at the skyline under the crosshair, and zooming right out restores the first tilt.
+- Naming a peak again moves its sighting. A new name within 1° of another replaces that one.
+- A guess can be anywhere on the map, even under the clouds, where its skyline is drawn as if they weren't there. It's final, and so are the sightings behind it.
+- The two skylines are lined up by north, and not by the player's sightings.
+- A sighting counts as right if the peak that it names is in sight within 6° of it. Sightings don't affect the score.
+- Points fall from 1,000 to 0 at a miss of about 4 km.
+- Nothing is saved, so `q` asks first if an unfinished trek has a sighting or a guess.
