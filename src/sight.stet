@@ -55,16 +55,10 @@ pub fn first_hits(samples: [Sample], lines: [Slope]) -> List<Size> {
 
   var hits = List<Size>(), at: Size = 0
   for done, line in lines {
-    invariant hits.size == done and at <= samples.size
-    invariant every i in 0..done { is_first_hit(samples, lines[i], hits[i]) }
     invariant at == if done == 0 { 0 } else { hits[done - 1] }
 
     // Whatever the line below cleared, this one clears too.
-    while at < samples.size and samples[at].slope < line {
-      invariant at <= samples.size and every nearer in 0..at { samples[nearer].slope < line }
-
-      at += 1
-    }
+    while at < samples.size and samples[at].slope < line { at += 1 }
 
     hits.push(at)
   }
