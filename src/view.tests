@@ -191,3 +191,63 @@ test "q asks first if there's work to lose" {
   _ = render(edit session, edit app)
   expect session.has_quit() == quits
 }
+
+fn at_pass(seed: Int, pass: Int) -> App {
+  var app = App(seed)
+  press(edit app, "\t\rn".repeat(pass - 1))
+  app
+}
+
+// Turns the bare eye until the dial shows this many degrees.
+fn face(edit app: App, degrees: Int) {
+  press(edit app, keys_to_face(app.trek, app.trek.bearing_of(degrees * degree)))
+}
+
+// Opens the map, and moves the marker by this many meters.
+fn move_marker(edit app: App, east: Int, north: Int) {
+  press(edit app, "\t")
+  app.trek.move_guess(east, north)
+}
+
+fn called_hidden(edit app: App) -> List<Text> {
+  screen = play(edit app, "").text()
+  titles = app.trek.range().peaks.map(peak => peak.title())
+  titles.filter(title => screen.contains("{title.pad_end(12)} hidden from +")).sorted()
+}
+
+test "a table with half of its top against the sky is in sight" {
+  (key, verdict) = each(("2", "2? was right, 2.5° off"), ("1", "1? was 2 Sella Table"))
+  var app = at_pass(62, 1)
+  move_marker(edit app, 3_300, -2_700)
+  expect called_hidden(edit app) == ["Morra Dome", "Ulva Needle"]
+  expect play(edit app, "").text().contains("Sella Table  4780 m")
+
+  app = at_pass(62, 1)
+  face(edit app, 79)
+  screen = play(edit app, "{key}\t\r")
+  expect screen.text().contains(verdict)
+  expect screen.runs().any(row => row.any(run => run.text == "2 Sella"))
+}
+
+test "a table with only its rim over a ridge is in sight" {
+  var app = at_pass(19, 3)
+  face(edit app, 289)
+  press(edit app, "2")
+  move_marker(edit app, 2_200, -3_200)
+  expect called_hidden(edit app) == ["Nuvo Horn", "Tarn Table"]
+  expect play(edit app, "\r").text().contains("2? was right, 1.5° off") and app.trek.miss() == 0
+}
+
+test "a table whose whole top is behind a hill is hidden" {
+  var app = at_pass(7, 1)
+  face(edit app, 144)
+  press(edit app, "7")
+  face(edit app, 23)
+  press(edit app, "1")
+  move_marker(edit app, 2_200, 2_300)
+  expect called_hidden(edit app) == ["Nuvo Table"]
+
+  screen = play(edit app, "\r").text()
+  expect screen.contains("7? was no mapped summit") and screen.contains("1? was right, 0.3° off")
+  expect app.trek.miss() == 0
+}
