@@ -50,3 +50,14 @@ test "from every pass, three peaks or more are in sight, and they surround the p
     expect route.passes.count(other => other.distance_to(pass) < 1_500) == 1
   }
 }
+
+test "a seed keeps its five passes" {
+  (seed, hundreds) = each(
+    (6, [(48, 91), (35, 143), (53, 139), (84, 114), (53, 107)]),
+    (7, [(122, 123), (88, 96), (136, 68), (118, 46), (109, 103)]),
+    (19, [(111, 127), (80, 113), (122, 68), (62, 94), (101, 72)]),
+    (62, [(133, 73), (119, 124), (91, 105), (145, 93), (113, 62)]),
+  )
+  var rng = random.new(seed)
+  expect Route(edit rng).passes.map(pass => (pass.east / 100, pass.north / 100)) == hundreds
+}

@@ -1,6 +1,8 @@
 // These tests play the game by its keys, with no terminal.
+import random
 import extra/tui { Frame }
 import ./angle { degree }
+import ./survey
 import ./terrain { Spot }
 
 fn render(edit session: ui.Session, edit app: App, medium: Medium = :paint) -> Frame {
@@ -250,4 +252,24 @@ test "a table whose whole top is behind a hill is hidden" {
   screen = play(edit app, "\r").text()
   expect screen.contains("7? was no mapped summit") and screen.contains("1? was right, 0.3° off")
   expect app.trek.miss() == 0
+}
+
+test "from any spot, a peak is called hidden, and has no label, just when none of its top shows" (
+  seed: Int,
+) {
+  set_time_limit(120s)
+  var rng = random.stream(seed, 9)
+  start = App(seed)
+  range = start.trek.range()
+  for _ in 0..6 {
+    var app = copy start
+    move_marker(edit app, 100 * rng.between(-100, 100), 100 * rng.between(-100, 100))
+    hidden = called_hidden(edit app)
+    labeled = debrief.landmarks(range, app.trek.guess).map(landmark => landmark.peak)
+    for id, peak in range.peaks {
+      is_hidden = hidden.has(peak.title())
+      if survey.is_in_sight(range, app.trek.guess, id) is some(shows) { expect is_hidden != shows }
+      expect labeled.has(id) == (not is_hidden and peak.spot != app.trek.guess)
+    }
+  }
 }
