@@ -12,10 +12,13 @@
 4. When I pan a full circle, I get exactly the same view.
 5. Nothing tells me where I am, or where north is, until I have guessed.
 6. The skyline that's drawn after my guess is the one from the spot I marked, and a closer guess never scores less.
+7. The game never tells me that a peak is hidden from a spot where I can see its top, slivers aside.
+8. A peak whose whole top is behind a ridge is called hidden.
 
 ## Other rules
 - The map is 20 km square with north at the top, and names seven peaks. Lesser tops have no names. Its edge is under the clouds, so nothing in sight is off the map.
 - The world is flat, and the eye is 10 m above the ground.
+- A peak is also in sight if nothing stands in front of its summit but ground within 750 m of it, even where its own shoulder covers its top.
 - A trek's passes are saddles of one range, above the clouds and at least 1.5 km apart.
 - Zooming aims the binoculars at the skyline under the crosshair, and zooming right out restores the first tilt.
 - Naming a peak again moves its sighting. A new name within 1° of another replaces that one.

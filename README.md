@@ -23,6 +23,8 @@ It's a full-screen terminal game, for 80 by 24 or larger. It looks best in 24-bi
 
 The mapped peaks are horns, domes, tables and needles. One shape has only one peak, so look for that first. The summits that you name become the arms of a protractor on the map. Move it until each arm meets its peak. If they won't all meet, or the legend says that a peak you can see is hidden from there, you may have misnamed one.
 
+A peak's top is its highest 60 m, and the peak is hidden only when none of its top shows. A sliver under half a degree wide may go either way.
+
 ## What's proved
 - **Ridges hide what's behind them.** Of the ground that's sampled along a bearing, each line of sight gets the first piece that reaches it, and never one behind a ridge as high in the view. Taking those samples, nearest first, and painting the result are only tested.
 - **A full circle comes back.** Pans add up exactly, a full circle either way at any zoom restores the direction of view, and panning changes nothing else in the trek. That the screen is then the same is only tested.
@@ -34,5 +36,6 @@ The mapped peaks are horns, domes, tables and needles. One shape has only one pe
 - The map and the view are drawn the right way round from one terrain, and each mapped peak is a summit of it, as high as the legend says.
 - Before a guess, the map looks the same from every pass, and neither the dial nor the sun shows north.
 - The line that's drawn after a guess is the outline of the view from the marked spot.
+- The legend and the labels count a peak as hidden just when the view would show none of its top, apart from slivers and a top that only its own shoulder covers.
 - A player who names the summits rightly and fits the angles gets full marks, on two whole treks.
 - The keys, the layout at any size, and putting the terminal back.

@@ -41,7 +41,7 @@ pub fn landmarks(range: Mountains, from: Spot) -> List<Landmark> {
   var in_sight = List<Landmark>()
   for id in 0..peak_count {
     peak = range.peaks[id]
-    if from != peak.spot and sight.visibility(range.ground, from, peak) is not :hidden {
+    if from != peak.spot and not sight.is_hidden(range.ground, from, peak) {
       slope = sight.summit_slope(range.ground, from, peak)
       in_sight.push(Landmark { peak: id, bearing: from.bearing_to(peak.spot), slope })
     }

@@ -64,7 +64,7 @@ fn legend(app: App) {
     ui.label("Peaks", style: theme.heading)
     for id, peak in range.peaks {
       entry = "{id + 1} {peak.shape.icon} {peak.title().pad_end(12)}"
-      if app.focus is :map and sight.visibility(range.ground, app.trek.guess, peak) is :hidden {
+      if app.focus is :map and sight.is_hidden(range.ground, app.trek.guess, peak) {
         ui.label("{entry} hidden from {theme.guess_symbol}", style: theme.muted)
       } else {
         ui.label("{entry} {peak.height} m")

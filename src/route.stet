@@ -39,7 +39,7 @@ fn choose_passes(range: Mountains, edit rng: Rng) -> List<Spot>? {
 
 // Whether three mapped peaks are in clear sight, and well spread out.
 pub fn has_landmarks(range: Mountains, spot: Spot) -> Bool {
-  in_sight = range.peaks.filter(peak => sight.visibility(range.ground, spot, peak) is :clear)
+  in_sight = range.peaks.filter(peak => sight.is_clear(range.ground, spot, peak))
   is_well_spread(in_sight.map(peak => spot.bearing_to(peak.spot)))
 }
 

@@ -1,6 +1,6 @@
 // What can be seen from a spot, and what's hidden. The world is flat, so lines of sight are
 // straight.
-import ./angle { Bearing }
+import ./angle { Bearing, degree }
 import ./peaks { Peak }
 import ./terrain { Point, Spot, Terrain }
 
@@ -25,16 +25,23 @@ pub fn Eye.new(ground: Terrain, spot: Spot) -> Eye {
 // A piece of ground, and the slope of the line from the eye to it.
 pub data Sample { distance: F64, slope: Slope }
 
+fn sample_at(ground: Terrain, eye: Eye, way: Point, distance: F64) -> Sample {
+  rise = ground.height_at(eye.point + way * distance) - eye.height
+  Sample { distance, slope: slope_of(rise, distance) }
+}
+
+const first_distance = 10.0
+
+// Near ground looks larger, so it's sampled more closely.
+fn next_distance(distance: F64) -> F64 { distance + min(distance / 25.0, 25.0) }
+
 // The ground along one bearing, from the player's feet out to the edge of the map.
 pub fn profile(ground: Terrain, eye: Eye, bearing: Bearing) -> List<Sample> {
   way = terrain.direction(bearing)
-  var samples = List<Sample>(), distance = 10.0
+  var samples = List<Sample>(), distance = first_distance
   while terrain.is_on_map(eye.point + way * distance) {
-    rise = ground.height_at(eye.point + way * distance) - eye.height
-    samples.push(Sample { distance, slope: slope_of(rise, distance) })
-
-    // Near ground looks larger, so it's sampled more closely.
-    distance += min(distance / 25.0, 25.0)
+    samples.push(sample_at(ground, eye, way, distance))
+    distance = next_distance(distance)
   }
 
   samples
@@ -83,24 +90,73 @@ pub fn skyline(ground: Terrain, from: Spot, bearing: Bearing) -> Slope {
   highest
 }
 
-// A peak is `clear` if enough of it shows to tell its shape.
-pub type Visibility = hidden | tip | clear
+// A peak's top reaches this far below its summit.
+const top_depth = 60
 
+// This much of a peak has to show for its shape to be told.
 const clear_depth = 200
 
-// Ground this close to a summit is the peak itself, and not a ridge in front of it.
+// Ground this close to a summit is the peak itself, and not a ridge in front of it. Even a table's
+// top lies within it.
 const crown_radius = 750.0
 
-pub fn visibility(ground: Terrain, from: Spot, peak: Peak) -> Visibility {
-  distance = F64(from.distance_to(peak.spot))
-  if distance <= crown_radius { return :tip }
+// A piece of a top that looks narrower than this may be overlooked.
+const sliver = degree / 2
 
+pub fn is_clear(ground: Terrain, from: Spot, peak: Peak) -> Bool {
+  not is_on_crown(from.point(), peak) and rises_over_ridges(ground, from, peak, clear_depth)
+}
+
+pub fn is_hidden(ground: Terrain, from: Spot, peak: Peak) -> Bool {
+  // A needle's top can slip between samples, so the summit has a line of sight of its own.
+  if is_on_crown(from.point(), peak) or rises_over_ridges(ground, from, peak, 0) { return false }
+
+  half_width = angle.from_radians((crown_radius / F64(from.distance_to(peak.spot))).asin())
+  steps = half_width / sliver
+  for step in -steps..=steps {
+    bearing = angle.turn(from.bearing_to(peak.spot), step * sliver)
+    if top_slope(ground, from, peak, bearing) is not none { return false }
+  }
+
+  true
+}
+
+// How high in the view a peak's top shows on this bearing, if it shows there at all. This takes the
+// samples that the view is painted from, but stops once the top is passed or covered.
+pub fn top_slope(ground: Terrain, from: Spot, peak: Peak, bearing: Bearing) -> Slope? {
+  (eye, way) = (Eye(ground, from), terrain.direction(bearing))
+  to_summit = (peak.spot.point() - eye.point).length()
+  (near, far) = (max(to_summit - crown_radius, first_distance), to_summit + crown_radius)
+  rise = F64(peak.height) - eye.height
+  over_crown = max(slope_of(rise, near), slope_of(rise, far))
+
+  var distance = first_distance, highest = Int.min_value(), top: Slope? = none
+  while distance <= far and highest < over_crown {
+    slope = sample_at(ground, eye, way, distance).slope
+    if slope > highest and is_on_top(ground, eye.point + way * distance, peak) { top = slope }
+    highest = max(highest, slope)
+    distance = next_distance(distance)
+  }
+
+  top
+}
+
+fn is_on_crown(point: Point, peak: Peak) -> Bool {
+  (point - peak.spot.point()).length() <= crown_radius
+}
+
+fn is_on_top(ground: Terrain, point: Point, peak: Peak) -> Bool {
+  is_on_crown(point, peak) and ground.height_at(point) >= F64(peak.height - top_depth)
+}
+
+// Whether the summit stands `depth` or more over the ridges that are straight in front of it.
+fn rises_over_ridges(ground: Terrain, from: Spot, peak: Peak, depth: Int) -> Bool {
+  distance = F64(from.distance_to(peak.spot))
   eye = Eye(ground, from)
   in_front = profile(ground, eye, from.bearing_to(peak.spot))
     .filter(sample => sample.distance < distance - crown_radius)
-  to_shoulder = slope_of(F64(peak.height - clear_depth) - eye.height, distance)
-  hits = first_hits(in_front, [to_shoulder, summit_slope(ground, from, peak)])
-  if hits[0] == in_front.size { :clear } else if hits[1] == in_front.size { :tip } else { :hidden }
+  line = slope_of(F64(peak.height - depth) - eye.height, distance)
+  first_hits(in_front, [line])[0] == in_front.size
 }
 
 pub fn summit_slope(ground: Terrain, from: Spot, peak: Peak) -> Slope {

@@ -17,6 +17,17 @@ fn behind_wall(wall_height: F64) -> Terrain {
   })
 }
 
+type Visibility = hidden | tip | clear
+
+fn visibility(ground: Terrain, from: Spot, peak: Peak) -> Visibility {
+  if is_hidden(ground, from, peak) {
+    expect not is_clear(ground, from, peak)
+    return :hidden
+  }
+
+  if is_clear(ground, from, peak) { :clear } else { :tip }
+}
+
 test "a rising ridge hides a peak from the bottom up" {
   expect visibility(behind_wall(190.0), center, horn) == :clear
   expect visibility(behind_wall(210.0), center, horn) == :tip
@@ -29,6 +40,20 @@ test "a ridge at the player's back hides nothing ahead" {
 
 test "a peak's shape can't be told from on top of it" {
   expect visibility(behind_wall(0.0), horn.spot, horn) == :tip
+}
+
+test "half a degree of a table's top, through a notch in a wall, puts it in sight" {
+  mesa = Peak { ..horn, shape: :mesa }
+
+  // The notch is 50 m wide at its foot and 5.6 km away. The last is beside the table.
+  (notch, shows) = each((9_700.0, true), (9_900.0, true), (10_250.0, true), (10_450.0, false))
+  ground = Terrain(point => {
+    is_wall = 15_500.0 <= point.y <= 15_600.0 and not (notch <= point.x <= notch + 50.0)
+    side = 5_000.0 - mesa.shape.fall((point - mesa.spot.point()).length())
+    if is_wall { 9_000.0 } else { max(4_000.0, side) }
+  })
+
+  expect visibility(ground, center, mesa) == if shows { :tip } else { :hidden }
 }
 
 test "the skyline is whatever stands highest in the view" {
