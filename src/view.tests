@@ -273,3 +273,14 @@ test "from any spot, a peak is called hidden, and has no label, just when none o
     }
   }
 }
+
+test "a wide table can be named anywhere along its top, but not beside it" {
+  (degrees, key, verdict) = each(
+    (233, "4", "4? was right, 8.3° off"),
+    (233, "3", "3? was 4 Orsa Table"),
+    (260, "4", "4? was no mapped summit"),
+  )
+  var app = at_pass(6, 2)
+  face(edit app, degrees)
+  expect play(edit app, "{key}\t\r").text().contains(verdict)
+}
