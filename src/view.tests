@@ -4,6 +4,7 @@ import extra/tui { Frame }
 import ./angle { degree }
 import ./survey
 import ./terrain { Spot }
+import ./peaks
 
 fn render(edit session: ui.Session, edit app: App, medium: Medium = :paint) -> Frame {
   session.render((edit provider) => with ui.View = edit provider { show(edit app, medium) })
@@ -283,4 +284,46 @@ test "a wide table can be named anywhere along its top, but not beside it" {
   var app = at_pass(6, 2)
   face(edit app, degrees)
   expect play(edit app, "{key}\t\r").text().contains(verdict)
+}
+
+// What she should be told if she gives this name to what's under the crosshair.
+fn due_verdict(trek: Trek, named: peaks.PeakId) -> Text {
+  (range, from, aim) = (trek.range(), trek.scene.spot, trek.gaze.heading)
+  offs = range.peaks.map(peak => angle.offset(aim, from.bearing_to(peak.spot)).abs())
+  tops = survey.painted_tops(range, from, aim)
+  near = debrief.landmarks(range, from).map(seen => seen.peak).filter(id => offs[id] <= 6 * degree)
+  if tops.has(named) or near.has(named) { return "right, {angle.in_degrees(offs[named])} off" }
+
+  other = tops.last() else near.min_by(id => offs[id]) else return "no mapped summit"
+  "{other + 1} {range.peaks[other].title()}"
+}
+
+fn check_verdict(trek: Trek, named: peaks.PeakId) {
+  var app = App { trek, focus: :map }
+  app.trek.name_summit(named)
+  app.trek.mark_guess()
+  expect play(edit app, "").text().contains("{named + 1}? was {due_verdict(trek, named)}")
+}
+
+test "wherever she aims, a sighting is judged by the tops under the crosshair" (seed: Int) {
+  set_time_limit(120s)
+  var rng = random.stream(seed, 9), trek = Trek(seed)
+  while trek.stage() is :lost {
+    tops = List.filled_by(360, degrees => {
+      survey.painted_tops(trek.range(), trek.scene.spot, trek.bearing_of(degrees * degree))
+    })
+
+    // She names each top from just inside and outside its edges, and now and then names at random.
+    for degrees in 0..360 {
+      (left, right) = (tops[(degrees + 359) % 360], tops[(degrees + 1) % 360])
+      for id in 0..peaks.peak_count {
+        if left.has(id) != right.has(id) or rng.below(200) == 0 { check_verdict(trek, id) }
+      }
+
+      trek.pan(1)
+    }
+
+    trek.mark_guess()
+    if trek.stage() is :found { trek.walk_on() }
+  }
 }
