@@ -14,6 +14,7 @@
 6. The skyline that's drawn after my guess is the one from the spot I marked, and a closer guess never scores less.
 7. The game never tells me that a peak is hidden from a spot where I can see its top, slivers aside.
 8. A peak whose whole top is behind a ridge is called hidden.
+9. If I put the crosshair on a peak's top and give its number, I'm told that I was right.
 
 ## Other rules
 - The map is 20 km square with north at the top, and names seven peaks. Lesser tops have no names. Its edge is under the clouds, so nothing in sight is off the map.
@@ -24,6 +25,7 @@
 - Naming a peak again moves its sighting. A new name within 1° of another replaces that one.
 - A guess can be anywhere on the map, even under the clouds, where its skyline is drawn as if they weren't there. It's final, and so are the sightings behind it.
 - The two skylines are lined up by north, and not by the player's sightings.
-- A sighting counts as right if the peak that it names is in sight within 6° of it. Sightings don't affect the score.
+- A sighting is right if the named peak's top shows under the crosshair, at any tilt, or if that peak is in sight with its summit within 6°. How far off it was is measured to the summit. Sightings don't affect the score.
+- A sighting that isn't right is put down to the top that shows highest under the crosshair, or else to the nearest summit within 6° whose peak is in sight, or else to no mapped summit.
 - Points fall from 1,000 to 0 at a miss of about 4 km.
 - Nothing is saved, so `q` asks first if an unfinished trek has a sighting or a guess.

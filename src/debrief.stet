@@ -37,31 +37,51 @@ pub table remark(earned: Int) -> Str {
 // Where a mapped peak's summit stands in the view from some spot.
 pub data Landmark { peak: PeakId, bearing: Bearing, slope: Slope }
 
-pub fn landmarks(range: Mountains, from: Spot) -> List<Landmark> {
-  var in_sight = List<Landmark>()
-  for id in 0..peak_count {
-    peak = range.peaks[id]
-    if from != peak.spot and not sight.is_hidden(range.ground, from, peak) {
-      slope = sight.summit_slope(range.ground, from, peak)
-      in_sight.push(Landmark { peak: id, bearing: from.bearing_to(peak.spot), slope })
-    }
-  }
+// A summit has no place in the view from that very summit.
+fn landmark_of(range: Mountains, from: Spot, id: PeakId) -> Landmark? {
+  peak = range.peaks[id]
+  if from == peak.spot { return none }
 
-  in_sight
+  slope = sight.summit_slope(range.ground, from, peak)
+  Landmark { peak: id, bearing: from.bearing_to(peak.spot), slope }
 }
 
-// What she was really looking at. If it was the peak that she named, this has how far off she
-// aimed.
+pub fn landmarks(range: Mountains, from: Spot) -> List<Landmark> {
+  List
+    .filled_by(peak_count, id => id)
+    .filter(id => not sight.is_hidden(range.ground, from, range.peaks[id]))
+    .filter_map(id => landmark_of(range, from, id))
+}
+
+// The peaks whose tops show on this bearing, starting with the one that shows highest there.
+pub fn tops_at(range: Mountains, from: Spot, aim: Bearing) -> List<Landmark> {
+  var tops = List<(Slope, PeakId)>()
+  for id, peak in range.peaks {
+    if sight.top_slope(range.ground, from, peak, aim) is some(slope) { tops.push((slope, id)) }
+  }
+
+  tops.sorted().reversed().filter_map(((_, id)) => landmark_of(range, from, id))
+}
+
+// What she was really looking at. If it was the peak that she named, this has how far from its
+// summit she aimed.
 pub type Verdict = right(Int) | mistaken(PeakId) | unmapped
 
-// The top of a table or a dome can be this wide on either side of its summit.
+// She may miss a peak's top, so long as she aims this close to its summit.
 const widest_aim = 6 * degree
 
-pub fn verdict(in_sight: [Landmark], named: PeakId, aim: Bearing) -> Verdict {
+// `tops` are the peaks whose tops show under the crosshair, from the highest down.
+pub fn verdict(in_sight: [Landmark], tops: [Landmark], named: PeakId, aim: Bearing) -> Verdict {
+  // A top under the crosshair is never denied, however far off its summit is.
+  claim if tops.any(top => top.peak == named) { result is :right(_) }
+  claim if not tops.is_empty() { result is not :unmapped }
+
   near_aim = in_sight.filter(landmark => landmark.angle_from(aim) <= widest_aim)
-  if near_aim.first_where(landmark => landmark.peak == named) is some(meant) {
+  if (tops + near_aim).first_where(landmark => landmark.peak == named) is some(meant) {
     return :right(meant.angle_from(aim))
   }
+
+  if tops.first() is some(highest) { return :mistaken(highest.peak) }
 
   nearest = near_aim.min_by(landmark => landmark.angle_from(aim)) else return :unmapped
   :mistaken(nearest.peak)

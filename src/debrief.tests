@@ -1,3 +1,6 @@
+import ./peaks { Peak }
+import ./terrain { Terrain }
+
 test points {
   0      => 1_000
   141    => 1_000
@@ -11,9 +14,39 @@ test "a sighting is right, or of another peak, or of none that's mapped" {
     Landmark { peak: 2, bearing: 359 * degree, slope: 0 },
     Landmark { peak: 4, bearing: 3 * degree, slope: 0 },
   ]
-  expect verdict(in_sight, 2, 0) == :right(degree)
-  expect verdict(in_sight, 4, 0) == :right(3 * degree)
-  expect verdict(in_sight, 6, 2 * degree) == :mistaken(4)
-  expect verdict(in_sight, 4, 10 * degree) == :unmapped
-  expect verdict([], 4, 0) == :unmapped
+  expect verdict(in_sight, [], 2, 0) == :right(degree)
+  expect verdict(in_sight, [], 4, 0) == :right(3 * degree)
+  expect verdict(in_sight, [], 6, 2 * degree) == :mistaken(4)
+  expect verdict(in_sight, [], 4, 10 * degree) == :unmapped
+  expect verdict([], [], 4, 0) == :unmapped
+}
+
+test "either of two tops under the crosshair is right, and a wrong name goes to the higher" {
+  tops = [
+    Landmark { peak: 1, bearing: 9 * degree, slope: 0 },
+    Landmark { peak: 2, bearing: 352 * degree, slope: 0 },
+  ]
+  beside = [Landmark { peak: 3, bearing: degree, slope: 0 }]
+  expect verdict(beside, tops, 1, 0) == :right(9 * degree)
+  expect verdict(beside, tops, 2, 0) == :right(8 * degree)
+  expect verdict(beside, tops, 3, 0) == :right(degree)
+  expect verdict(beside, tops, 4, 0) == :mistaken(1)
+}
+
+test "tops in a line are listed from the highest in the view, without those that are covered" {
+  heights = [4_200, 4_300, 4_900, 4_500, 5_800, 4_500, 4_500]
+  tables = List.filled_by(peak_count, id => Peak {
+    name: "{id}",
+    shape: :mesa,
+    spot: Spot { east: 10_300, north: 2_500 * (id + 1) },
+    height: heights[id],
+  })
+
+  ground = Terrain(point => {
+    table = tables.first_where(peak => (point - peak.spot.point()).length() < 500.0)
+    F64(table?.height else 4_000)
+  })
+
+  tops = tops_at(Mountains { ground, peaks: tables }, Spot { east: 10_000, north: 0 }, 0)
+  expect tops.map(top => top.peak) == [4, 2, 0]
 }

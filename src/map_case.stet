@@ -107,7 +107,9 @@ fn verdicts(trek: Trek) {
     )
     for sighting in trek.notebook.sightings {
       named = "{sighting.peak + 1}?"
-      match debrief.verdict(in_sight, sighting.peak, trek.bearing_of(sighting.reading)) {
+      aim = trek.bearing_of(sighting.reading)
+      tops = debrief.tops_at(range, trek.scene.spot, aim)
+      match debrief.verdict(in_sight, tops, sighting.peak, aim) {
         :right(off) => ui.label("{named} was right, {angle.in_degrees(off)} off", style: theme.good)
         :mistaken(peak) =>
           ui.label("{named} was {peak + 1} {range.peaks[peak].title()}", style: theme.bad)
