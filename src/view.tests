@@ -2,6 +2,7 @@
 import random
 import extra/tui { Frame }
 import ./angle { degree }
+import ./badges
 import ./survey
 import ./terrain { Spot }
 import ./peaks
@@ -326,4 +327,17 @@ test "wherever she aims, a sighting is judged by the tops under the crosshair" (
     trek.mark_guess()
     if trek.stage() is :found { trek.walk_on() }
   }
+}
+
+test "a guess's numbers stand over the real names, where its summits are the higher" {
+  (number, name) = each(("1", "1 Isk"), ("3", "3 Varg"))
+  var app = at_pass(7, 1)
+  face(edit app, 40)
+  move_marker(edit app, 2_600, 2_000)
+  screen = play(edit app, "\r")
+  expect screen.text().contains("500 m off: 832 points")
+
+  real = badges.find(screen, name, theme.truth_color) else panic("{name} can't be read")
+  guessed = badges.find(screen, number, theme.guess_color) else panic("{number} can't be read")
+  expect guessed.row < real.row
 }

@@ -1,0 +1,20 @@
+// Reads labels back from the screen, for other tests.
+import shading { Rgb }
+import extra/tui { Frame }
+import ./theme
+
+pub data Cell { column: Int, row: Int }
+
+// Where the first badge with just this text begins. One that's partly covered, or that runs into
+// another of its color, isn't found.
+pub fn find(frame: Frame, text: Str, color: Rgb) -> Cell? {
+  for row, runs in frame.runs() {
+    var column = 0
+    for run in runs {
+      if run.text == text and run.style == theme.badge(color) { return Cell { column, row } }
+      column += run.text.char_count()
+    }
+  }
+
+  none
+}
