@@ -1,3 +1,5 @@
+import random
+import ./badges
 import ./terrain { Spot }
 
 fn top_inked(picture: Picture, x: Int) -> Int? {
@@ -39,4 +41,56 @@ test "a skyline that's too high for the picture is dashed along its top" {
   trace_guessed_skyline(edit traced, trek, Lens(trek.gaze.tilted(-99), 8, 4), :paint)
   traced.draw(edit frame, :ink)
   expect frame.text().trim_end() == "▀ ▀"
+}
+
+// Whether there's a row over this summit, and room to either side for the longest name.
+fn is_in_picture(lens: Lens, summit: debrief.Landmark) -> Bool {
+  6 <= lens.x_of(summit.bearing) < lens.width - 6 and lens.y_of(summit.slope) < lens.height + 2
+}
+
+fn check_labels(trek: Trek, columns: Size, rows: Size) {
+  var frame = Frame.new((columns, rows))
+  draw(edit frame, App { trek, mist: 0 }, :ink)
+  lens = Lens(trek.gaze, 2 * columns, 2 * (rows - 1))
+  from_guess = debrief.landmarks(trek.range(), trek.guess)
+  for real in debrief.landmarks(trek.range(), trek.scene.spot) {
+    guessed = from_guess.first_where(other => other.peak == real.peak) else continue
+    if not (is_in_picture(lens, real) and is_in_picture(lens, guessed)) { continue }
+
+    text = "{real.peak + 1} {trek.range().peaks[real.peak].name}"
+    name = badges.find(frame, text, theme.truth_color) else panic("a name can't be read")
+    number = badges.find(frame, text[..1], theme.guess_color) else panic("a number can't be read")
+    if name.row != number.row {
+      expect (name.row < number.row) == (real.slope >= guessed.slope)
+    }
+  }
+}
+
+test "after any guess, both of a peak's labels can be read, with the higher summit's on top" (
+  seed: Int,
+) {
+  set_time_limit(120s)
+  var rng = random.stream(seed, 9)
+  start = Trek(seed)
+  pass = start.scene.spot
+  for steps_off in [0, 2, 6, 40] {
+    var trek = copy start
+    trek.move_guess(
+      pass.east - trek.guess.east + 100 * rng.between(-steps_off, steps_off),
+      pass.north - trek.guess.north + 100 * rng.between(-steps_off, steps_off),
+    )
+    trek.mark_guess()
+    for peak in start.range().peaks {
+      // She looks near each peak at some zoom and tilt, and may have dropped the pin there.
+      trek.pan(angle.offset(trek.gaze.heading, pass.bearing_to(peak.spot)) / degree)
+      var looking = copy trek
+      looking.zoom(rng.below(4))
+      looking.tilt(rng.between(-20, 20))
+      if rng.below(2) == 0 { looking.toggle_pin() }
+      looking.pan(rng.between(-15, 15))
+
+      // The view has 13 rows at 80 by 24, and as few as 6 over an open map.
+      check_labels(looking, 80, if rng.below(2) == 0 { 13 } else { 6 })
+    }
+  }
 }
