@@ -4,6 +4,7 @@
 - **How far apart is "well spread out"?** Here, three peaks surround the player, and each is 60° to 170° round from the one before. Two angles then fix her place, which they needn't do from outside the peaks' triangle.
 - **When is a peak "in sight"?** For a starting place, when at least its top 200 m shows, so that its shape can be made out.
 - **Does the view name the peaks?** Only the map does, until she has guessed. Telling which summit is which is the puzzle.
+- **When does a label "fall in the picture"?** When all of its text does. One at either side is cut by the edge, and one below the picture isn't drawn. A summit above the picture has its label at the top.
 
 ## What must always hold
 1. The mountains that I see are the mountains on my map.
@@ -25,6 +26,8 @@
 - Naming a peak again moves its sighting. A new name within 1° of another replaces that one.
 - A guess can be anywhere on the map, even under the clouds, where its skyline is drawn as if they weren't there. It's final, and so are the sightings behind it.
 - The two skylines are lined up by north, and not by the player's sightings.
+- After a guess, a summit's label never covers other text or lies under it. It moves up or down to a free row, and sideways only if there's none. Where a peak's two labels are stacked, the one whose summit stands higher in the view is on top, and on a tie the real one is.
+- A peak's label stands over its summit, even when it's another part of the top that shows.
 - A sighting is right if the named peak's top shows under the crosshair, at any tilt, or if that peak is in sight with its summit within 6°. How far off it was is measured to the summit. Sightings don't affect the score.
 - A sighting that isn't right is put down to the top that shows highest under the crosshair, or else to the nearest summit within 6° whose peak is in sight, or else to no mapped summit.
 - Points fall from 1,000 to 0 at a miss of about 4 km.

@@ -38,5 +38,6 @@ A peak's top is its highest 60 m, and the peak is hidden only when none of its t
 - Before a guess, the map looks the same from every pass, and neither the dial nor the sun shows north.
 - The line that's drawn after a guess is the outline of the view from the marked spot.
 - The legend and the labels count a peak as hidden just when the view would show none of its top, apart from slivers and a top that only its own shoulder covers.
+- After a guess, both of a peak's labels can be read, with the higher summit's on top.
 - A player who names the summits rightly and fits the angles gets full marks, on two whole treks.
 - The keys, the layout at any size, and putting the terminal back.

@@ -61,8 +61,12 @@ pub fn Gaze.zoomed(self, steps: Int, skyline: Slope) -> Gaze {
 
 // A gaze, fitted to a picture whose pixels are twice as tall as they're wide. Like any panorama,
 // it's a cylinder: columns are evenly spaced in bearing, and rows in slope.
-pub type Lens { gaze: Gaze, width: Size, height: Size, pixels_per_stride: Int }
-  where pixels_per_stride >= 1
+pub type Lens {
+  gaze: Gaze,
+  pub readonly width: Size,
+  pub readonly height: Size,
+  pixels_per_stride: Int,
+} where pixels_per_stride >= 1
 
 // A stride, the usual turn, is a whole number of pixels, so the picture slides without shimmering.
 pub const nudges_per_stride = 4

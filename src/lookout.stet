@@ -3,9 +3,11 @@ import shading { Rgb }
 import extra/tui { Frame, Style }
 import ./angle { Bearing, degree }
 import ./app { App, full_mist }
-import ./debrief
+import ./debrief { Landmark }
 import ./gaze { Lens }
+import ./labels { Area, Label }
 import ./panorama
+import ./peaks { peak_count }
 import ./picture { Medium, Picture }
 import ./sight
 import ./theme
@@ -26,16 +28,18 @@ pub fn draw(edit frame: Frame, app: App, medium: Medium) {
   if trek.has_guessed { trace_guessed_skyline(edit picture, trek, lens, medium) }
   picture.draw(edit frame, medium)
 
-  if trek.has_guessed { label_summits(edit frame, trek, lens) }
-  for pointer in pointers {
-    put_at(
-      edit frame,
-      lens,
-      pointer.bearing,
-      pointer.row,
-      pointer.label,
-      theme.badge(pointer.color),
-    )
+  var written = pointers.filter(pointer => not pointer.label.is_empty()).map(pointer => {
+    label_at(lens, pointer.bearing, pointer.row, pointer.label, pointer.color)
+  })
+
+  if trek.has_guessed {
+    caption = " line: skyline from your guess "
+    written.push(Label { text: caption, color: theme.guess_color, column: 0, row: frame.rows - 2 })
+    label_summits(edit written, trek, lens)
+  }
+
+  for label in written {
+    frame.put(label.column, label.row, label.text, theme.badge(label.color))
   }
 
   draw_dial(edit frame, trek, lens)
@@ -97,21 +101,41 @@ fn trace_guessed_skyline(edit picture: Picture, trek: Trek, lens: Lens, medium: 
 }
 
 // Names the real summits, and numbers them again where they'd have stood from the guess.
-fn label_summits(edit frame: Frame, trek: Trek, lens: Lens) {
+fn label_summits(edit written: List<Label>, trek: Trek, lens: Lens) {
   range = trek.range()
-  for landmark in debrief.landmarks(range, trek.guess) {
-    row = max(lens.y_of(landmark.slope).floor_div(2) - 1, 2)
-    label = "{landmark.peak + 1}"
-    put_at(edit frame, lens, landmark.bearing, row, label, theme.badge(theme.guess_color))
+  real = debrief.landmarks(range, trek.scene.spot)
+  var wanted = real.map(summit => {
+    name = "{summit.peak + 1} {range.peaks[summit.peak].name}"
+    (summit, label_at(lens, summit.bearing, name_row(lens, summit), name, theme.truth_color))
+  })
+
+  for summit in debrief.landmarks(range, trek.guess) {
+    (number, row) = ("{summit.peak + 1}", number_row(lens, summit, real))
+    wanted.push((summit, label_at(lens, summit.bearing, row, number, theme.guess_color)))
   }
 
-  for landmark in debrief.landmarks(range, trek.scene.spot) {
-    row = max(lens.y_of(landmark.slope).floor_div(2) - 2, 1)
-    label = "{landmark.peak + 1} {range.peaks[landmark.peak].name}"
-    put_at(edit frame, lens, landmark.bearing, row, label, theme.badge(theme.truth_color))
+  // Of a peak's two labels, the higher summit's is placed first, or the real one on a tie, and the
+  // other may not go above it. Row 0 is kept for sightings.
+  wanted.sort_by(((summit, _)) => -summit.slope)
+  var top_rows = [1; peak_count]
+  for (summit, label) in wanted {
+    area = Area { columns: lens.width / 2, top: top_rows[summit.peak], rows: lens.height / 2 }
+    placed = label.placed(area, written) else continue
+    top_rows[summit.peak] = placed.row
+    written.push(placed)
   }
+}
 
-  frame.put(0, frame.rows - 2, " line: skyline from your guess ", theme.badge(theme.guess_color))
+fn name_row(lens: Lens, summit: Landmark) -> Int {
+  max(lens.y_of(summit.slope).floor_div(2) - 2, 1)
+}
+
+// A guess's number sits a row lower than a name would, but clears the real name if its summit is
+// the higher.
+fn number_row(lens: Lens, summit: Landmark, real: [Landmark]) -> Int {
+  row = name_row(lens, summit) + 1
+  twin = real.first_where(other => other.peak == summit.peak) else return row
+  if summit.slope > twin.slope { min(row, name_row(lens, twin) - 1) } else { row }
 }
 
 fn draw_dial(edit frame: Frame, trek: Trek, lens: Lens) {
@@ -132,7 +156,15 @@ fn draw_dial(edit frame: Frame, trek: Trek, lens: Lens) {
   put_at(edit frame, lens, trek.gaze.heading, row, readout, theme.badge(theme.crosshair_color))
 }
 
-// Centers text on a bearing.
+fn label_at(lens: Lens, bearing: Bearing, row: Int, text: Str, color: Rgb) -> Label {
+  Label { text, color, column: centered(lens, bearing, text), row }
+}
+
 fn put_at(edit frame: Frame, lens: Lens, bearing: Bearing, row: Int, text: Str, style: Style) {
-  frame.put(lens.x_of(bearing).floor_div(2) - (text.char_count() - 1) / 2, row, text, style)
+  frame.put(centered(lens, bearing, text), row, text, style)
+}
+
+// The column where text begins if it's centered on a bearing.
+fn centered(lens: Lens, bearing: Bearing, text: Str) -> Int {
+  lens.x_of(bearing).floor_div(2) - (text.char_count() - 1) / 2
 }

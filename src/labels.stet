@@ -1,0 +1,42 @@
+// Text that's written over the view, and how it keeps out of other text's way.
+import shading { Rgb }
+
+// `column` is where the text begins, which may be outside the picture.
+pub data Label { text: Text, color: Rgb, column: Int, row: Int }
+
+fn Label.end(self) -> Int { @column + @text.char_count() }
+
+// Labels need a gap between them, or a 1 and a 3 would read as 13.
+fn Label.touches(self, other: Label) -> Bool {
+  @row == other.row and @column <= other.end() and other.column <= @end()
+}
+
+// The part of a picture where a label may go, which is its rows from `top` down.
+pub data Area { columns: Size, top: Int, rows: Size }
+
+// The nearest place that's clear of the `taken` labels. It's none if there's no room, or if the
+// label is beside or below the picture.
+pub fn Label.placed(self, area: Area, taken: [Label]) -> Label? {
+  claim if result is some(label) {
+    area.top <= label.row < area.rows and every other in taken { not label.touches(other) }
+  }
+
+  if @end() <= 0 or @column >= area.columns or @row >= area.rows { return none }
+
+  // A label's column shows its bearing, so it moves sideways only if no row is free.
+  for across in 0..2 * area.columns {
+    for down in 0..2 * area.rows {
+      label = Label { ..self, column: @column + outward(across), row: @row + outward(down) }
+      is_inside = area.top <= label.row < area.rows
+        and (across == 0 or (0 <= label.column and label.end() <= area.columns))
+      if is_inside and not taken.any(other => label.touches(other)) { return label }
+    }
+  }
+
+  none
+}
+
+// Counts 0, -1, 1, -2, 2 and so on.
+fn outward(step: Size) -> Int {
+  if step % 2 == 0 { step / 2 } else { -(step + 1) / 2 }
+}

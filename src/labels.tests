@@ -1,0 +1,24 @@
+fn word_at(column: Int, row: Int) -> Label {
+  Label { text: "word", color: shading.black, column, row }
+}
+
+// Where a word goes in rows 1 to 3 of a picture 10 columns wide, among other words.
+fn place_of(column: Int, row: Int, others: [(Int, Int)]) -> (Int, Int)? {
+  taken = others.map(other => word_at(other.0, other.1))
+  label = try word_at(column, row).placed(Area { columns: 10, top: 1, rows: 4 }, taken)
+  (label.column, label.row)
+}
+
+test "a label stays where it is if it can, and moves up or down before it moves sideways" {
+  expect place_of(0, 2, [(5, 2), (0, 1)]) == (0, 2)
+  expect place_of(0, 2, [(4, 2)]) == (0, 1)
+  expect place_of(0, 2, [(0, 2), (0, 1)]) == (0, 3)
+  expect place_of(0, 2, [(0, 2), (0, 1), (0, 3)]) == (5, 2)
+  expect place_of(0, 2, [(3, 2), (3, 1), (3, 3)]) is none
+}
+
+test "a label may be cut by the picture's side, but isn't brought in from beside or below it" {
+  expect place_of(-3, 2, []) == (-3, 2) and place_of(9, 2, []) == (9, 2)
+  expect place_of(-4, 2, []) is none and place_of(10, 2, []) is none
+  expect place_of(0, 4, []) is none
+}
