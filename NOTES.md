@@ -3,6 +3,7 @@
 ## Open questions about the spec
 - **How far apart is "well spread out"?** Here, three peaks surround the player, and each is 60° to 170° round from the one before. Two angles then fix her place, which they needn't do from outside the peaks' triangle.
 - **When is a peak "in sight"?** For a starting place, when at least its top 200 m shows, so that its shape can be made out.
+- **Is a peak's own shoulder a ridge?** No. Ground within 750 m of a summit is the peak itself, so a peak is in sight if nothing else is in front of its summit, even from so close that its shoulder covers its top.
 - **Does the view name the peaks?** Only the map does, until she has guessed. Telling which summit is which is the puzzle.
 - **When does a label "fall in the picture"?** When all of its text does. One at either side is cut by the edge, and one below the picture isn't drawn. A summit above the picture has its label at the top.
 
@@ -20,7 +21,7 @@
 ## Other rules
 - The map is 20 km square with north at the top, and names seven peaks. Lesser tops have no names. Its edge is under the clouds, so nothing in sight is off the map.
 - The world is flat, and the eye is 10 m above the ground.
-- A peak is also in sight if nothing stands in front of its summit but ground within 750 m of it, even where its own shoulder covers its top.
+- Whether a top shows goes by the ground that the view is painted from, which is sampled up to 25 m apart.
 - A trek's passes are saddles of one range, above the clouds and at least 1.5 km apart.
 - Zooming aims the binoculars at the skyline under the crosshair, and zooming right out restores the first tilt.
 - Naming a peak again moves its sighting. A new name within 1° of another replaces that one.
