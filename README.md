@@ -30,7 +30,7 @@ A peak's top is its highest 60 m, and the peak is hidden only when none of its t
 - **A full circle comes back.** Pans add up exactly, a full circle either way at any zoom restores the direction of view, and panning changes nothing else in the trek. That the screen is then the same is only tested.
 - **Every start is checked.** Each pass is checked at run time for three mapped peaks in clear sight, and the player never stands anywhere that failed that check. Bearings that it accepts as well spread include three at least 60° apart, and are never all on one side of her. That it judges sight and bearings rightly, and that the search finds five such passes, are only tested.
 - **A shorter miss never scores less,** and only a miss of 150 m or less gets the full 1,000 points.
-- **A top under the crosshair is never denied.** Naming any top that was found under the crosshair is right, and a sighting of one is never "no mapped summit". Finding those tops, and the rest of the verdict, are only tested.
+- **A top that's found under the crosshair is never denied.** Giving its number is right, and a sighting of it is never "no mapped summit". Finding those tops, and the rest of the verdict, are only tested.
 - The notebook never has one peak in two directions.
 
 ## What's only tested
