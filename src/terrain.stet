@@ -72,6 +72,39 @@ fn cell_at(coordinate: F64) -> (Int, F64) {
   (cell, position - F64(cell))
 }
 
+// The least height of a straight line over the ground, which is negative if it goes through it.
+// This takes no steps along the line, so it can't step over a sharp crest. z is up.
+pub fn Terrain.clearance(self, from: Vec3<F64>, to: Vec3<F64>) -> F64 {
+  cuts = (grid_crossings(from.x, to.x) + grid_crossings(from.y, to.y) + [1.0]).sorted()
+  var least = F64.infinity(), start = from
+  for cut in cuts {
+    // Within one cell, the ground under a straight line is a parabola.
+    end = from.mix(to, cut)
+    lowest = lowest_of_parabola(@altitude(start), @altitude(start.mix(end, 0.5)), @altitude(end))
+    least = min(least, lowest)
+    start = end
+  }
+
+  least
+}
+
+fn Terrain.altitude(self, place: Vec3<F64>) -> F64 { place.z - @height_at(place.xy()) }
+
+// The shares of the way from one coordinate to another at which it crosses a line of the grid.
+fn grid_crossings(from: F64, to: F64) -> List<F64> {
+  List
+    .filled_by(cells + 1, line => F64(line * grid_step))
+    .filter(line => min(from, to) < line < max(from, to))
+    .map(line => (line - from) / (to - from))
+}
+
+// The least value of the stretch of a parabola that has these values at its ends and halfway.
+fn lowest_of_parabola(start: F64, middle: F64, end: F64) -> F64 {
+  bend = 2.0 * (start + end) - 4.0 * middle
+  fall = start - end + bend
+  if 0.0 < fall < 2.0 * bend { start - fall * fall / (4.0 * bend) } else { min(start, end) }
+}
+
 // Which way the ground faces, ignoring bumps that are smaller than `reach`. z is up.
 pub fn Terrain.normal_at(self, point: Point, reach: F64) -> Vec3<F64> {
   (east, north) = (vec2(reach, 0.0), vec2(0.0, reach))

@@ -1,3 +1,5 @@
+import random
+
 fn ramp() -> Terrain { Terrain(point => point.x + 2.0 * point.y) }
 
 test "heights between the grid's points are blended, right up to the far corner" {
@@ -24,3 +26,26 @@ test "a direction has the bearing that it was made from" (bearing: Bearing) {
 }
 
 expect center.distance_to(Spot { east: 13_000, north: 6_000 }) == 5_000
+
+test "a line's clearance is least over a crest, even one inside a cell" {
+  ground = Terrain(point => if point == vec2(100.0, 100.0) { 80.0 } else { 0.0 })
+  expect ground.clearance(vec3(0.0, 100.0, 70.0), vec3(400.0, 100.0, 70.0)) == -10.0
+  expect ground.clearance(vec3(145.0, 105.0, 70.0), vec3(100.0, 150.0, 70.0)).is_near(50.0, 1e-9)
+  expect ground.clearance(vec3(75.0, 100.0, 70.0), vec3(75.0, 100.0, 70.0)) == 30.0
+}
+
+test "over jagged ground, a line's clearance is what a walk in tiny steps finds" (seed: Int) {
+  var rng = random.new(seed)
+  ground = Terrain(_ => 100.0 * rng.float())
+  from = vec3(rng.float(), rng.float(), rng.float()) * 400.0
+  to = vec3(rng.float(), rng.float(), rng.float()) * 400.0
+
+  var walked = F64.infinity()
+  for step in 0..=20_000 {
+    place = from.mix(to, F64(step) / 20_000.0)
+    walked = min(walked, place.z - ground.height_at(place.xy()))
+  }
+
+  // Half a step changes the height over this ground by less than 5 cm.
+  expect walked - 0.05 < ground.clearance(from, to) <= walked + 1e-9
+}
