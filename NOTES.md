@@ -2,7 +2,8 @@
 
 ## Open questions about the spec
 - **How far apart is "well spread out"?** Here, three peaks surround the player, and each is 60° to 170° round from the one before. Two angles then fix her place, which they needn't do from outside the peaks' triangle.
-- **When is a peak "in sight"?** For a starting place, when at least its top 200 m shows, so that its shape can be made out.
+- **When is a peak "in sight"?** For a starting place, when at least its top 200 m shows, so that its shape can be made out. That's judged on the straight line to its summit. The view's samples have to leave all 200 m clear, and the ground between them all but 10 cm. With no such allowance, seed 62 would lose its mountains for under 7 cm.
+- **May a seed's trek change, to keep that promise?** Yes, but only if one of its passes falls short. That pass is left out, and if its range is then short of passes, the seed gets other mountains.
 - **Is a peak's own shoulder a ridge?** No. Ground within 750 m of a summit is the peak itself, so a peak is in sight if nothing else is in front of its summit, even from so close that its shoulder covers its top.
 - **Does the view name the peaks?** Only the map does, until she has guessed. Telling which summit is which is the puzzle.
 - **When does a label "fall in the picture"?** When all of its text does. One at either side is cut by the edge, and one below the picture isn't drawn. A summit above the picture has its label at the top.

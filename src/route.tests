@@ -1,5 +1,5 @@
 import ./peaks { Peak }
-import ./terrain { center }
+import ./terrain { Point, center }
 
 fn are_spread(degrees: [Int]) -> Bool {
   is_well_spread(degrees.map(d => angle.turn(0, d * degree)))
@@ -24,31 +24,63 @@ test "a saddle is a pass, and a hilltop or a hillside isn't" {
   expect saddles(Terrain(p => 5_000.0 - 0.3 * (p - center.point()).length())).is_empty()
 }
 
-// Walks the straight line from the player's eye toward a point just under the summit, as far as the
-// peak's own sides. It shares no code with the sight module.
-fn is_line_clear(ground: Terrain, from: Spot, peak: Peak) -> Bool {
+// Walks the straight line from the player's eye toward a point 200 m under the summit, less the
+// 10 cm that NOTES.md allows, as far as the peak's own sides. It uses nothing from sight.stet.
+fn shows_top_200(ground: Terrain, from: Spot, peak: Peak) -> Bool {
   start = ground.height_at(from.point()) + 10.0
-  length = from.distance_to(peak.spot)
-  for meters in 10..length - 750 by 5 {
-    share = F64(meters) / F64(length)
-    line = start + share * (F64(peak.height - 100) - start)
+  length = (peak.spot.point() - from.point()).length()
+  var meters = 0.0
+  while meters <= length - 750.0 {
+    share = meters / length
+    line = start + share * (F64(peak.height) - 199.9 - start)
     if ground.height_at(from.point().mix(peak.spot.point(), share)) > line { return false }
+    meters += 1.0
   }
 
-  true
+  length > 750.0
 }
 
-test "from every pass, three peaks or more are in sight, and they surround the player" (seed: Int) {
-  set_time_limit(120s)
-  var rng = random.new(seed)
-  route = Route(edit rng)
+// In degrees, clockwise.
+fn turn_between(from: Point, to: Point) -> F64 {
+  (to.cross(from).atan2(to.dot(from)).to_degrees() + 360.0) % 360.0
+}
+
+fn check_start(range: Mountains, pass: Spot) {
+  seen = range.peaks.filter(peak => shows_top_200(range.ground, pass, peak))
+  ways = seen.map(peak => peak.spot.point() - pass.point())
+
+  // The game's bearings are whole seconds of arc.
+  second = 1.0 / 3_600.0
+  expect ways.any(a => ways.any(b => ways.any(c => {
+    turns = [turn_between(a, b), turn_between(b, c), turn_between(c, a)]
+    turns.all(turn => 60.0 - second <= turn <= 170.0 + second)
+  })))
+
+  expect ways.all(way => ways.any(other => way.cross(other) > 0.0))
+  expect range.ground.height_at(pass.point()) > terrain.cloud_top
+}
+
+fn check_route(route: Route) {
   for pass in route.passes {
-    seen = route.range.peaks.filter(peak => is_line_clear(route.range.ground, pass, peak))
-    ways = seen.map(peak => peak.spot.point() - pass.point())
-    expect ways.size >= 3 and ways.all(way => ways.any(other => way.cross(other) > 0.0))
-    expect route.range.ground.height_at(pass.point()) > terrain.cloud_top
+    check_start(route.range, pass)
     expect route.passes.count(other => other.distance_to(pass) < 1_500) == 1
   }
+}
+
+fn from_seed(seed: Int) -> Route {
+  var rng = random.new(seed)
+  Route(edit rng)
+}
+
+test "every pass shows the top 200 m of three peaks, each 60° to 170° round from the last" (
+  seed: Int,
+) {
+  set_time_limit(120s)
+  check_route(from_seed(seed))
+}
+
+test "a sharp crest between two of the view's samples can't spoil a pass" {
+  check_route(from_seed(each(44, 141)))
 }
 
 test "a seed keeps its five passes" {
@@ -58,6 +90,5 @@ test "a seed keeps its five passes" {
     (19, [(111, 127), (80, 113), (122, 68), (62, 94), (101, 72)]),
     (62, [(133, 73), (119, 124), (91, 105), (145, 93), (113, 62)]),
   )
-  var rng = random.new(seed)
-  expect Route(edit rng).passes.map(pass => (pass.east / 100, pass.north / 100)) == hundreds
+  expect from_seed(seed).passes.map(pass => (pass.east / 100, pass.north / 100)) == hundreds
 }

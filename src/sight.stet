@@ -1,5 +1,6 @@
 // What can be seen from a spot, and what's hidden. The world is flat, so lines of sight are
 // straight.
+import vectors { Vec3 }
 import ./angle { Bearing, degree }
 import ./peaks { Peak }
 import ./terrain { Point, Spot, Terrain }
@@ -103,8 +104,22 @@ const crown_radius = 750.0
 // A piece of a top that looks narrower than this may be overlooked.
 const sliver = degree / 2
 
+// The view's samples can step over a sharp crest, so the ground between them is checked too.
 pub fn is_clear(ground: Terrain, from: Spot, peak: Peak) -> Bool {
-  not is_on_crown(from.point(), peak) and rises_over_ridges(ground, from, peak, clear_depth)
+  not is_on_crown(from.point(), peak)
+    and rises_over_ridges(ground, from, peak, clear_depth)
+    and clears_every_crest(ground, from, peak)
+}
+
+// A crest between samples may hide this much of the clear depth. It's far less than a pixel, and
+// refusing a pass changes a seed's trek.
+const unseen_depth = 0.1
+
+fn clears_every_crest(ground: Terrain, from: Spot, peak: Peak) -> Bool {
+  eye = Vec3.of(from.point(), Eye(ground, from).height)
+  target = Vec3.of(peak.spot.point(), F64(peak.height - clear_depth) + unseen_depth)
+  at_crown = target.mix(eye, crown_radius / (target - eye).xy().length())
+  ground.clearance(eye, at_crown) > 0.0
 }
 
 pub fn is_hidden(ground: Terrain, from: Spot, peak: Peak) -> Bool {
