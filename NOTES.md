@@ -24,6 +24,7 @@
 - The world is flat, and the eye is 10 m above the ground.
 - Whether a top shows goes by the ground that the view is painted from, which is sampled up to 25 m apart.
 - A trek's passes are saddles of one range, above the clouds and at least 1.5 km apart.
+- A seed tries up to 100 ranges for one with five passes. If none has them, it gets the mountains and passes of seed 6.
 - Zooming aims the binoculars at the skyline under the crosshair, and zooming right out restores the first tilt.
 - Naming a peak again moves its sighting. A new name within 1° of another replaces that one.
 - A guess can be anywhere on the map, even under the clouds, where its skyline is drawn as if they weren't there. It's final, and so are the sightings behind it.

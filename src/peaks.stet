@@ -57,9 +57,12 @@ pub fn invent(edit rng: Rng) -> List<Peak> {
   })
 }
 
+// It takes 35 throws on average, and the odds of needing more halve with every dozen.
+const max_throws = 2_000
+
 fn scatter(edit rng: Rng) -> List<Spot> {
   var spots = List<Spot>()
-  while spots.size < peak_count {
+  for _ in 0..max_throws {
     spot = Spot { east: inland_coordinate(edit rng), north: inland_coordinate(edit rng) }
 
     // Evicting a lone neighbor, in place of giving way to it, keeps the search from getting stuck.
@@ -67,9 +70,11 @@ fn scatter(edit rng: Rng) -> List<Spot> {
       spots.retain(other => other.distance_to(spot) >= min_spacing)
       spots.push(spot)
     }
+
+    if spots.size == peak_count { return spots }
   }
 
-  spots
+  panic("the peaks don't fit on the map")
 }
 
 fn inland_coordinate(edit rng: Rng) -> terrain.Coordinate {

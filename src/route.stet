@@ -11,12 +11,29 @@ pub type Route { pub readonly range: Mountains, pub readonly passes: List<Spot> 
   claim @passes.size == pass_count
   claim every pass in @passes { has_landmarks(@range, pass) }
 
-// A range that has too few good passes is thrown away for the seed's next one.
-pub fn Route.new(edit rng: Rng) -> Route {
-  loop {
-    range = mountains.invent(edit rng)
-    if choose_passes(range, edit rng) is some(passes) { return Route { range, passes } }
+// About one range in seven has enough passes, so fewer than one seed in a million needs more.
+const max_ranges = 100
+
+// The first range of this seed has enough passes.
+const spare_seed = 6
+
+// A seed that has no luck in `tries` ranges gets the spare one.
+pub fn Route.new(edit rng: Rng, tries: Size = max_ranges) -> Route {
+  claim try_range.calls.size <= tries + 1
+  claim terminates
+
+  for _ in 0..tries {
+    if try_range(edit rng) is some(route) { return route }
   }
+
+  var spare = random.new(spare_seed)
+  try_range(edit spare) else panic("the spare range has too few passes")
+}
+
+fn try_range(edit rng: Rng) -> Route? {
+  range = mountains.invent(edit rng)
+  passes = try choose_passes(range, edit rng)
+  Route { range, passes }
 }
 
 const min_spacing = 1_500

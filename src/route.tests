@@ -92,3 +92,11 @@ test "a seed keeps its five passes" {
   )
   expect from_seed(seed).passes.map(pass => (pass.east / 100, pass.north / 100)) == hundreds
 }
+
+test "a search that runs out of tries ends on the spare range, whose passes are as good" {
+  // Seed 62's first range has too few passes.
+  var rng = random.new(62)
+  route = Route(edit rng, tries: each(0, 1))
+  check_route(route)
+  expect route == from_seed(6)
+}

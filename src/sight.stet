@@ -36,16 +36,21 @@ const first_distance = 10.0
 // Near ground looks larger, so it's sampled more closely.
 fn next_distance(distance: F64) -> F64 { distance + min(distance / 25.0, 25.0) }
 
+// The map's diagonal takes about 1,200.
+const max_samples = terrain.extent / 10
+
 // The ground along one bearing, from the player's feet out to the edge of the map.
 pub fn profile(ground: Terrain, eye: Eye, bearing: Bearing) -> List<Sample> {
   way = terrain.direction(bearing)
   var samples = List<Sample>(), distance = first_distance
-  while terrain.is_on_map(eye.point + way * distance) {
+  for _ in 0..max_samples {
+    if not terrain.is_on_map(eye.point + way * distance) { return samples }
+
     samples.push(sample_at(ground, eye, way, distance))
     distance = next_distance(distance)
   }
 
-  samples
+  panic("a line of sight never leaves the map")
 }
 
 // For each line of sight, from the lowest up, returns the index of the sample that it shows, or

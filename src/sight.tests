@@ -69,6 +69,12 @@ test "there's only the horizon to see when looking off the map" {
   expect skyline(behind_wall(0.0), Spot { east: 0, north: 0 }, 225 * degree) == 0
 }
 
+test "a profile reaches from one corner of the map to the other" {
+  ground = behind_wall(0.0)
+  samples = profile(ground, Eye(ground, Spot { east: 0, north: 0 }), 45 * degree)
+  expect samples.last() is some(last) and 28_259.0 < last.distance < 28_285.0
+}
+
 test "a line that grazes two ridges shows the nearer" {
   samples = [10, 30, 20, 30, 50].map(slope => Sample { distance: 1.0, slope })
   expect first_hits(samples, [0, 20, 30, 31, 51]) == [0, 1, 1, 4, 5]
