@@ -10,6 +10,13 @@ pub const pass_count = 5
 pub type Route { pub readonly range: Mountains, pub readonly passes: List<Spot> }
   claim @passes.size == pass_count
   claim every pass in @passes { has_landmarks(@range, pass) }
+  claim are_spaced(@passes)
+
+spec fn are_spaced(passes: [Spot]) -> Bool {
+  every later in 0..passes.size {
+    every earlier in 0..later { passes[earlier].distance_to(passes[later]) >= 1_500 }
+  }
+}
 
 // About one range in seven has enough passes, so fewer than one seed in a million needs more.
 const max_ranges = 100
@@ -43,6 +50,8 @@ fn choose_passes(range: Mountains, edit rng: Rng) -> List<Spot>? {
     passes.size == pass_count and every pass in passes { has_landmarks(range, pass) }
   }
 
+  claim if result is some(passes) { are_spaced(passes) }
+
   var candidates = saddles(range.ground), chosen = List<Spot>()
   rng.shuffle(edit candidates)
   for spot in candidates {
@@ -56,13 +65,36 @@ fn choose_passes(range: Mountains, edit rng: Rng) -> List<Spot>? {
 
 // Whether three mapped peaks are in clear sight, and well spread out.
 pub fn has_landmarks(range: Mountains, spot: Spot) -> Bool {
+  claim if result {
+    any a: Bearing, b: Bearing, c: Bearing {
+      go_round(a, b, c)
+        and has_clear_peak(range, spot, a)
+        and has_clear_peak(range, spot, b)
+        and has_clear_peak(range, spot, c)
+    }
+  }
+
   in_sight = range.peaks.filter(peak => sight.is_clear(range.ground, spot, peak))
-  is_well_spread(in_sight.map(peak => spot.bearing_to(peak.spot)))
+  bearings = in_sight.map(peak => spot.bearing_to(peak.spot))
+  prove every bearing in bearings { has_clear_peak(range, spot, bearing) }
+  is_well_spread(bearings)
+}
+
+spec fn has_clear_peak(range: Mountains, spot: Spot, bearing: Bearing) -> Bool {
+  any peak in range.peaks {
+    sight.is_clear(range.ground, spot, peak) and spot.bearing_to(peak.spot) == bearing
+  }
 }
 
 // From the circle through three peaks, every spot sees the same angles between them. Peaks that
 // surround the player keep her well inside that circle, where the angles fix one spot.
 fn is_well_spread(bearings: [Bearing]) -> Bool {
+  claim result == any a in bearings {
+    any b in bearings {
+      any c in bearings { go_round(a, b, c) }
+    }
+  }
+
   // Some three of them are all at least 60° apart.
   claim if result {
     any a in bearings {
@@ -92,6 +124,15 @@ fn is_well_spread(bearings: [Bearing]) -> Bool {
 
 fn is_good_gap(from: Bearing, to: Bearing) -> Bool {
   60 * degree <= angle.clockwise(from, to) <= 170 * degree
+}
+
+// Each is 60° to 170° clockwise of the one before.
+spec fn go_round(a: Bearing, b: Bearing, c: Bearing) -> Bool {
+  follows(b, a) and follows(c, b) and follows(a, c)
+}
+
+spec fn follows(next: Bearing, last: Bearing) -> Bool {
+  60 * degree <= next - last <= 170 * degree or 190 * degree <= last - next <= 300 * degree
 }
 
 spec fn are_apart(a: Bearing, b: Bearing) -> Bool { 60 * degree <= (a - b).abs() <= 300 * degree }
