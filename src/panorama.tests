@@ -1,5 +1,7 @@
+import random
 import ./angle { degree }
 import ./gaze { Gaze }
+import ./survey
 
 const scene = Scene { spot: terrain.center, weather: :clear, sun: 0 }
 
@@ -46,4 +48,39 @@ test "clouds hide the ground under them, and a ridge hides the clouds behind it"
   expect surface(eye, -100_000, Sample { distance: 800.0, slope: 0 }) == :ground(800.0)
   expect surface(eye, -100_000, none) == :cloud(1_000.0)
   expect surface(eye, 0, none) == :sky
+}
+
+// The color of the first thing that a line of sight meets.
+fn due_color(ground: Terrain, from: Spot, bearing: Bearing, line: Slope) -> Rgb {
+  mark = survey.walk(ground, from, bearing).first_where(mark => mark.slope >= line)
+  to_cloud = (cloud_top - survey.eye_level(ground, from)) * 1e6 / F64(line)
+  if line < 0 and to_cloud < (mark?.distance else F64.infinity()) {
+    point = from.point() + terrain.direction(bearing) * to_cloud
+    return cloud_color(scene.weather, point, to_cloud)
+  }
+
+  met = mark else return sky_color(scene.weather, line)
+  ground_color(ground, scene, met.point, met.distance)
+}
+
+test "in invented mountains, each pixel shows the nearest thing on its line of sight" (seed: Int) {
+  var rng = random.new(seed)
+  ground = mountains.invent(edit rng).ground
+  for _ in 0..8 {
+    spot = Spot { east: rng.between(0, 20_000), north: rng.between(0, 20_000) }
+
+    // The view is only ever painted from a pass, which is above the clouds.
+    if ground.height_at(spot.point()) < cloud_top { continue }
+
+    var picture = Picture(1, 20)
+    lens = Lens(Gaze { heading: rng.below(angle.full_circle), zoom: :high }, 2, 40)
+    paint(edit picture, ground, Scene { ..scene, spot }, lens)
+    for x in 0..2 {
+      for y in 0..40 {
+        (pixel, due) =
+          (picture.at(x, y), due_color(ground, spot, lens.bearing_at(x), lens.slope_at(y)))
+        expect pixel.color == if pixel.is_inked { due * 0.7 } else { due }
+      }
+    }
+  }
 }

@@ -1,4 +1,7 @@
+import random
 import ./angle { degree }
+import ./mountains
+import ./survey
 import ./terrain { center }
 
 // It stands 1,000 m above the plain, 8 km north of the center.
@@ -78,4 +81,15 @@ test "a profile reaches from one corner of the map to the other" {
 test "a line that grazes two ridges shows the nearer" {
   samples = [10, 30, 20, 30, 50].map(slope => Sample { distance: 1.0, slope })
   expect first_hits(samples, [0, 20, 30, 31, 51]) == [0, 1, 1, 4, 5]
+}
+
+test "from any spot, the view's samples are those of a plain walk" (seed: Int, from: Spot) {
+  var rng = random.new(seed)
+  ground = mountains.invent(edit rng).ground
+  for _ in 0..20 {
+    bearing = rng.below(angle.full_circle)
+    marks = survey.walk(ground, from, bearing)
+    expect profile(ground, Eye(ground, from), bearing)
+      == marks.map(mark => Sample { distance: mark.distance, slope: mark.slope })
+  }
 }

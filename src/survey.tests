@@ -1,10 +1,43 @@
-// A slow model of which peaks can be seen, for other tests to judge the game by. It follows lines
-// of sight as the panorama does, and uses none of the game's own rules about peaks.
+// A slow model of what can be seen, for other tests to judge the game by. It follows lines of sight
+// as the panorama does, and must use nothing from sight.stet, or one slip would change both.
+import vectors { vec2 }
 import ./angle { Bearing, degree }
 import ./mountains { Mountains }
-import ./peaks { PeakId, peak_count }
-import ./sight { Eye }
-import ./terrain { Point, Spot }
+import ./peaks { PeakId }
+import ./terrain { Point, Spot, Terrain }
+
+// A piece of ground. Its slope from the eye is in millimeters for each kilometer.
+pub data Mark { point: Point, distance: F64, slope: Int }
+
+pub fn eye_level(ground: Terrain, from: Spot) -> F64 { ground.height_at(from.point()) + 10.0 }
+
+// The walk begins 10 m out. Each step is a 25th of the way so far, and 25 m at most.
+pub fn walk(ground: Terrain, from: Spot, bearing: Bearing) -> List<Mark> {
+  radians = (F64(bearing) / 3_600.0).to_radians()
+  (east, north, eye) = (radians.sin(), radians.cos(), eye_level(ground, from))
+  var marks = List<Mark>(), distance = 10.0
+  loop {
+    point = vec2(F64(from.east) + east * distance, F64(from.north) + north * distance)
+    if min(point.x, point.y) < 0.0 or max(point.x, point.y) > 20_000.0 { return marks }
+
+    marks.push(Mark { point, distance, slope: slope(ground.height_at(point) - eye, distance) })
+    distance += if distance < 625.0 { distance / 25.0 } else { 25.0 }
+  }
+}
+
+pub fn slope(rise: F64, distance: F64) -> Int {
+  (1e6 * rise / distance).to_int() else panic("a line of sight is vertical")
+}
+
+// The ground in one column of an endlessly fine panorama, from the bottom up.
+pub fn uncovered(ground: Terrain, from: Spot, bearing: Bearing) -> List<Mark> {
+  var seen = List<Mark>()
+  for mark in walk(ground, from, bearing) {
+    if seen.is_empty() or mark.slope > seen[seen.size - 1].slope { seen.push(mark) }
+  }
+
+  seen
+}
 
 // The peak whose highest 60 m this ground is part of.
 fn top_at(range: Mountains, point: Point) -> PeakId? {
@@ -12,14 +45,9 @@ fn top_at(range: Mountains, point: Point) -> PeakId? {
   if range.ground.height_at(point) >= F64(range.peaks[id].height - 60) { id } else { none }
 }
 
-// The tops in one column of an endlessly fine panorama, from the bottom up.
+// The tops in that column.
 pub fn painted_tops(range: Mountains, from: Spot, bearing: Bearing) -> List<PeakId> {
-  samples = sight.profile(range.ground, Eye(range.ground, from), bearing)
-  var hits = sight.first_hits(samples, samples.map(sample => sample.slope).sorted())
-  hits.dedup()
-
-  way = terrain.direction(bearing)
-  hits.filter_map(hit => top_at(range, from.point() + way * samples[hit].distance))
+  uncovered(range.ground, from, bearing).filter_map(mark => top_at(range, mark.point))
 }
 
 // Whether a peak has to be called in sight, or hidden. It's none if only slivers of its top show.
@@ -43,7 +71,9 @@ pub fn is_in_sight(range: Mountains, from: Spot, id: PeakId) -> Bool? {
 // Ground within 750 m of the summit doesn't count as a ridge.
 fn is_summit_over_the_ridges(range: Mountains, from: Spot, id: PeakId) -> Bool {
   peak = range.peaks[id]
-  sight.profile(range.ground, Eye(range.ground, from), from.bearing_to(peak.spot))
-    .filter(sample => sample.distance < F64(from.distance_to(peak.spot) - 750))
-    .all(sample => sample.slope < sight.summit_slope(range.ground, from, peak))
+  distance = F64(from.distance_to(peak.spot))
+  rise = F64(peak.height) - eye_level(range.ground, from)
+  walk(range.ground, from, from.bearing_to(peak.spot))
+    .filter(mark => mark.distance < distance - 750.0)
+    .all(mark => mark.slope < slope(rise, distance))
 }
