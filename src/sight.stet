@@ -41,9 +41,15 @@ const max_samples = terrain.extent / 10
 
 // The ground along one bearing, from the player's feet out to the edge of the map.
 pub fn profile(ground: Terrain, eye: Eye, bearing: Bearing) -> List<Sample> {
+  // The nearest comes first, and there's no gap of more than 25 m, give or take rounding.
+  claim every i in 1..result.size { 0.0 < result[i].distance - result[i - 1].distance < 25.001 }
+
   way = terrain.direction(bearing)
   var samples = List<Sample>(), distance = first_distance
-  for _ in 0..max_samples {
+  for taken in 0..max_samples {
+    invariant first_distance <= distance <= first_distance + 26.0 * F64(taken)
+    invariant samples.is_empty() or 0.0 < distance - samples[samples.size - 1].distance < 25.001
+
     if not terrain.is_on_map(eye.point + way * distance) { return samples }
 
     samples.push(sample_at(ground, eye, way, distance))
@@ -91,6 +97,10 @@ spec fn is_behind_a_ridge(samples: [Sample], at: Size) -> Bool {
 
 // The slope at which the sky begins. Where no ground rises above the sea of cloud, that's 0.
 pub fn skyline(ground: Terrain, from: Spot, bearing: Bearing) -> Slope {
+  spec samples = profile(ground, Eye(ground, from), bearing)
+  claim result >= 0 and every sample in samples { sample.slope <= result }
+  claim result == 0 or any sample in samples { sample.slope == result }
+
   var highest = 0
   for sample in profile(ground, Eye(ground, from), bearing) { highest = max(highest, sample.slope) }
   highest
