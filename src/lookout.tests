@@ -1,5 +1,8 @@
 import random
 import ./badges
+import ./cells { Cells }
+import ./hiker
+import ./survey
 import ./terrain { Spot }
 
 fn top_inked(picture: Picture, x: Int) -> Int? {
@@ -32,6 +35,52 @@ test "the traced line is the outline of the view from the guess, all the way rou
       expect traced.at(x, outline[x]).is_inked
       expect top_inked(traced, x) == min(outline[x], outline[x - 1] + 1)
     }
+  }
+}
+
+// The highest row that isn't sky, or the row just outside the picture if the skyline is beyond it.
+fn skyline_row(trek: Trek, from: Spot, lens: Lens, x: Int) -> Int {
+  highest = survey.uncovered(trek.range().ground, from, lens.bearing_at(x)).last()?.slope else 0
+  var y = -1
+  while y < lens.height and lens.slope_at(y) > max(highest, 0) { y += 1 }
+  y
+}
+
+fn check_traced_line(trek: Trek, marked: Spot, columns: Size, rows: Size) {
+  var traced = Picture(columns, rows), frame = Frame.new((columns, rows + 1))
+  lens = Lens(trek.gaze, traced.width, traced.height)
+  trace_guessed_skyline(edit traced, trek, lens, :paint)
+  draw(edit frame, App { trek, mist: 0 }, :ink)
+  screen = Cells(frame)
+
+  exact = List.filled_by(lens.width, x => skyline_row(trek, marked, lens, x))
+  outline = exact.map(y => y.clamp(0, lens.height - 1))
+  for x, y in outline {
+    is_in_dash = x % 4 < 2
+    expect traced.at(x, y).is_inked == (is_in_dash or y == exact[x])
+    if is_in_dash { expect screen.is_inked(x, y) != false }
+
+    // Any other ink only joins this column to the last.
+    last = outline[max(x - 1, 0)]
+    for row in 0..lens.height {
+      if traced.at(x, row).is_inked { expect row == y or min(last, y) < row < max(last, y) }
+    }
+  }
+}
+
+test "after any guess, at any zoom and tilt, the line is the skyline from the marked spot" (
+  seed: Int,
+) {
+  set_time_limit(120s)
+  var rng = random.stream(seed, 9)
+  start = hiker.at_any_pass(seed, edit rng)
+  for steps_off in [0, 3, 30, 150] {
+    var trek = copy start
+    hiker.move_marker_near(edit trek, start.scene.spot, steps_off, edit rng)
+    marked = trek.guess
+    trek.mark_guess()
+    hiker.look_about(edit trek, edit rng)
+    check_traced_line(trek, marked, rng.between(1, 80), rng.between(1, 30))
   }
 }
 
@@ -75,10 +124,7 @@ test "after any guess, both of a peak's labels can be read, with the higher summ
   pass = start.scene.spot
   for steps_off in [0, 2, 6, 40] {
     var trek = copy start
-    trek.move_guess(
-      pass.east - trek.guess.east + 100 * rng.between(-steps_off, steps_off),
-      pass.north - trek.guess.north + 100 * rng.between(-steps_off, steps_off),
-    )
+    hiker.move_marker_near(edit trek, pass, steps_off, edit rng)
     trek.mark_guess()
     for peak in start.range().peaks {
       // She looks near each peak at some zoom and tilt, and may have dropped the pin there.

@@ -1,0 +1,23 @@
+// Reads a screen back cell by cell, for other tests.
+import extra/tui { Frame, Style }
+
+pub data Cell { char: Char, style: Style }
+
+pub data Cells { rows: List<List<Cell>> }
+
+pub fn Cells.new(frame: Frame) -> Cells {
+  rows = frame.runs().map(runs => runs.flat_map(run => {
+    run.text.char_list().map(char => Cell { char, style: run.style })
+  }))
+
+  Cells { rows }
+}
+
+// The blocks that fill each quarter of a cell, in reading order.
+const fillers: List<Text> = ["▘▀▌▚▛▜▙█", "▝▀▐▞▛▜▟█", "▖▄▌▞▛▙▟█", "▗▄▐▚▜▙▟█"]
+
+// Whether a pixel of a line drawing is inked. It's none if a label covers it.
+pub fn Cells.is_inked(self, x: Int, y: Int) -> Bool? {
+  cell = @rows[y / 2][x / 2]
+  if cell.style == Style {} { fillers[y % 2 * 2 + x % 2].contains("{cell.char}") } else { none }
+}

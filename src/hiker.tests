@@ -1,0 +1,37 @@
+// A player who acts at random, to give other tests treks in all sorts of states.
+import random { Rng }
+import ./peaks { peak_count }
+import ./route { pass_count }
+import ./terrain { Spot }
+import ./trek { Trek }
+
+pub fn at_any_pass(seed: Int, edit rng: Rng) -> Trek {
+  var trek = Trek(seed)
+  for _ in 0..rng.below(pass_count) {
+    trek.mark_guess()
+    trek.walk_on()
+  }
+
+  trek
+}
+
+// She may name summits and drop the pin, and ends at any heading and zoom, and some tilt.
+pub fn look_about(edit trek: Trek, edit rng: Rng) {
+  for _ in 0..rng.below(5) {
+    trek.pan(rng.below(360))
+    trek.name_summit(rng.below(peak_count))
+  }
+
+  trek.zoom(rng.below(4))
+  trek.tilt(rng.between(-20, 20))
+  if rng.chance(0.5) { trek.toggle_pin() }
+  trek.pan(rng.between(-15, 15))
+}
+
+// Puts the marker at most this many steps of 100 m to the east or west, and north or south.
+pub fn move_marker_near(edit trek: Trek, spot: Spot, steps: Int, edit rng: Rng) {
+  trek.move_guess(
+    spot.east - trek.guess.east + 100 * rng.between(-steps, steps),
+    spot.north - trek.guess.north + 100 * rng.between(-steps, steps),
+  )
+}
