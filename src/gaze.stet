@@ -103,5 +103,8 @@ pub fn Lens.x_of(self, bearing: Bearing) -> Int {
 
 // The highest row of pixels that's at or below this slope, which may be outside the picture.
 pub fn Lens.y_of(self, slope: Slope) -> Int {
-  @height / 2 - ((slope - @gaze.tilt) * @pixels_per_stride).floor_div(@vertical_stride())
+  claim @slope_at(result) <= slope < @slope_at(result - 1)
+
+  // A row's slope is rounded down, so this takes any row that's short of the next whole slope.
+  @height / 2 - ((slope + 1 - @gaze.tilt) * @pixels_per_stride - 1).floor_div(@vertical_stride())
 }

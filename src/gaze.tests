@@ -27,3 +27,8 @@ test "a stride slides the picture by whole pixels" (gaze: Gaze, width: u8, heigh
   after = Lens(gaze.panned(nudges_per_stride), width, height)
   expect after.bearing_at(x) == before.bearing_at(x + before.pixels_per_stride)
 }
+
+test "a slope that's exactly a row's own is drawn in that row" {
+  lens = Lens(Gaze { heading: 0, zoom: each(Zoom.all) }, 160, 24)
+  for y in 0..24 { expect lens.y_of(lens.slope_at(y)) == y }
+}
