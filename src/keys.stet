@@ -7,16 +7,16 @@ import ./peaks { peak_count }
 import ./terrain { spot_step }
 import ./trek { Stage, Trek }
 
-table Arrow | key: Key | letter: Char | x: Int | y: Int {
-  left      | :left    | 'a'          | -1     | 0
-  right     | :right   | 'd'          | 1      | 0
-  up        | :up      | 'w'          | 0      | 1
-  down      | :down    | 's'          | 0      | -1
+pub table Arrow | key: Key | letter: Char | x: Int | y: Int {
+  left          | :left    | 'a'          | -1     | 0
+  right         | :right   | 'd'          | 1      | 0
+  up            | :up      | 'w'          | 0      | 1
+  down          | :down    | 's'          | 0      | -1
 }
 
-table Pace | nudges: Int       | meters: Int {
-  usual    | nudges_per_stride | 5 * spot_step
-  fine     | 1                 | spot_step
+pub table Pace | nudges: Int       | meters: Int {
+  usual        | nudges_per_stride | 5 * spot_step
+  fine         | 1                 | spot_step
 }
 
 pub table hints(stage: Stage, focus: Focus) -> Str {
@@ -71,4 +71,23 @@ fn steer(edit app: App, arrow: Arrow, pace: Pace) {
     }
     :map => app.trek.move_guess(arrow.x * pace.meters, arrow.y * pace.meters)
   }
+}
+
+// Any mix of pans that adds up to whole circles leaves all that the screen is drawn from as it was.
+pub fn circles_change_nothing(start: App, presses: [(Arrow, Pace)]) -> ProofOnly<Bool> {
+  require start.focus is :skyline
+  require presses.all(((arrow, _)) => arrow is :left | :right)
+
+  claim result
+
+  var app = copy start, nudges = 0
+  for (arrow, pace) in presses {
+    invariant app.trek.gaze == start.trek.gaze.panned(nudges)
+    invariant app.trek.differs_only_in_gaze(start.trek)
+
+    steer(edit app, arrow, pace)
+    nudges += if arrow is :right { pace.nudges } else { -pace.nudges }
+  }
+
+  proof_only(nudges.floor_mod(360 * start.trek.gaze.zoom.power) != 0 or identical(app, start))
 }

@@ -67,6 +67,10 @@ pub fn Trek.pan(edit self, nudges: Int) {
   @gaze = @gaze.panned(nudges)
 }
 
+pub spec fn Trek.differs_only_in_gaze(self, other: Trek) -> Bool {
+  identical(self, Trek { ..other, gaze: @gaze })
+}
+
 pub fn Trek.tilt(edit self, nudges: Int) { @gaze = @gaze.tilted(nudges) }
 
 pub fn Trek.zoom(edit self, steps: Int) {

@@ -3,6 +3,7 @@ import random
 import extra/tui { Frame }
 import ./angle { degree }
 import ./badges
+import ./hiker
 import ./survey
 import ./terrain { Spot }
 import ./peaks
@@ -28,6 +29,42 @@ test "panning a full circle brings back the same screen, and half of one doesn't
     before = play(edit app, zoom).runs()
     expect play(edit app, key.repeat(half_circle)).runs() != before
     expect play(edit app, key.repeat(half_circle)).runs() == before
+  }
+}
+
+// Strides, nudges and a few turns back, in any order, that add up to one circle either way.
+fn keys_for_a_circle(power: Int, edit rng: random.Rng) -> List<Text> {
+  ways: List<(Text, Text, Text)> = [("d", "\x1b[1;2C", "A"), ("\x1b[D", "A", "D")]
+  (stride, nudge, back) = ways[rng.below(2)]
+  (split, backs) = (rng.below(3), rng.below(3))
+  var typed = List.filled(90 * power - split, stride)
+    + List.filled(4 * split + backs, nudge)
+    + List.filled(backs, back)
+  rng.shuffle(edit typed)
+  typed
+}
+
+test "a full circle brings back any screen, with a pin, with sightings or after a guess" (
+  seed: Int,
+) {
+  set_time_limit(120s)
+  var rng = random.stream(seed, 9)
+  var app = App { trek: hiker.at_any_pass(seed, edit rng), mist: 0 }
+  hiker.move_marker_near(edit app.trek, app.trek.scene.spot, 20, edit rng)
+  for _ in 0..2 {
+    hiker.look_about(edit app.trek, edit rng)
+    var session = ui.Session.new((rng.between(80, 140), rng.between(24, 40)))
+    medium: Medium = if rng.chance(0.5) { :paint } else { :ink }
+    before = render(edit session, edit app, medium).runs()
+
+    var typed = keys_for_a_circle(app.trek.gaze.zoom.power, edit rng)
+    last = typed.pop() else panic("there are no keys")
+    _ = play(edit app, typed.join(""), (0, 0))
+    expect render(edit session, edit app, medium).runs() != before
+
+    session.send_keys(last)
+    expect render(edit session, edit app, medium).runs() == before
+    app.trek.mark_guess()
   }
 }
 
