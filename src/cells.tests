@@ -6,9 +6,14 @@ pub data Cell { char: Char, style: Style }
 pub data Cells { rows: List<List<Cell>> }
 
 pub fn Cells.new(frame: Frame) -> Cells {
-  rows = frame.runs().map(runs => runs.flat_map(run => {
+  var rows = frame.runs().map(runs => runs.flat_map(run => {
     run.text.char_list().map(char => Cell { char, style: run.style })
   }))
+
+  // A row's runs leave out the blanks at its end.
+  for edit row in rows {
+    row.grow_to(frame.columns, Cell { char: ' ', style: Style {} })
+  }
 
   Cells { rows }
 }
@@ -20,4 +25,14 @@ const fillers: List<Text> = ["▘▀▌▚▛▜▙█", "▝▀▐▞▛▜▟�
 pub fn Cells.is_inked(self, x: Int, y: Int) -> Bool? {
   cell = @rows[y / 2][x / 2]
   if cell.style == Style {} { fillers[y % 2 * 2 + x % 2].contains("{cell.char}") } else { none }
+}
+
+// The text of each row, with blanks in place of the pictures' blocks.
+pub fn Cells.writing(self) -> List<Text> {
+  blocks = fillers.join("")
+  @rows.map(
+    row => row
+      .map(cell => if blocks.contains("{cell.char}") { " " } else { "{cell.char}" })
+      .join("")
+  )
 }

@@ -1,9 +1,18 @@
 // A player who acts at random, to give other tests treks in all sorts of states.
 import random { Rng }
+import extra/term_ui as ui
+import extra/tui { Frame }
+import ./app { App }
 import ./peaks { peak_count }
+import ./picture { Medium }
 import ./route { pass_count }
 import ./terrain { Spot }
 import ./trek { Trek }
+import ./view
+
+pub fn render(edit session: ui.Session, edit app: App, medium: Medium = :paint) -> Frame {
+  session.render((edit provider) => with ui.View = edit provider { view.show(edit app, medium) })
+}
 
 pub fn at_any_pass(seed: Int, edit rng: Rng) -> Trek {
   var trek = Trek(seed)

@@ -1,4 +1,5 @@
 import random
+import extra/tui { Frame }
 import ./angle { degree }
 import ./gaze { Gaze }
 import ./survey
@@ -83,4 +84,37 @@ test "in invented mountains, each pixel shows the nearest thing on its line of s
       }
     }
   }
+}
+
+test "turning the mountains and the player together changes no line of the view" (seed: Int) {
+  var rng = random.new(seed)
+  ground = mountains.invent(edit rng).ground
+  spot = Spot { east: rng.between(0, 20_000), north: rng.between(0, 20_000) }
+  gaze = Gaze { heading: rng.below(angle.full_circle) }
+
+  // This is a quarter turn clockwise about the map's center.
+  turned = Terrain(point => ground.height_at(vec2(20_000.0 - point.y, point.x)))
+  turned_spot = Spot { east: spot.north, north: 20_000 - spot.east }
+  expect line_drawing(ground, spot, gaze) == line_drawing(turned, turned_spot, gaze.panned(90))
+}
+
+fn line_drawing(ground: Terrain, spot: Spot, gaze: Gaze) -> Text {
+  var picture = Picture(40, 12), frame = Frame.new((40, 12))
+  paint(edit picture, ground, Scene { ..scene, spot }, Lens(gaze, picture.width, picture.height))
+  picture.draw(edit frame, :ink)
+  frame.text()
+}
+
+// The color in the middle of a hillside that rises toward this bearing.
+fn hillside_color(uphill: Bearing, sun: Bearing) -> Rgb {
+  (middle, way) = (terrain.center.point(), terrain.direction(uphill))
+  ground = Terrain(point => 4_000.0 + 0.7 * (point - middle).dot(way))
+  ground_color(ground, Scene { ..scene, sun }, middle, 1_000.0)
+}
+
+test "a slope is lit by the sun alone, and not by how it lies to north" {
+  sunny = hillside_color(0, 150 * degree)
+  uphill = each(70, 180, 290) * degree
+  expect (hillside_color(uphill, angle.turn(uphill, 150 * degree)).g - sunny.g).abs() < 1e-5
+  expect hillside_color(uphill, uphill).g < sunny.g
 }

@@ -1,4 +1,13 @@
+import extra/term_ui as ui
+import extra/tui { Frame }
 import ./angle { degree }
+import ./app { App, full_mist }
+import ./badges
+import ./cells { Cells }
+import ./gaze { Lens }
+import ./hiker
+import ./picture { Medium, Picture }
+import ./theme
 
 test "neither the dial's 0 nor the sun is a compass" {
   var dial_quarters = Set<Int>(), sun_quarters = Set<Int>()
@@ -21,5 +30,75 @@ test "each pass is the next on the route, with a new dial and a new sun" {
     trek.walk_on()
     expect trek.scene.spot == trek.route.passes[day]
     expect trek.dial_zero != dial_zero and trek.scene.sun != sun
+  }
+}
+
+// The same day in the same mountains, but on another pass, and with north somewhere else.
+fn elsewhere(trek: Trek, edit rng: random.Rng) -> Trek {
+  spot = trek.route.passes[(trek.earlier_misses.size + rng.between(1, 4)) % pass_count]
+  dial_zero = rng.below(full_circle)
+  scene = Scene { ..trek.scene, spot, sun: rng.below(full_circle) }
+  Trek { ..trek, scene, dial_zero, gaze: Gaze { heading: dial_zero } }
+}
+
+// A screen, and what its view would be with only the mountains and the mist in it.
+data Shot { screen: Cells, scenery: Cells, hairline_columns: List<Int> }
+
+fn Shot.new(frame: Frame, app: App, medium: Medium) -> Shot {
+  trek = app.trek
+  dial = badges.find(frame, " {angle.in_degrees(trek.reading())} ", theme.crosshair_color)
+
+  // The view lies between the title and the dial, unless the map leaves no room for it.
+  rows = (dial?.row else 1) - 1
+  var picture = Picture(frame.columns, rows), scenery = Frame.new((frame.columns, rows))
+  lens = Lens(trek.gaze, picture.width, picture.height)
+  panorama.paint(edit picture, trek.range().ground, trek.scene, lens)
+  if app.mist > 0 { panorama.veil(edit picture, F64(app.mist) / F64(full_mist)) }
+  picture.draw(edit scenery, medium)
+
+  pointed = trek.notebook.sightings.map(sighting => trek.bearing_of(sighting.reading))
+    + [trek.gaze.heading, trek.pin else trek.gaze.heading]
+  hairline_columns = pointed.map(bearing => lens.x_of(bearing).floor_div(2))
+  Shot { screen: Cells(frame), scenery: Cells(scenery), hairline_columns }
+}
+
+// A hairline counts too, since it stops at the skyline.
+fn Shot.is_scenery(self, column: Int, row: Int) -> Bool {
+  1 <= row <= @scenery.rows.size
+    and (@hairline_columns.has(column)
+      or @screen.rows[row][column] == @scenery.rows[row - 1][column])
+}
+
+fn screen_after(edit app: App, typed: Str, size: (Int, Int), medium: Medium) -> Frame {
+  // Each key redraws the screen, which is quickest when it has no size.
+  var session = ui.Session.new((0, 0))
+  session.send_keys(typed)
+  _ = hiker.render(edit session, edit app)
+  session.resize(size)
+  hiker.render(edit session, edit app, medium)
+}
+
+test "before a guess, only the scenery depends on where she is and where north is" (seed: Int) {
+  set_time_limit(120s)
+  var rng = random.stream(seed, 9)
+  var here = App { trek: hiker.at_any_pass(seed, edit rng), mist: max(rng.between(-90, 30), 0) }
+  var there = App { ..here, trek: elsewhere(here.trek, edit rng) }
+  keys = "wasdddddWASD+- 1234567xn".char_list()
+  for ending in ["", "\t", "m", "?"] {
+    typed = List.filled_by(30, _ => "{keys[rng.below(keys.size)]}").join("") + ending
+    size = (rng.between(80, 110), rng.between(24, 50))
+    medium: Medium = if rng.chance(0.5) { :paint } else { :ink }
+    (ours, theirs) =
+      (screen_after(edit here, typed, size, medium), screen_after(edit there, typed, size, medium))
+    expect Cells(ours).writing() == Cells(theirs).writing()
+    if here.card is not none { continue }
+
+    (a, b) = (Shot(ours, here, medium), Shot(theirs, there, medium))
+    for row, line in a.screen.rows {
+      for column, cell in line {
+        expect cell == b.screen.rows[row][column]
+          or (a.is_scenery(column, row) and b.is_scenery(column, row))
+      }
+    }
   }
 }

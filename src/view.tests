@@ -3,14 +3,10 @@ import random
 import extra/tui { Frame }
 import ./angle { degree }
 import ./badges
-import ./hiker
+import ./hiker { render }
 import ./survey
 import ./terrain { Spot }
 import ./peaks
-
-fn render(edit session: ui.Session, edit app: App, medium: Medium = :paint) -> Frame {
-  session.render((edit provider) => with ui.View = edit provider { show(edit app, medium) })
-}
 
 // Types once the mist has lifted, and returns the screen.
 fn play(edit app: App, typed: Str, size: (Int, Int) = (80, 24)) -> Frame {
