@@ -76,6 +76,13 @@ pub fn verdict(in_sight: [Landmark], tops: [Landmark], named: PeakId, aim: Beari
   claim if tops.any(top => top.peak == named) { result is :right(_) }
   claim if not tops.is_empty() { result is not :unmapped }
 
+  // Nor is a name right unless its top is there, or its summit is in sight within 6°.
+  claim (result is :right(_))
+    == (tops.any(top => top.peak == named)
+      or in_sight.any(
+        seen => seen.peak == named and angle.offset(aim, seen.bearing).abs() <= 6 * degree
+      ))
+
   near_aim = in_sight.filter(landmark => landmark.angle_from(aim) <= widest_aim)
   if (tops + near_aim).first_where(landmark => landmark.peak == named) is some(meant) {
     return :right(meant.angle_from(aim))

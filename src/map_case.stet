@@ -5,10 +5,12 @@ import ./angle { degree }
 import ./app { App }
 import ./chart
 import ./debrief
-import ./notebook { Gap }
+import ./mountains { Mountains }
+import ./notebook { Gap, Notebook }
 import ./peaks { peak_count }
 import ./picture { Medium, Picture }
 import ./sight
+import ./terrain { Spot }
 import ./theme
 import ./trek { Trek }
 
@@ -26,29 +28,56 @@ pub fn show(app: App, rows: Size, medium: Medium) {
 }
 
 fn draw_map(edit frame: Frame, trek: Trek, medium: Medium) {
-  var picture = Picture(frame.columns, frame.rows)
-  match medium {
-    :paint | :wash => chart.paint(edit picture, trek.range().ground)
-    :ink => chart.stipple(edit frame, trek.range().ground)
-  }
-
-  arms = trek.notebook.arms(trek.range().peaks, trek.guess)
-  for arm in arms {
-    chart.draw_ray(edit picture, trek.guess, arm, theme.guess_color)
-  }
-
-  picture.draw(edit frame, medium)
-
-  for index, sighting in trek.notebook.sightings {
-    label = "{sighting.peak + 1}"
-    chart.label_ray(edit frame, trek.guess, arms[index], label, theme.badge(theme.guess_color))
-  }
-
-  chart.label_peaks(edit frame, trek.range().peaks)
-  chart.mark(edit frame, trek.guess, theme.guess_symbol, theme.badge(theme.guess_color))
+  draw_working_map(edit frame, trek.range(), trek.notebook, trek.guess, medium)
   if trek.has_guessed {
     chart.mark(edit frame, trek.scene.spot, theme.truth_symbol, theme.badge(theme.truth_color))
   }
+}
+
+fn draw_working_map(
+  edit frame: Frame,
+  range: Mountains,
+  notebook: Notebook,
+  marker: Spot,
+  medium: Medium,
+) {
+  var picture = Picture(frame.columns, frame.rows)
+  match medium {
+    :paint | :wash => chart.paint(edit picture, range.ground)
+    :ink => chart.stipple(edit frame, range.ground)
+  }
+
+  arms = notebook.arms(range.peaks, marker)
+  for arm in arms { chart.draw_ray(edit picture, marker, arm, theme.guess_color) }
+
+  picture.draw(edit frame, medium)
+
+  for index, sighting in notebook.sightings {
+    label = "{sighting.peak + 1}"
+    chart.label_ray(edit frame, marker, arms[index], label, theme.badge(theme.guess_color))
+  }
+
+  chart.label_peaks(edit frame, range.peaks)
+  chart.mark(edit frame, marker, theme.guess_symbol, theme.badge(theme.guess_color))
+}
+
+// Before a guess, the map can't depend on where she is, where she looks or where north is.
+pub fn map_keeps_the_secret(
+  here: Trek,
+  there: Trek,
+  blank: Frame,
+  medium: Medium,
+) -> ProofOnly<Bool> {
+  require not here.has_guessed and not there.has_guessed
+  require here.guess == there.guess and here.notebook == there.notebook
+  proved require identical(here.range(), there.range())
+
+  claim result
+
+  var ours = copy blank, theirs = copy blank
+  draw_map(edit ours, here, medium)
+  draw_map(edit theirs, there, medium)
+  proof_only(identical(ours, theirs))
 }
 
 fn papers(app: App) {

@@ -32,6 +32,17 @@ pub type Trek {
   // She only ever stands where three well spread peaks are in sight.
   claim has_landmarks(@route.range, @scene.spot)
 
+  claim @scene.spot == @route.passes[@earlier_misses.size]
+
+  // Until she walks on, she stays where she is, and a guess and its sightings are final.
+  claim every method except [walk_on] {
+    @scene == old @scene
+      and @dial_zero == old @dial_zero
+      and if old @has_guessed {
+        @has_guessed and @guess == old @guess and @notebook == old @notebook
+      }
+  }
+
 pub fn Trek.new(seed: Int) -> Trek {
   var rng = random.new(seed)
   arrive(seed, Frozen.of(Route(edit rng)), [])
@@ -40,6 +51,9 @@ pub fn Trek.new(seed: Int) -> Trek {
 // The state as the mist lifts on the first pass that hasn't been guessed.
 fn arrive(seed: Int, take planned: Frozen<Route>, take earlier_misses: List<Size>) -> Trek {
   require earlier_misses.size < pass_count
+
+  // Her instruments start the same on every pass, so they give nothing away.
+  claim result.reading() == 0 and result.guess == terrain.center and not result.has_guessed
 
   day = earlier_misses.size
   var rng = random.stream(seed, day)
@@ -83,6 +97,11 @@ pub fn Trek.toggle_pin(edit self) {
 }
 
 pub fn Trek.name_summit(edit self, peak: PeakId) {
+  // A sighting is judged on the very bearing that the crosshair had.
+  claim @has_guessed or any sighting in @notebook.sightings {
+    sighting.peak == peak and @bearing_of(sighting.reading) == @gaze.heading
+  }
+
   if not @has_guessed { @notebook.record(Sighting { peak, reading: @reading() }) }
 }
 
@@ -108,6 +127,15 @@ pub fn Trek.mark_guess(edit self) {
 
 // How far the guess was from the pass, once it has been marked.
 pub fn Trek.miss(self) -> Size? {
+  claim (result is not none) == @has_guessed
+
+  // It's the length of the straight line, in whole meters.
+  spec east = @guess.east - @scene.spot.east
+  spec north = @guess.north - @scene.spot.north
+  claim if result is some(meters) {
+    meters * meters <= east * east + north * north < (meters + 1) * (meters + 1)
+  }
+
   if @has_guessed { @guess.distance_to(@scene.spot) } else { none }
 }
 
