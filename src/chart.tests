@@ -1,4 +1,6 @@
 import random
+import ./cells { Cells }
+import ./mountains
 
 test "north is up and east is right, and a mark in any corner is on the map" {
   var frame = Frame.new((3, 2))
@@ -47,4 +49,29 @@ test "a ray runs from its spot to the edge, where its label is" {
 
   label_ray(edit frame, from, 90 * angle.degree, "7", Style {})
   expect frame.text().trim_end() == " ▀▀7"
+}
+
+test "at any size, the peaks and the clouds are drawn over the ground that they're on" (seed: Int) {
+  var rng = random.new(seed)
+  range = mountains.invent(edit rng)
+  rows = rng.between(9, 50)
+  var frame = Frame.new((2 * rows, rows)), picture = Picture(2 * rows, rows)
+  label_peaks(edit frame, range.peaks)
+  map = Cells(frame)
+  for peak in range.peaks {
+    // A summit on the line between two cells is in the western or the northern one.
+    column = (peak.spot.east * 2 * rows - 1) / 20_000
+    row = ((20_000 - peak.spot.north) * rows - 1) / 20_000
+    expect map.rows[row][column].char == '▲'
+  }
+
+  paint(edit picture, range.ground)
+  for y in 0..2 * rows {
+    for x in 0..4 * rows {
+      east = F64(2 * x + 1) * 2_500.0 / F64(rows)
+      north = 20_000.0 - F64(2 * y + 1) * 5_000.0 / F64(rows)
+      is_under_cloud = range.ground.height_at(vec2(east, north)) < cloud_top
+      expect (picture.at(x, y).color == cloud_color) == is_under_cloud
+    }
+  }
 }
