@@ -80,6 +80,14 @@ test "on the map the arrows move the marker, as far as the edge, and leave the v
   expect app.trek.guess == Spot { east: 0, north: 0 } and app.trek.gaze == gaze
 }
 
+test "closing the map, or zooming right out, brings back the first view" {
+  (away, back) = each(("\t", "\t"), ("++ww", "--"))
+  var app = App(1)
+  first = play(edit app, "").runs()
+  expect play(edit app, away).runs() != first
+  expect play(edit app, back).runs() == first
+}
+
 test "the pin measures the shorter way round, until it's taken away" {
   var app = App(1)
   expect play(edit app, "d aaa+A").text().contains(" 12.5° from pin")
