@@ -26,17 +26,22 @@ The mapped peaks are horns, domes, tables and needles. One shape has only one pe
 A peak's top is its highest 60 m, and the peak is hidden only when none of its top shows. A sliver under half a degree wide may go either way.
 
 ## What's proved
-- **Ridges hide what's behind them.** Of the ground that's sampled along a bearing, each line of sight gets the first piece that reaches it, and never one behind a ridge as high in the view. Taking those samples, nearest first, and painting the result are only tested.
-- **A full circle comes back.** Pans add up exactly, a full circle either way at any zoom restores the direction of view, and panning changes nothing else in the trek. That the screen is then the same is only tested.
-- **Every start is checked.** Each pass is checked at run time for three mapped peaks in clear sight, and the player never stands anywhere that failed that check. Bearings that it accepts as well spread include three at least 60° apart, and are never all on one side of her. That it judges sight and bearings rightly, and that the search finds five such passes, are only tested.
-- **A shorter miss never scores less,** and only a miss of 150 m or less gets the full 1,000 points.
-- **A top that's found under the crosshair is never denied.** Giving its number is right, and a sighting of it is never "no mapped summit". Finding those tops, and the rest of the verdict, are only tested.
+- **Ridges hide what's behind them.** The ground along a bearing is sampled nearest first, up to 25 m apart. Each line of sight gets the first sample that reaches it, and never one behind a ridge as high in the view. The samples' heights and the painting of them are only tested. The tip of a crest that falls between two samples isn't seen, and hides nothing.
+- **A full circle comes back.** Any mix of left and right pans, coarse or fine, that adds up to whole circles at one zoom leaves the whole game as it was. Reading the keys, and that the screen is then the same, are only tested.
+- **Every start is checked.** Each pass is checked at run time, and the player never stands anywhere that failed. The check accepts a pass only if it finds three mapped peaks in clear sight, each 60° to 170° round from the one before, and so never all on one side of her. That it judges sight and bearings rightly is only tested. A trek's passes are at least 1.5 km apart.
+- **The search for mountains ends,** after at most 100 ranges and a spare one. That it ends with five passes, and not by giving up, is only tested.
+- **Before a guess, the map gives nothing away.** It depends only on the mountains, the marker and the dial's readings in the notebook. At every pass, the dial starts at 0 and the marker at the center. The rest of the screen is only tested.
+- **A skyline is the highest sample on its bearing,** or the horizon if that's higher, and the row that's worked out for it is the highest whose line of sight doesn't pass over it. Drawing that line from the marked spot is only tested.
+- **A guess and its sightings are final** until she walks on. The miss is the straight line from the guess to the pass. A shorter miss never scores less, and only one of 150 m or less gets the full 1,000 points.
+- **A top that's found under the crosshair is never denied.** A sighting records the crosshair's exact bearing. It's right just when the named peak's top is found there, or that peak is found in sight with its summit within 6°. A sighting of a top is never "no mapped summit". Finding those peaks, and the rest of the verdict, are only tested.
 - The notebook never has one peak in two directions.
 
 ## What's only tested
-- The map and the view are drawn the right way round from one terrain, and each mapped peak is a summit of it, as high as the legend says.
-- Before a guess, the map looks the same from every pass, and neither the dial nor the sun shows north.
-- The line that's drawn after a guess is the outline of the view from the marked spot.
+- The map and the view are drawn the right way round from one terrain, and each mapped peak is a summit of it, as high as the legend says. A peak in clear sight is drawn in the view on the bearing that's read off the drawn map.
+- Every pass shows the top 200 m of three well spread peaks, to within 10 cm, on a walk toward each in 1 m steps.
+- Each pixel of the view shows what a separate, plain model finds first on its line of sight.
+- Before a guess, the same keys give the same screen on any pass and wherever north is, apart from the scenery and the hairlines over it. Neither the sun nor the view's outlines show north.
+- The line that's drawn after a guess is the outline of the view from the marked spot, at any zoom and tilt.
 - The legend and the labels count a peak as hidden just when the view would show none of its top, apart from slivers and a top that only its own shoulder covers.
 - After a guess, both of a peak's labels can be read, with the higher summit's on top.
 - A player who names the summits rightly and fits the angles gets full marks, on two whole treks.
