@@ -237,6 +237,14 @@ test "q asks first if there's work to lose" {
   expect session.has_quit() == quits
 }
 
+test "q on the help card asks first too" {
+  (typed, quits) = each(("?q", true), ("\t\rn?q", false), ("1?qn", false), ("1?qy", true))
+  var app = App(1), session = ui.Session.new((80, 24))
+  session.send_keys(typed)
+  _ = render(edit session, edit app)
+  expect session.has_quit() == quits
+}
+
 fn at_pass(seed: Int, pass: Int) -> App {
   var app = App(seed)
   press(edit app, "\t\rn".repeat(pass - 1))
