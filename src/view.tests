@@ -245,6 +245,46 @@ test "q on the help card asks first too" {
   expect session.has_quit() == quits
 }
 
+// Tries every key that the screen listens for, and goes on from each new screen that it leads to.
+fn check_ways_out(start: App, has_work: Bool) {
+  var screens: List<App> = [start], done = 0
+  while screens.get(done) is some(screen) {
+    var app = copy screen, session = ui.Session.new((80, 24))
+    is_asking = render(edit session, edit app).text().contains("Give up this trek?")
+    var next = List<App>(), can_quit = false
+    for event in session.active_events() {
+      var after = copy app, trial = ui.Session.new((0, 0))
+      trial.send_event(event)
+      _ = render(edit trial, edit after)
+      if trial.has_quit() {
+        expect not has_work or (is_asking and event is :key(:char('y'), _))
+      }
+
+      if event is :key(:char('q'), _) { can_quit = trial.has_quit() or after.card is :leaving }
+      next.push(App { ..app, focus: after.focus, card: after.card })
+    }
+
+    expect can_quit or is_asking
+    for found in next {
+      if not screens.any(seen => seen.focus == found.focus and seen.card == found.card) {
+        screens.push(found)
+      }
+    }
+
+    done += 1
+  }
+}
+
+test "on any screen, q leads out, and no key loses her work until she has said yes" {
+  (pass, has_named, has_guessed) = (each(1, 2, 5), each(false, true), each(false, true))
+  var app = at_pass(6, pass)
+  if has_named { app.trek.name_summit(0) }
+  if has_guessed { app.trek.mark_guess() }
+
+  is_over = pass == 5 and has_guessed
+  check_ways_out(app, not is_over and (pass > 1 or has_named or has_guessed))
+}
+
 fn at_pass(seed: Int, pass: Int) -> App {
   var app = App(seed)
   press(edit app, "\t\rn".repeat(pass - 1))
