@@ -14,6 +14,13 @@ pub fn show(edit app: App) {
   }
 }
 
+// Nothing is saved, and q is next to two keys that pan and tilt, so it may have to ask first.
+pub fn offer_to_quit(edit app: App) {
+  if ui.is_pressed(:char('q'), help: "quit") {
+    if app.trek.is_under_way() { app.card = :leaving } else { ui.quit() }
+  }
+}
+
 const instructions: List<(Text, Text)> = [
   (
     "Look",
@@ -51,7 +58,7 @@ fn help(edit app: App) {
       app.card = none
     }
 
-    if ui.is_pressed(:char('q'), help: "quit") { ui.quit() }
+    offer_to_quit(edit app)
     ui.key_help()
   })
 }
@@ -78,7 +85,7 @@ fn summary(edit app: App) {
     ui.text("To walk this trek again, use --seed {app.trek.seed}")
     if ui.is_pressed(:enter, help: "new mountains") { app.start_another_trek() }
     if ui.is_pressed(:escape, help: "look back") { app.card = none }
-    if ui.is_pressed(:char('q'), help: "quit") { ui.quit() }
+    offer_to_quit(edit app)
     ui.key_help()
   })
 }

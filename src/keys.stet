@@ -2,6 +2,7 @@
 import extra/term_ui as ui
 import extra/tui { Key }
 import ./app { App, Focus }
+import ./cards
 import ./gaze { nudges_per_stride }
 import ./peaks { peak_count }
 import ./terrain { spot_step }
@@ -43,11 +44,7 @@ pub fn handle(edit app: App) {
   if ui.is_pressed(:enter) { app.mark_guess() }
   if is_typed('n') { app.go_on() }
   if is_typed('?') { app.card = :help }
-
-  // This key is next to two that pan and tilt.
-  if is_typed('q') {
-    if app.trek.is_under_way() { app.card = :leaving } else { ui.quit() }
-  }
+  cards.offer_to_quit(edit app)
 }
 
 fn use_instruments(edit trek: Trek) {
