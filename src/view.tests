@@ -430,3 +430,9 @@ test "a guess's numbers stand over the real names, where its summits are the hig
   guessed = badges.find(screen, number, theme.guess_color) else panic("{number} can't be read")
   expect guessed.row < real.row
 }
+
+test "at 80 by 40, the angles and the verdicts can be read to their ends" {
+  var app = App(7)
+  expect play(edit app, "1ddd3dddddd4", (80, 40)).text().contains("3 → 4   24.0°  240.3° -143.7°")
+  expect play(edit app, "\t\r", (80, 40)).text().contains("4? was no mapped summit")
+}
