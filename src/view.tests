@@ -436,3 +436,25 @@ test "at 80 by 40, the angles and the verdicts can be read to their ends" {
   expect play(edit app, "1ddd3dddddd4", (80, 40)).text().contains("3 → 4   24.0°  240.3° -143.7°")
   expect play(edit app, "\t\r", (80, 40)).text().contains("4? was no mapped summit")
 }
+
+// A widget that has no room for all of its text ends it with an ellipsis.
+test "from 80 by 24 up, no text is cut short, on any screen" (seed: Int) {
+  set_time_limit(120s)
+  var rng = random.stream(seed, 9)
+  var app = App { trek: hiker.at_any_pass(seed, edit rng), mist: 0 }
+  for peak in 0..rng.between(0, peaks.peak_count) {
+    app.trek.pan(rng.between(1, 50))
+    app.trek.name_summit(peak)
+  }
+
+  for _ in 0..2 {
+    for typed in ["", "\t", "?", "q", "n"] {
+      // The layout changes most among the narrow screens.
+      size = (80 + rng.below(if rng.chance(0.8) { 16 } else { 100 }), rng.between(24, 60))
+      var shown = copy app
+      expect not play(edit shown, typed, size).text().contains("…")
+    }
+
+    app.trek.mark_guess()
+  }
+}
