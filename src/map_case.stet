@@ -14,16 +14,24 @@ import ./terrain { Spot }
 import ./theme
 import ./trek { Trek }
 
-// The columns that the papers need, with their gap, when they're one above the other.
-pub const papers_width = 38
+// The columns that the two papers need, with their gaps, one above the other or side by side.
+const stacked_width = 38
+const abreast_width = 60
 
-const paper_height = peak_count + 1
+// Each paper has a heading and a row for each peak, and there's a gap between them.
+const stacked_height = 2 * (peak_count + 1) + 1
+
+// The most rows, up to `wanted`, that the map can have and still leave room for the papers.
+pub fn rows_that_fit(columns: Size, wanted: Size) -> Int {
+  stacked = min(wanted, (columns - stacked_width) / 2)
+  if stacked >= stacked_height { stacked } else { min(wanted, (columns - abreast_width) / 2) }
+}
 
 // A square map is twice as many columns wide as it's rows high.
 pub fn show(app: App, rows: Size, medium: Medium) {
   ui.row(height: :fixed(rows), gap: 2, () => {
     ui.canvas(width: :fixed(2 * rows), (edit frame) => draw_map(edit frame, app.trek, medium))
-    if rows >= 2 * paper_height + 1 { ui.column(gap: 1, () => papers(app)) } else { papers(app) }
+    if rows >= stacked_height { ui.column(gap: 1, () => papers(app)) } else { papers(app) }
   })
 }
 

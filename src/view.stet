@@ -42,7 +42,7 @@ const min_lookout_rows = 6
 
 fn panes(app: App, columns: Size, rows: Size, medium: Medium) {
   wanted = if app.focus is :map { rows } else { rows * 2 / 5 }
-  map_rows = max(min(wanted, (columns - map_case.papers_width) / 2), min_map_rows)
+  map_rows = max(map_case.rows_that_fit(columns, wanted), min_map_rows)
   if app.focus is :skyline or rows - map_rows >= min_lookout_rows {
     ui.canvas((edit frame) => lookout.draw(edit frame, app, medium))
   }
