@@ -458,3 +458,18 @@ test "from 80 by 24 up, no text is cut short, on any screen" (seed: Int) {
     app.trek.mark_guess()
   }
 }
+
+test "two summits that are nearly in line both keep their numbers, in the view and on the map" {
+  // Two peaks are 1.5° apart from this pass.
+  var app = App(12)
+  for landmark in debrief.landmarks(app.trek.range(), app.trek.scene.spot) {
+    press(edit app, keys_to_face(app.trek, landmark.bearing) + "{landmark.peak + 1}")
+  }
+
+  for sighting in copy app.trek.notebook.sightings {
+    face(edit app, sighting.reading / degree)
+    (screen, number) = (play(edit app, ""), "{sighting.peak + 1}")
+    expect badges.find(screen, "{number}?", theme.sighting_color) is not none
+    expect badges.find(screen, number, theme.guess_color) is not none
+  }
+}
