@@ -140,3 +140,30 @@ test "after any guess, both of a peak's labels can be read, with the higher summ
     }
   }
 }
+
+test "however close the sightings and the pin are, each label can be read over its own line" (
+  seed: Int,
+) {
+  set_time_limit(120s)
+  var rng = random.new(seed), trek = Trek(6)
+  trek.zoom(rng.below(4))
+  for peak in 0..peak_count {
+    trek.pan(rng.between(-12, 12))
+    trek.name_summit(peak)
+  }
+
+  if rng.chance(0.5) { trek.mark_guess() }
+  trek.toggle_pin()
+  trek.pan(rng.between(-12, 12))
+
+  var frame = Frame.new((rng.between(80, 120), rng.between(13, 30)))
+  draw(edit frame, App { trek, mist: 0 }, :ink)
+  lens = Lens(trek.gaze, 2 * frame.columns, 2 * (frame.rows - 1))
+  for pointer in pointers_of(trek) {
+    column = lens.x_of(pointer.bearing).floor_div(2)
+    if not (1 <= column < frame.columns - 1) { continue }
+
+    found = badges.find(frame, pointer.label, pointer.color)
+    expect found?.column == column - (pointer.label.char_count() - 1) / 2
+  }
+}

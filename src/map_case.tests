@@ -87,3 +87,32 @@ test "a peak's summit and name are drawn in the view where the drawn map puts th
 
   expect seen >= 3
 }
+
+test "however close the arms are, each has its number, and no peak's lettering is covered" (
+  seed: Int,
+) {
+  set_time_limit(120s)
+  var rng = random.stream(seed, 9), trek = Trek(seed)
+  for peak in 0..peak_count {
+    trek.pan(if rng.chance(0.5) { rng.between(1, 5) } else { rng.below(360) })
+    trek.name_summit(peak)
+  }
+
+  for rows in 9..32 {
+    hiker.move_marker_near(edit trek, terrain.center, 100, edit rng)
+    var frame = Frame.new((2 * rows, rows)), bare = Frame.new((2 * rows, rows))
+    draw_map(edit frame, trek, :ink)
+    for sighting in trek.notebook.sightings {
+      expect badges.find(frame, "{sighting.peak + 1}", theme.guess_color) is not none
+    }
+
+    chart.label_peaks(edit bare, trek.range().peaks)
+    map = Cells(frame)
+    for row, line in Cells(bare).rows {
+      for column, cell in line {
+        shown = map.rows[row][column]
+        expect cell.style == Style {} or shown == cell or shown.char == '+'
+      }
+    }
+  }
+}
