@@ -30,6 +30,7 @@
 - A guess can be anywhere on the map, even under the clouds, where its skyline is drawn as if they weren't there. It's final, and so are the sightings behind it.
 - The two skylines are lined up by north, and not by the player's sightings.
 - After a guess, a summit's label never covers other text or lies under it. It moves up or down to a free row, and sideways only if there's none. Where a peak's two labels are stacked, the one whose summit stands higher in the view is on top, and on a tie the real one is.
+- The labels of sightings and of the pin, and the numbers of the map's arms, keep clear of other text in the same way. The map's `+` and `@` never move aside, and cover whatever is under them.
 - A peak's label stands over its summit, even when it's another part of the top that shows.
 - A sighting is right if the named peak's top shows under the crosshair, at any tilt, or if that peak is in sight with its summit within 6°. How far off it was is measured to the summit. Sightings don't affect the score.
 - A sighting that isn't right is put down to the top that shows highest under the crosshair, or else to the nearest summit within 6° whose peak is in sight, or else to no mapped summit.

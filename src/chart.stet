@@ -3,6 +3,7 @@ import shading { Rgb, smoothstep, srgb }
 import vectors { vec2, vec3 }
 import extra/tui { Frame, Style }
 import ./angle { Bearing }
+import ./labels { Label }
 import ./peaks { Peak }
 import ./picture { Picture, Pixel }
 import ./terrain { Point, Spot, Terrain, cloud_top, extent }
@@ -66,30 +67,37 @@ pub fn draw_ray(edit picture: Picture, from: Spot, bearing: Bearing, color: Rgb)
   }
 }
 
-// Writes a label where that line reaches the edge.
-pub fn label_ray(edit frame: Frame, from: Spot, bearing: Bearing, label: Str, style: Style) {
+// A label for where that line reaches the edge.
+pub fn ray_label(frame: Frame, from: Spot, bearing: Bearing, text: Str, style: Style) -> Label {
   step = terrain.direction(bearing) * F64(terrain.spot_step)
   var end = from.point()
   while terrain.is_on_map(end + step) { end += step }
-  (column, row) = position_of(end, frame.columns, frame.rows)
-  frame.put(column, row, label, style)
+  label_at(frame, end, text, style)
 }
 
 const lettering = Style { color: :rgb(40, 28, 20), background: :rgb(248, 240, 220) }
 
 // Each peak has its number from the legend, and as much of its name as the map has room for.
-pub fn label_peaks(edit frame: Frame, peaks: [Peak]) {
+pub fn peak_labels(frame: Frame, peaks: [Peak]) -> List<Label> {
+  var written = List<Label>()
   for id, peak in peaks {
-    (column, row) = position_of(peak.spot.point(), frame.columns, frame.rows)
-    frame.put(column, row, "▲{id + 1}", Style { ..lettering, bold: true })
+    summit = label_at(frame, peak.spot.point(), "▲{id + 1}", Style { ..lettering, bold: true })
+    written.push(summit)
     if frame.columns >= 30 {
       name = if frame.columns >= 56 { peak.title() } else { peak.name }
-      frame.put(column + 1 - name.size.ceil_div(2), row + 1, name, lettering)
+      column = summit.column + 1 - name.size.ceil_div(2)
+      written.push(Label { text: name, style: lettering, column, row: summit.row + 1 })
     }
   }
+
+  written
+}
+
+pub fn label_at(frame: Frame, point: Point, text: Str, style: Style) -> Label {
+  (column, row) = position_of(point, frame.columns, frame.rows)
+  Label { text, style, column, row }
 }
 
 pub fn mark(edit frame: Frame, spot: Spot, symbol: Str, style: Style) {
-  (column, row) = position_of(spot.point(), frame.columns, frame.rows)
-  frame.put(column, row, symbol, style)
+  labels.draw(edit frame, [label_at(frame, spot.point(), symbol, style)])
 }

@@ -30,7 +30,7 @@ test "no peak's label covers another's, or runs off the map" (seed: Int) {
   summits = peaks.invent(edit rng)
   for rows in 8..50 {
     var frame = Frame.new((2 * rows, rows))
-    label_peaks(edit frame, summits)
+    labels.draw(edit frame, peak_labels(frame, summits))
     text = frame.text()
     for id, peak in summits {
       expect text.contains("▲{id + 1}")
@@ -47,7 +47,7 @@ test "a ray runs from its spot to the edge, where its label is" {
   picture.draw(edit frame, :ink)
   expect frame.text().trim_end() == " ▀▀▀"
 
-  label_ray(edit frame, from, 90 * angle.degree, "7", Style {})
+  labels.draw(edit frame, [ray_label(frame, from, 90 * angle.degree, "7", Style {})])
   expect frame.text().trim_end() == " ▀▀7"
 }
 
@@ -56,7 +56,7 @@ test "at any size, the peaks and the clouds are drawn over the ground that they'
   range = mountains.invent(edit rng)
   rows = rng.between(9, 50)
   var frame = Frame.new((2 * rows, rows)), picture = Picture(2 * rows, rows)
-  label_peaks(edit frame, range.peaks)
+  labels.draw(edit frame, peak_labels(frame, range.peaks))
   map = Cells(frame)
   for peak in range.peaks {
     // A summit on the line between two cells is in the western or the northern one.

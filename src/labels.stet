@@ -1,8 +1,8 @@
-// Text that's written over the view, and how it keeps out of other text's way.
-import shading { Rgb }
+// Text that's written over the view or the map, and how it keeps out of other text's way.
+import extra/tui { Frame, Style }
 
 // `column` is where the text begins, which may be outside the picture.
-pub data Label { text: Text, color: Rgb, column: Int, row: Int }
+pub data Label { text: Text, style: Style, column: Int, row: Int }
 
 fn Label.end(self) -> Int { @column + @text.char_count() }
 
@@ -34,6 +34,15 @@ pub fn Label.placed(self, area: Area, taken: [Label]) -> Label? {
   }
 
   none
+}
+
+// Adds a label in the nearest place that's clear of the others, if it has one.
+pub fn fit_in(edit written: List<Label>, label: Label, area: Area) {
+  if label.placed(area, written) is some(placed) { written.push(placed) }
+}
+
+pub fn draw(edit frame: Frame, written: [Label]) {
+  for label in written { frame.put(label.column, label.row, label.text, label.style) }
 }
 
 // Counts 0, -1, 1, -2, 2 and so on.

@@ -1,6 +1,4 @@
-fn word_at(column: Int, row: Int) -> Label {
-  Label { text: "word", color: shading.black, column, row }
-}
+fn word_at(column: Int, row: Int) -> Label { Label { text: "word", style: Style {}, column, row } }
 
 // Where a word goes in rows 1 to 3 of a picture 10 columns wide, among other words.
 fn place_of(column: Int, row: Int, others: [(Int, Int)]) -> (Int, Int)? {

@@ -28,20 +28,15 @@ pub fn draw(edit frame: Frame, app: App, medium: Medium) {
   if trek.has_guessed { trace_guessed_skyline(edit picture, trek, lens, medium) }
   picture.draw(edit frame, medium)
 
-  var written = pointers.filter(pointer => not pointer.label.is_empty()).map(pointer => {
-    label_at(lens, pointer.bearing, pointer.row, pointer.label, pointer.color)
-  })
-
+  var written = List<Label>()
   if trek.has_guessed {
-    caption = " line: skyline from your guess "
-    written.push(Label { text: caption, color: theme.guess_color, column: 0, row: frame.rows - 2 })
-    label_summits(edit written, trek, lens)
+    (text, style) = (" line: skyline from your guess ", theme.badge(theme.guess_color))
+    written.push(Label { text, style, column: 0, row: frame.rows - 2 })
   }
 
-  for label in written {
-    frame.put(label.column, label.row, label.text, theme.badge(label.color))
-  }
-
+  label_pointers(edit written, pointers, lens)
+  if trek.has_guessed { label_summits(edit written, trek, lens) }
+  labels.draw(edit frame, written)
   draw_dial(edit frame, trek, lens)
 }
 
@@ -69,6 +64,15 @@ fn pointers_of(trek: Trek) -> List<Pointer> {
   }
 
   pointers + [crosshair]
+}
+
+// The crosshair's label is placed first, so that it stays put while the others slide past.
+fn label_pointers(edit written: List<Label>, pointers: [Pointer], lens: Lens) {
+  area = Area { columns: lens.width / 2, top: 0, rows: lens.height / 2 }
+  for pointer in pointers.reversed().filter(pointer => not pointer.label.is_empty()) {
+    label = label_at(lens, pointer.bearing, pointer.row, pointer.label, pointer.color)
+    labels.fit_in(edit written, label, area)
+  }
 }
 
 // It stops short of the skyline, so as not to cover the summit that it points at.
@@ -157,7 +161,7 @@ fn draw_dial(edit frame: Frame, trek: Trek, lens: Lens) {
 }
 
 fn label_at(lens: Lens, bearing: Bearing, row: Int, text: Str, color: Rgb) -> Label {
-  Label { text, color, column: centered(lens, bearing, text), row }
+  Label { text, style: theme.badge(color), column: centered(lens, bearing, text), row }
 }
 
 fn put_at(edit frame: Frame, lens: Lens, bearing: Bearing, row: Int, text: Str, style: Style) {

@@ -5,6 +5,7 @@ import ./angle { degree }
 import ./app { App }
 import ./chart
 import ./debrief
+import ./labels { Area }
 import ./mountains { Mountains }
 import ./notebook { Gap, Notebook }
 import ./peaks { peak_count }
@@ -60,13 +61,15 @@ fn draw_working_map(
 
   picture.draw(edit frame, medium)
 
+  badge = theme.badge(theme.guess_color)
+  var written = chart.peak_labels(frame, range.peaks)
+  written.push(chart.label_at(frame, marker.point(), theme.guess_symbol, badge))
   for index, sighting in notebook.sightings {
-    label = "{sighting.peak + 1}"
-    chart.label_ray(edit frame, marker, arms[index], label, theme.badge(theme.guess_color))
+    number = chart.ray_label(frame, marker, arms[index], "{sighting.peak + 1}", badge)
+    labels.fit_in(edit written, number, Area { columns: frame.columns, top: 0, rows: frame.rows })
   }
 
-  chart.label_peaks(edit frame, range.peaks)
-  chart.mark(edit frame, marker, theme.guess_symbol, theme.badge(theme.guess_color))
+  labels.draw(edit frame, written)
 }
 
 // Before a guess, the map can't depend on where she is, where she looks or where north is.

@@ -106,7 +106,7 @@ test "however close the arms are, each has its number, and no peak's lettering i
       expect badges.find(frame, "{sighting.peak + 1}", theme.guess_color) is not none
     }
 
-    chart.label_peaks(edit bare, trek.range().peaks)
+    labels.draw(edit bare, chart.peak_labels(bare, trek.range().peaks))
     map = Cells(frame)
     for row, line in Cells(bare).rows {
       for column, cell in line {
