@@ -68,6 +68,17 @@ test "the skyline is whatever stands highest in the view" {
   expect skyline(low, center, 180 * degree) == 0
 }
 
+test "a knife edge between two paces hides what's behind it" {
+  // Its crest is 2 km away, and 290 m above the eye.
+  ground = Terrain(point => {
+    knife = if point.y == 12_000.0 { 300.0 } else { 0.0 }
+    max(4_000.0 + knife, 5_100.0 - (point - horn.spot.point()).length())
+  })
+
+  expect skyline(ground, center, 0) == 145_000
+  expect is_hidden(ground, center, Peak { ..horn, height: 5_100 })
+}
+
 test "there's only the horizon to see when looking off the map" {
   expect skyline(behind_wall(0.0), Spot { east: 0, north: 0 }, 225 * degree) == 0
 }

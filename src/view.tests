@@ -473,3 +473,10 @@ test "two summits that are nearly in line both keep their numbers, in the view a
     expect badges.find(screen, number, theme.guess_color) is not none
   }
 }
+
+test "a peak that's behind a sharp crest is hidden" {
+  // Walked in 2 m steps, a ridge covers all of this dome's top.
+  var app = App(85)
+  move_marker(edit app, 7_100, -5_300)
+  expect called_hidden(edit app).has(app.trek.range().peaks[5].title())
+}
