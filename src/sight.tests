@@ -104,3 +104,26 @@ test "from any spot, the view's samples are those of a plain walk" (seed: Int, f
       == marks.map(mark => Sample { distance: mark.distance, slope: mark.slope })
   }
 }
+
+// This knows nothing of where the samples are. A slope is rounded, so it may be out by one.
+test "no line of sight passes through the ground, on a walk in half-meter steps" (seed: Int) {
+  set_time_limit(120s)
+  var rng = random.new(seed)
+  range = mountains.invent(edit rng)
+  for peak in range.peaks {
+    // Half of the lines graze a summit, since those have the sharpest crests.
+    from = Spot { east: 100 * rng.between(0, 200), north: 100 * rng.between(0, 200) }
+    aside = rng.between(-degree, degree) * if rng.chance(0.5) { 1 } else { 180 }
+    bearing = angle.turn(from.bearing_to(peak.spot), aside)
+    samples = profile(range.ground, Eye(range.ground, from), bearing)
+
+    // The map's very edge is too low to matter.
+    seen = survey.uncovered_finely(range.ground, from, bearing)
+      .filter(mark => range.ground.height_at(mark.point) > 3_100.0)
+    for index, hit in first_hits(samples, seen.map(mark => mark.slope - 1)) {
+      expect samples.get(hit) is some(shown) and shown.distance < seen[index].distance + 25.001
+    }
+
+    expect skyline(range.ground, from, bearing) >= (seen.last()?.slope else 0) - 1
+  }
+}

@@ -11,18 +11,33 @@ pub data Mark { point: Point, distance: F64, slope: Int }
 
 pub fn eye_level(ground: Terrain, from: Spot) -> F64 { ground.height_at(from.point()) + 10.0 }
 
+// A straight line out from the player's feet.
+data Ray { start: Point, way: Point, eye: F64 }
+
+fn Ray.new(ground: Terrain, from: Spot, bearing: Bearing) -> Ray {
+  radians = (F64(bearing) / 3_600.0).to_radians()
+  start = vec2(F64(from.east), F64(from.north))
+  Ray { start, way: vec2(radians.sin(), radians.cos()), eye: eye_level(ground, from) }
+}
+
+// It's none beyond the map.
+fn Ray.mark(self, ground: Terrain, distance: F64) -> Mark? {
+  point = vec2(@start.x + @way.x * distance, @start.y + @way.y * distance)
+  if min(point.x, point.y) < 0.0 or max(point.x, point.y) > 20_000.0 { return none }
+
+  Mark { point, distance, slope: slope(ground.height_at(point) - @eye, distance) }
+}
+
 // The walk begins 10 m out. Each step is a 25th of the way so far, and 25 m at most.
 pub fn walk(ground: Terrain, from: Spot, bearing: Bearing) -> List<Mark> {
-  radians = (F64(bearing) / 3_600.0).to_radians()
-  (east, north, eye) = (radians.sin(), radians.cos(), eye_level(ground, from))
+  ray = Ray(ground, from, bearing)
   var marks = List<Mark>(), distance = 10.0
-  loop {
-    point = vec2(F64(from.east) + east * distance, F64(from.north) + north * distance)
-    if min(point.x, point.y) < 0.0 or max(point.x, point.y) > 20_000.0 { return marks }
-
-    marks.push(Mark { point, distance, slope: slope(ground.height_at(point) - eye, distance) })
+  while ray.mark(ground, distance) is some(mark) {
+    marks.push(mark)
     distance += if distance < 625.0 { distance / 25.0 } else { 25.0 }
   }
+
+  marks
 }
 
 pub fn slope(rise: F64, distance: F64) -> Int {
@@ -31,8 +46,20 @@ pub fn slope(rise: F64, distance: F64) -> Int {
 
 // The ground in one column of an endlessly fine panorama, from the bottom up.
 pub fn uncovered(ground: Terrain, from: Spot, bearing: Bearing) -> List<Mark> {
+  higher_than_all_before(walk(ground, from, bearing))
+}
+
+// The same, by brute force, in steps of half a meter.
+pub fn uncovered_finely(ground: Terrain, from: Spot, bearing: Bearing) -> List<Mark> {
+  ray = Ray(ground, from, bearing)
+  var marks = List<Mark>()
+  while ray.mark(ground, 0.5 * F64(marks.size + 1)) is some(mark) { marks.push(mark) }
+  higher_than_all_before(marks)
+}
+
+fn higher_than_all_before(marks: [Mark]) -> List<Mark> {
   var seen = List<Mark>()
-  for mark in walk(ground, from, bearing) {
+  for mark in marks {
     if seen.is_empty() or mark.slope > seen[seen.size - 1].slope { seen.push(mark) }
   }
 
