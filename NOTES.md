@@ -2,7 +2,7 @@
 
 ## Open questions about the spec
 - **How far apart is "well spread out"?** Here, three peaks surround the player, and each is 60° to 170° round from the one before. Two angles then fix her place, which they needn't do from outside the peaks' triangle.
-- **When is a peak "in sight"?** For a starting place, when at least its top 200 m shows, so that its shape can be made out. That's judged on the straight line to its summit. The view's samples have to leave all 200 m clear, and the ground between them all but 10 cm. With no such allowance, seed 62 would lose its mountains for under 7 cm.
+- **When is a peak "in sight"?** For a starting place, when at least its top 200 m shows, so that its shape can be made out. That's judged on the straight line to its summit. The ground at each pace, up to 25 m apart, has to leave all 200 m clear, and the crests between paces all but 10 cm. With no such allowance, seed 62 would lose its mountains for under 7 cm.
 - **May a seed's trek change, to keep that promise?** Yes, but only if one of its passes falls short. That pass is left out, and if its range is then short of passes, the seed gets other mountains.
 - **Is a peak's own shoulder a ridge?** No. Ground within 750 m of a summit is the peak itself, so a peak is in sight if nothing else is in front of its summit, even from so close that its shoulder covers its top.
 - **Does the view name the peaks?** Only the map does, until she has guessed. Telling which summit is which is the puzzle.
@@ -22,7 +22,7 @@
 ## Other rules
 - The map is 20 km square with north at the top, and names seven peaks. Lesser tops have no names. Its edge is under the clouds, so nothing in sight is off the map.
 - The world is flat, and the eye is 10 m above the ground.
-- Whether a top shows goes by the ground that the view is painted from, which is sampled up to 25 m apart.
+- Whether a top shows goes by the ground that the view is painted from, with every crest at its full height.
 - A trek's passes are saddles of one range, above the clouds and at least 1.5 km apart.
 - A seed tries up to 100 ranges for one with five passes. If none has them, it gets the mountains and passes of seed 6.
 - Zooming aims the binoculars at the skyline under the crosshair, and zooming right out restores the first tilt.

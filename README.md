@@ -26,7 +26,7 @@ The mapped peaks are horns, domes, tables and needles. One shape has only one pe
 A peak's top is its highest 60 m, and the peak is hidden only when none of its top shows. A sliver under half a degree wide may go either way.
 
 ## What's proved
-- **Ridges hide what's behind them.** The ground along a bearing is sampled nearest first, up to 25 m apart. Each line of sight gets the first sample that reaches it, and never one behind a ridge as high in the view. The samples' heights and the painting of them are only tested. The tip of a crest that falls between two samples isn't seen, and hides nothing.
+- **Ridges hide what's behind them.** The ground along a bearing is sampled nearest first, up to 25 m apart. Each line of sight gets the first sample that reaches it, and never one behind a ridge as high in the view. It's only tested that the samples reach the map's edge, have the right heights, take in every crest that shows, and are painted rightly.
 - **A full circle comes back.** Any mix of left and right pans, coarse or fine, that adds up to whole circles at one zoom leaves the whole game as it was. Reading the keys, and that the screen is then the same, are only tested.
 - **Every start is checked.** Each pass is checked at run time, and the player never stands anywhere that failed. The check accepts a pass only if it finds three mapped peaks in clear sight, each 60° to 170° round from the one before, and so never all on one side of her. That it judges sight and bearings rightly is only tested. A trek's passes are at least 1.5 km apart.
 - **The search for mountains ends,** after at most 100 ranges and a spare one. That it ends with five passes, and not by giving up, is only tested.
@@ -39,6 +39,7 @@ A peak's top is its highest 60 m, and the peak is hidden only when none of its t
 ## What's only tested
 - The map and the view are drawn the right way round from one terrain, and each mapped peak is a summit of it, as high as the legend says. A peak in clear sight is drawn in the view on the bearing that's read off the drawn map.
 - Every pass shows the top 200 m of three well spread peaks, to within 10 cm, on a walk toward each in 1 m steps.
+- No line of sight passes through a ridge, on a walk in half-meter steps.
 - Each pixel of the view shows what a separate, plain model finds first on its line of sight.
 - Before a guess, the same keys give the same screen on any pass and wherever north is, apart from the scenery and the hairlines over it. Neither the sun nor the view's outlines show north.
 - The line that's drawn after a guess is the outline of the view from the marked spot, at any zoom and tilt.

@@ -145,8 +145,10 @@ const steepest_skyline: sight.Slope = 340_000  // about 19°
 
 // Whether the whole skyline is low enough to see without looking up.
 fn has_open_sky(ground: Terrain, spot: Spot) -> Bool {
+  eye = sight.Eye(ground, spot)
   for degrees in 0..360 by 3 {
-    if sight.skyline(ground, spot, degrees * degree) > steepest_skyline { return false }
+    ahead = sight.paces(ground, eye, degrees * degree)
+    if ahead.any(pace => pace.slope > steepest_skyline) { return false }
   }
 
   true

@@ -39,16 +39,17 @@ fn next_distance(distance: F64) -> F64 { distance + min(distance / 25.0, 25.0) }
 // The map's diagonal takes about 1,200.
 const max_samples = terrain.extent / 10
 
-// The ground along one bearing, from the player's feet out to the edge of the map.
-pub fn profile(ground: Terrain, eye: Eye, bearing: Bearing) -> List<Sample> {
+// The ground at each pace along one bearing, from the player's feet out to the edge of the map.
+// Paces can step over a crest. Passes are still chosen by them, so that each seed keeps its trek.
+pub fn paces(ground: Terrain, eye: Eye, bearing: Bearing) -> List<Sample> {
   // The nearest comes first, and there's no gap of more than 25 m, give or take rounding.
-  claim every i in 1..result.size { 0.0 < result[i].distance - result[i - 1].distance < 25.001 }
+  claim every i in 1..result.size { 0.0 < result[i].distance - result[i - 1].distance < 25.0001 }
 
   way = terrain.direction(bearing)
   var samples = List<Sample>(), distance = first_distance
   for taken in 0..max_samples {
     invariant first_distance <= distance <= first_distance + 26.0 * F64(taken)
-    invariant samples.is_empty() or 0.0 < distance - samples[samples.size - 1].distance < 25.001
+    invariant samples.is_empty() or 0.0 < distance - samples[samples.size - 1].distance < 25.0001
 
     if not terrain.is_on_map(eye.point + way * distance) { return samples }
 
@@ -57,6 +58,65 @@ pub fn profile(ground: Terrain, eye: Eye, bearing: Bearing) -> List<Sample> {
   }
 
   panic("a line of sight never leaves the map")
+}
+
+// The paces, and any crests that show between them, so that no line of sight passes through ground.
+pub fn profile(ground: Terrain, eye: Eye, bearing: Bearing) -> List<Sample> {
+  claim every i in 1..result.size { 0.0 < result[i].distance - result[i - 1].distance < 25.001 }
+
+  way = terrain.direction(bearing)
+  paced = paces(ground, eye, bearing)
+  var samples = List<Sample>(), highest = Int.min_value()
+  for index, pace in paced {
+    invariant if index == 0 {
+      samples.is_empty()
+    } else {
+      samples.size > 0 and identical(samples[samples.size - 1], paced[index - 1])
+    }
+
+    invariant every i in 1..samples.size {
+      0.0 < samples[i].distance - samples[i - 1].distance < 25.001
+    }
+
+    highest = max(highest, pace.slope)
+    if index > 0 and crest_over(highest, ground, eye, way, paced[index - 1], pace) is some(crest) {
+      prove 0.0 < pace.distance - paced[index - 1].distance < 25.0001
+      prove 0.0 < crest.distance - paced[index - 1].distance < 25.001
+      prove 0.0 < pace.distance - crest.distance < 25.001
+      samples.push(crest)
+      highest = crest.slope
+    }
+
+    prove index == 0 or 0.0 < pace.distance - samples[samples.size - 1].distance < 25.001
+    samples.push(pace)
+  }
+
+  samples
+}
+
+// The ground that's highest in the view between two paces, if it's over this line of sight.
+fn crest_over(
+  line: Slope,
+  ground: Terrain,
+  eye: Eye,
+  way: Point,
+  near: Sample,
+  far: Sample,
+) -> Sample? {
+  claim if result is some(crest) { near.distance < crest.distance < far.distance }
+
+  // Most ground is too far under the line to reach it in half a pace.
+  reach = slope_scale * ground.steepest * 0.5 * (far.distance - near.distance)
+  if F64(line - max(near.slope, far.slope)) * near.distance > reach { return none }
+
+  var highest = Sample { ..near, slope: line }
+  from = Vec3.of(eye.point, eye.height)
+  ground.each_possible_crest(from, way, near.distance, far.distance, distance => {
+    sample = sample_at(ground, eye, way, distance)
+    if sample.slope > highest.slope { highest = sample }
+  })
+
+  if near.distance < highest.distance < far.distance { highest } else { none }
 }
 
 // For each line of sight, from the lowest up, returns the index of the sample that it shows, or
@@ -119,14 +179,15 @@ const crown_radius = 750.0
 // A piece of a top that looks narrower than this may be overlooked.
 const sliver = degree / 2
 
-// The view's samples can step over a sharp crest, so the ground between them is checked too.
+// The paces have to leave all of the clear depth showing, and the crests between them nearly all.
 pub fn is_clear(ground: Terrain, from: Spot, peak: Peak) -> Bool {
-  not is_on_crown(from.point(), peak)
-    and rises_over_ridges(ground, from, peak, clear_depth)
-    and clears_every_crest(ground, from, peak)
+  if is_on_crown(from.point(), peak) { return false }
+
+  ahead = paces(ground, Eye(ground, from), from.bearing_to(peak.spot))
+  rises_over(ahead, ground, from, peak, clear_depth) and clears_every_crest(ground, from, peak)
 }
 
-// A crest between samples may hide this much of the clear depth. It's far less than a pixel, and
+// A crest between paces may hide this much of the clear depth. It's far less than a pixel, and
 // refusing a pass changes a seed's trek.
 const unseen_depth = 0.1
 
@@ -138,8 +199,11 @@ fn clears_every_crest(ground: Terrain, from: Spot, peak: Peak) -> Bool {
 }
 
 pub fn is_hidden(ground: Terrain, from: Spot, peak: Peak) -> Bool {
-  // A needle's top can slip between samples, so the summit has a line of sight of its own.
-  if is_on_crown(from.point(), peak) or rises_over_ridges(ground, from, peak, 0) { return false }
+  if is_on_crown(from.point(), peak) { return false }
+
+  // Only a ridge can hide a summit, and not the peak's own shoulder.
+  ahead = profile(ground, Eye(ground, from), from.bearing_to(peak.spot))
+  if rises_over(ahead, ground, from, peak, 0) { return false }
 
   half_width = angle.from_radians((crown_radius / F64(from.distance_to(peak.spot))).asin())
   steps = half_width / sliver
@@ -160,12 +224,19 @@ pub fn top_slope(ground: Terrain, from: Spot, peak: Peak, bearing: Bearing) -> S
   rise = F64(peak.height) - eye.height
   over_crown = max(slope_of(rise, near), slope_of(rise, far))
 
-  var distance = first_distance, highest = Int.min_value(), top: Slope? = none
-  while distance <= far and highest < over_crown {
-    slope = sample_at(ground, eye, way, distance).slope
-    if slope > highest and is_on_top(ground, eye.point + way * distance, peak) { top = slope }
-    highest = max(highest, slope)
-    distance = next_distance(distance)
+  var pace = sample_at(ground, eye, way, first_distance)
+  var highest = Int.min_value(), top: Slope? = none
+  while pace.distance <= far and highest < over_crown {
+    next = sample_at(ground, eye, way, next_distance(pace.distance))
+    crest = crest_over(max(highest, max(pace.slope, next.slope)), ground, eye, way, pace, next)
+    for sample in [pace, crest else pace] {
+      if sample.slope <= highest { continue }
+
+      highest = sample.slope
+      if is_on_top(ground, eye.point + way * sample.distance, peak) { top = highest }
+    }
+
+    pace = next
   }
 
   top
@@ -180,12 +251,10 @@ fn is_on_top(ground: Terrain, point: Point, peak: Peak) -> Bool {
 }
 
 // Whether the summit stands `depth` or more over the ridges that are straight in front of it.
-fn rises_over_ridges(ground: Terrain, from: Spot, peak: Peak, depth: Int) -> Bool {
+fn rises_over(ahead: [Sample], ground: Terrain, from: Spot, peak: Peak, depth: Int) -> Bool {
   distance = F64(from.distance_to(peak.spot))
-  eye = Eye(ground, from)
-  in_front = profile(ground, eye, from.bearing_to(peak.spot))
-    .filter(sample => sample.distance < distance - crown_radius)
-  line = slope_of(F64(peak.height - depth) - eye.height, distance)
+  in_front = ahead.filter(sample => sample.distance < distance - crown_radius)
+  line = slope_of(F64(peak.height - depth) - Eye(ground, from).height, distance)
   first_hits(in_front, [line])[0] == in_front.size
 }
 

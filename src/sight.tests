@@ -127,3 +127,19 @@ test "no line of sight passes through the ground, on a walk in half-meter steps"
     expect skyline(range.ground, from, bearing) >= (seen.last()?.slope else 0) - 1
   }
 }
+
+test "over jagged ground, nothing on that walk stands over the skyline" (seed: Int) {
+  set_time_limit(120s)
+  var rng = random.new(seed)
+
+  // It's rough enough for the highest ground to be inside a cell, and not only on a crease.
+  ground = Terrain(point => {
+    4_000.0 + if (point - center.point()).length() < 3_000.0 { 200.0 * rng.float() } else { 0.0 }
+  })
+
+  for _ in 0..8 {
+    bearing = rng.below(angle.full_circle)
+    walked = survey.uncovered_finely(ground, center, bearing).last() else panic("there's no ground")
+    expect skyline(ground, center, bearing) >= walked.slope - 1
+  }
+}

@@ -1,5 +1,6 @@
 // A slow model of what can be seen, for other tests to judge the game by. It follows lines of sight
 // as the panorama does, and must use nothing from sight.stet, or one slip would change both.
+import arrays
 import vectors { vec2 }
 import ./angle { Bearing, degree }
 import ./mountains { Mountains }
@@ -28,11 +29,67 @@ fn Ray.mark(self, ground: Terrain, distance: F64) -> Mark? {
   Mark { point, distance, slope: slope(ground.height_at(point) - @eye, distance) }
 }
 
-// The walk begins 10 m out. Each step is a 25th of the way so far, and 25 m at most.
+// Every distance at which the ray crosses a line of the 50 m grid, and then some beyond the map.
+fn Ray.creases(self) -> List<F64> {
+  var found = List<F64>()
+  for (start, rate) in [(@start.x, @way.x), (@start.y, @way.y)] {
+    for line in 0..=400 {
+      distance = (50.0 * F64(line) - start) / rate
+      if 0.0 < distance < 30_000.0 { found.push(distance) }
+    }
+  }
+
+  found.sorted()
+}
+
+// Where a line of sight just grazes the curve of the cell that lies between two creases.
+fn Ray.graze(self, ground: Terrain, enters: F64, leaves: F64) -> F64? {
+  middle = @start + @way * (0.5 * (enters + leaves))
+  (column, row) = ((middle.x / 50.0).floor(), (middle.y / 50.0).floor())
+  [south_west, south_east, north_west, north_east] = arrays.map(
+    [(0.0, 0.0), (1.0, 0.0), (0.0, 1.0), (1.0, 1.0)],
+    ((east, north)) => ground.height_at(vec2(column + east, row + north) * 50.0),
+  )
+
+  twist = north_east - north_west - (south_east - south_west)
+  (x, y) = (@start.x / 50.0 - column, @start.y / 50.0 - row)
+  underfoot =
+    south_west + (south_east - south_west) * x + (north_west - south_west) * y + twist * x * y
+  distance = ((underfoot - @eye) / (twist * @way.x * @way.y / 2_500.0)).sqrt()
+  if enters < distance < leaves { distance } else { none }
+}
+
+// The ground at each crease and each graze, nearest first.
+fn Ray.turning_points(self, ground: Terrain) -> List<Mark> {
+  var marks = List<Mark>(), enters = 0.0
+  for leaves in @creases() {
+    if @graze(ground, enters, leaves) is some(distance) and @mark(ground, distance) is some(mark) {
+      marks.push(mark)
+    }
+
+    marks.push(@mark(ground, leaves) else break)
+    enters = leaves
+  }
+
+  marks
+}
+
+// The walk begins 10 m out. Each step is a 25th of the way so far, and 25 m at most. It also stops
+// at the highest ground in the view within a step, if that's over the step's end and all before.
 pub fn walk(ground: Terrain, from: Spot, bearing: Bearing) -> List<Mark> {
   ray = Ray(ground, from, bearing)
-  var marks = List<Mark>(), distance = 10.0
+  turns = ray.turning_points(ground).filter(turn => turn.distance > 10.0)
+  var marks = List<Mark>(), distance = 10.0, passed = 0, highest = Int.min_value()
   while ray.mark(ground, distance) is some(mark) {
+    first = passed
+    while passed < turns.size and turns[passed].distance < distance { passed += 1 }
+
+    highest = max(highest, mark.slope)
+    if turns[first..passed].min_by(turn => -turn.slope) is some(crest) and crest.slope > highest {
+      marks.push(crest)
+      highest = crest.slope
+    }
+
     marks.push(mark)
     distance += if distance < 625.0 { distance / 25.0 } else { 25.0 }
   }

@@ -43,14 +43,39 @@ pub fn is_on_map(point: Point) -> Bool {
   0.0 <= point.x <= F64(extent) and 0.0 <= point.y <= F64(extent)
 }
 
-pub type Terrain { heights: List<F64> } where heights.size == (cells + 1) * (cells + 1)
+pub type Terrain {
+  heights: List<F64>,
+  // Nowhere does the ground rise by more than this in a meter, in any direction.
+  pub readonly steepest: F64,
+} where heights.size == (cells + 1) * (cells + 1)
 
 pub fn Terrain.new(height_at: fn(Point) -> F64) -> Terrain {
   heights = List.filled_by((cells + 1) * (cells + 1), index => {
     height_at(vec2(F64(index % (cells + 1)), F64(index / (cells + 1))) * F64(grid_step))
   })
 
-  Terrain { heights }
+  Terrain { heights, steepest: steepest_of(heights) }
+}
+
+// A cell is steepest at a corner, where it rises as the two sides that meet there do.
+fn steepest_of(heights: [F64]) -> F64 {
+  var most = 0.0
+  for row in 0..cells {
+    for south in row * (cells + 1)..row * (cells + 1) + cells {
+      north = south + cells + 1
+      east = max(
+        (heights[south + 1] - heights[south]).abs(),
+        (heights[north + 1] - heights[north]).abs(),
+      )
+      up = max(
+        (heights[north] - heights[south]).abs(),
+        (heights[north + 1] - heights[south + 1]).abs(),
+      )
+      most = max(most, east * east + up * up)
+    }
+  }
+
+  most.sqrt() / F64(grid_step)
 }
 
 // Blends the four nearest heights of the grid. Beyond the map, the ground stays level with its
@@ -103,6 +128,57 @@ fn lowest_of_parabola(start: F64, middle: F64, end: F64) -> F64 {
   bend = 2.0 * (start + end) - 4.0 * middle
   fall = start - end + bend
   if 0.0 < fall < 2.0 * bend { start - fall * fall / (4.0 * bend) } else { min(start, end) }
+}
+
+// Visits each distance along `way` at which the ground may stand higher in the view than it does
+// just before and just after, from `near` to `far`. That's where the line crosses a crease of the
+// grid, or where a cell bulges. z is up.
+pub fn Terrain.each_possible_crest(
+  self,
+  eye: Vec3<F64>,
+  way: Point,
+  near: F64,
+  far: F64,
+  visit: fn(F64),
+) {
+  // So the line crosses at most one crease each way.
+  require far - near < F64(grid_step)
+
+  (across, up) = (next_crease(eye.x, way.x, near), next_crease(eye.y, way.y, near))
+  var start = near
+  for crease in [min(across, up), max(across, up), far] {
+    end = min(crease, far)
+    if @bulge(eye, way, 0.5 * (start + end)) is some(top) and start < top < end { visit(top) }
+    if end == far { return }
+
+    visit(end)
+    start = end
+  }
+}
+
+// The distance at which a coordinate next reaches a line of the grid, if it changes at this rate.
+fn next_crease(origin: F64, rate: F64, after: F64) -> F64 {
+  if rate == 0.0 { return F64.infinity() }
+
+  position = (origin + rate * after) / F64(grid_step)
+  line = if rate > 0.0 { position.floor() + 1.0 } else { position.ceil() - 1.0 }
+  (line * F64(grid_step) - origin) / rate
+}
+
+// The distance at which a line of sight would graze the cell that's `distance` away, if that cell's
+// surface went on for ever. Its rise from the eye is a·d² + b·d + c, so its slope in the view is
+// a·d + b + c/d. If a and c are negative, that's greatest where d² = c/a.
+fn Terrain.bulge(self, eye: Vec3<F64>, way: Point, distance: F64) -> F64? {
+  (column, _) = cell_at(eye.x + way.x * distance)
+  (row, _) = cell_at(eye.y + way.y * distance)
+  south = row * (cells + 1) + column
+  north = south + cells + 1
+  (to_east, to_north) = (@heights[south + 1] - @heights[south], @heights[north] - @heights[south])
+  twist = @heights[north + 1] - @heights[north] - to_east
+  (x, y) = (eye.x / F64(grid_step) - F64(column), eye.y / F64(grid_step) - F64(row))
+  a = twist * way.x * way.y / F64(grid_step * grid_step)
+  c = @heights[south] + to_east * x + to_north * y + twist * x * y - eye.z
+  if a < 0.0 and c < 0.0 { (c / a).sqrt() } else { none }
 }
 
 // Which way the ground faces, ignoring bumps that are smaller than `reach`. z is up.

@@ -49,3 +49,15 @@ test "over jagged ground, a line's clearance is what a walk in tiny steps finds"
   // Half a step changes the height over this ground by less than 5 cm.
   expect walked - 0.05 < ground.clearance(from, to) <= walked + 1e-9
 }
+
+test "no step over jagged ground is steeper than its steepest" (seed: Int) {
+  var rng = random.new(seed)
+  ground = Terrain(_ => 100.0 * rng.float())
+  for _ in 0..10_000 {
+    point = vec2(rng.float(), rng.float()) * F64(extent)
+    step = direction(rng.below(angle.full_circle))
+    expect ground.height_at(point + step) - ground.height_at(point) <= ground.steepest
+  }
+}
+
+expect Terrain(point => 3.0 * point.x - 4.0 * point.y).steepest == 5.0
