@@ -45,3 +45,25 @@ test "--seed chooses the mountains" {
   expect main() == 0
   expect App(7).trek.range().peaks.all(peak => Stdout.out.contains(peak.title()))
 }
+
+test "a bad option is refused" {
+  Env.arguments = each(["--seed", "x"], ["--sead", "7"])
+  expect main() == 2 and Log.lines.any(line => line.contains("see --help"))
+}
+
+test "the view is painted only where there are colors enough" {
+  run_as_written()
+  (name, value, is_painted) = each(
+    ("COLORTERM", "truecolor", true),
+    ("TERM", "xterm-256color", true),
+    ("TERM", "xterm", false),
+    ("NO_COLOR", "1", false),
+  )
+  Env.vars["TERM"] = "xterm-256color"
+  Env.vars[name] = value
+  Env.arguments = ["--seed", "6"]
+  Stdin.after(1s, "q")
+
+  // Only a line drawing's map has the clouds as tildes.
+  expect main() == 0 and Stdout.out.contains("~~") != is_painted
+}

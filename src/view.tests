@@ -291,6 +291,13 @@ fn at_pass(seed: Int, pass: Int) -> App {
   app
 }
 
+test "Esc puts the summary away, and leaves the last guess to look at" {
+  var app = at_pass(6, 5)
+  last = play(edit app, "\t\r").runs()
+  expect play(edit app, "n").text().contains("--seed 6")
+  expect play(edit app, "\x1b").runs() == last
+}
+
 // Turns the bare eye until the dial shows this many degrees.
 fn face(edit app: App, degrees: Int) {
   press(edit app, keys_to_face(app.trek, app.trek.bearing_of(degrees * degree)))
