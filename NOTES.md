@@ -3,8 +3,10 @@
 ## Open questions about the spec
 - **How far apart is "well spread out"?** Here, three peaks surround the player, and each is 60° to 170° round from the one before. Two angles then fix her place, which they needn't do from outside the peaks' triangle.
 - **When is a peak "in sight"?** For a starting place, when at least its top 200 m shows, so that its shape can be made out. That's judged on the straight line to its summit. The ground at each pace, up to 25 m apart, has to leave all 200 m clear, and the crests between paces all but 10 cm. With no such allowance, seed 62 would lose its mountains for under 7 cm.
+- **Must a start's three peaks show to the bare eye?** No. At 80 by 24, a far needle can fall between two columns of pixels until she zooms to 2×. On about one pass in 250, such as seed 26's fifth, the bare eye then lacks three well spread peaks. The alternatives are to draw far needles wider than they are, or to refuse those passes, which changes those seeds' treks.
 - **May a seed's trek change, to keep that promise?** Yes, but only if one of its passes falls short. That pass is left out, and if its range is then short of passes, the seed gets other mountains.
-- **Is a peak's own shoulder a ridge?** No. Ground within 750 m of a summit is the peak itself, so a peak is in sight if nothing else is in front of its summit, even from so close that its shoulder covers its top.
+- **Is a peak's own shoulder a ridge?** No. Ground within 750 m of a summit is the peak itself, so a peak is in sight if nothing else is in front of its summit, even from so close that its shoulder covers its top. So from about one spot in 100, the legend counts a dome as in sight though only its side shows. The alternative is to call it hidden there.
+- **Can two summits under 1° apart both be named?** No. The second name is taken as a correction, and replaces the first. On about one pass in 170, such as seed 20's first, two peaks in sight are that close. The alternative is to narrow the 1° as she zooms in.
 - **Does the view name the peaks?** Only the map does, until she has guessed. Telling which summit is which is the puzzle.
 - **When does a label "fall in the picture"?** When all of its text does. One at either side is cut by the edge, and one below the picture isn't drawn. A summit above the picture has its label at the top.
 

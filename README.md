@@ -32,7 +32,7 @@ A peak's top is its highest 60 m, and the peak is hidden only when none of its t
 - **The search for mountains ends,** after at most 100 ranges and a spare one. That it ends with five passes, and not by giving up, is only tested.
 - **Before a guess, the map gives nothing away.** It depends only on the mountains, the marker and the dial's readings in the notebook. At every pass, the dial starts at 0 and the marker at the center. The rest of the screen is only tested.
 - **A skyline is the highest sample on its bearing,** or the horizon if that's higher, and the row that's worked out for it is the highest whose line of sight doesn't pass over it. Drawing that line from the marked spot is only tested.
-- **A guess and its sightings are final** until she walks on. The miss is the straight line from the guess to the pass. A shorter miss never scores less, and only one of 150 m or less gets the full 1,000 points.
+- **A guess and its sightings are final** until she walks on. The miss is the straight line from the guess to the pass. A shorter miss never scores less, and only one of 150 m or less gets the full 1,000 points. Adding up the trek's score is only tested.
 - **A top that's found under the crosshair is never denied.** A sighting records the crosshair's exact bearing. It's right just when the named peak's top is found there, or that peak is found in sight with its summit within 6°. A sighting of a top is never "no mapped summit". Finding those peaks, and the rest of the verdict, are only tested.
 - The notebook never has one peak in two directions.
 
@@ -46,4 +46,7 @@ A peak's top is its highest 60 m, and the peak is hidden only when none of its t
 - The legend and the labels count a peak as hidden just when the view would show none of its top, apart from slivers and a top that only its own shoulder covers.
 - After a guess, both of a peak's labels can be read, with the higher summit's on top.
 - A player who names the summits rightly and fits the angles gets full marks, on two whole treks.
-- The keys, the layout at any size, and putting the terminal back.
+- The labels of sightings, the pin and the map's arms can all be read, however close they are.
+- From 80 by 24 up, the legend, the angles, the verdicts and the cards are never cut short.
+- Whatever card is open, `q` asks before it ends a trek that's under way.
+- The keys, that no size of screen crashes it, and putting the terminal back.
