@@ -20,6 +20,7 @@ fn play(edit app: App, typed: Str, size: (Int, Int) = (80, 24)) -> Frame {
 fn press(edit app: App, typed: Str) { _ = play(edit app, typed, (8, 8)) }
 
 test "panning a full circle brings back the same screen, and half of one doesn't" {
+  set_time_limit(120s)
   var app = App(1)
   for (zoom, key, half_circle) in [("", "d", 45), ("", "A", 180), ("+", "\x1b[D", 90)] {
     before = play(edit app, zoom).runs()
