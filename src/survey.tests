@@ -1,6 +1,5 @@
 // A slow model of what can be seen, for other tests to judge the game by. It follows lines of sight
 // as the panorama does, and must use nothing from sight.stet, or one slip would change both.
-import arrays
 import vectors { vec2 }
 import ./angle { Bearing, degree }
 import ./mountains { Mountains }
@@ -46,10 +45,11 @@ fn Ray.creases(self) -> List<F64> {
 fn Ray.graze(self, ground: Terrain, enters: F64, leaves: F64) -> F64? {
   middle = @start + @way * (0.5 * (enters + leaves))
   (column, row) = ((middle.x / 50.0).floor(), (middle.y / 50.0).floor())
-  [south_west, south_east, north_west, north_east] = arrays.map(
-    [(0.0, 0.0), (1.0, 0.0), (0.0, 1.0), (1.0, 1.0)],
-    ((east, north)) => ground.height_at(vec2(column + east, row + north) * 50.0),
-  )
+  corner = vec2(column, row) * 50.0
+  south_west = ground.height_at(corner)
+  south_east = ground.height_at(corner + vec2(50.0, 0.0))
+  north_west = ground.height_at(corner + vec2(0.0, 50.0))
+  north_east = ground.height_at(corner + vec2(50.0, 50.0))
 
   twist = north_east - north_west - (south_east - south_west)
   (x, y) = (@start.x / 50.0 - column, @start.y / 50.0 - row)
