@@ -30,7 +30,12 @@ pub fn from_radians(radians: F64) -> Int {
   (radians.to_degrees() * F64(degree)).round().to_int() else panic("an angle isn't finite")
 }
 
-pub fn in_degrees(amount: Int) -> Text { "{(F64(amount) / F64(degree)).to_fixed(1)}°" }
+// Angles are shown to a tenth of a degree.
+pub fn rounds_to_zero(amount: Int) -> Bool { -degree / 20 < amount < degree / 20 }
+
+pub fn in_degrees(amount: Int) -> Text {
+  if rounds_to_zero(amount) { "0.0°" } else { "{(F64(amount) / F64(degree)).to_fixed(1)}°" }
+}
 
 test "angles are measured across north" {
   expect clockwise(350 * degree, 10 * degree) == 20 * degree
@@ -43,3 +48,9 @@ test "a bearing survives a trip through radians" (bearing: Bearing) {
 }
 
 expect in_degrees(47 * degree + 1800) == "47.5°"
+
+test "an angle that rounds to zero has no sign" {
+  expect [-180, -179, 179, 180].map(amount => in_degrees(amount))
+    == ["-0.1°", "0.0°", "0.0°", "0.1°"]
+  for amount in -degree..=degree { expect in_degrees(amount) != "-0.0°" }
+}
