@@ -1,7 +1,8 @@
-// A player who acts at random, to give other tests treks in all sorts of states.
+// A player who presses keys or acts at random, to give other tests treks in all sorts of states.
 import random { Rng }
 import extra/term_ui as ui
 import extra/tui { Frame }
+import ./angle { degree }
 import ./app { App }
 import ./peaks { peak_count }
 import ./picture { Medium }
@@ -12,6 +13,40 @@ import ./view
 
 pub fn render(edit session: ui.Session, edit app: App, medium: Medium = :paint) -> Frame {
   session.render((edit provider) => with ui.View = edit provider { view.show(edit app, medium) })
+}
+
+// Types once the mist has lifted, and returns the screen.
+pub fn play(edit app: App, typed: Str, size: (Int, Int) = (80, 24)) -> Frame {
+  var session = ui.Session.new(size)
+  app.mist = 0
+  session.send_keys(typed)
+  render(edit session, edit app)
+}
+
+// Each key redraws the screen, so this is quicker than `play`.
+pub fn press(edit app: App, typed: Str) { _ = play(edit app, typed, (8, 8)) }
+
+pub fn at_pass(seed: Int, pass: Int) -> App {
+  var app = App(seed)
+  press(edit app, "\t\rn".repeat(pass - 1))
+  app
+}
+
+// The keys that turn the bare eye to within half a degree of a bearing.
+pub fn keys_to_face(trek: Trek, bearing: angle.Bearing) -> Text {
+  degrees = (angle.clockwise(trek.gaze.heading, bearing) + degree / 2) / degree
+  "d".repeat(degrees / 4) + "D".repeat(degrees % 4)
+}
+
+// Turns the bare eye until the dial shows this many degrees.
+pub fn face(edit app: App, degrees: Int) {
+  press(edit app, keys_to_face(app.trek, app.trek.bearing_of(degrees * degree)))
+}
+
+// Opens the map, and moves the marker by this many meters.
+pub fn move_marker(edit app: App, east: Int, north: Int) {
+  press(edit app, "\t")
+  app.trek.move_guess(east, north)
 }
 
 pub fn at_any_pass(seed: Int, edit rng: Rng) -> Trek {

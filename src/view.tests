@@ -1,23 +1,11 @@
 // These tests play the game by its keys, with no terminal.
 import random
-import extra/tui { Frame }
 import ./angle { degree }
 import ./badges
-import ./hiker { render }
+import ./hiker { at_pass, face, keys_to_face, move_marker, play, press, render }
 import ./survey
 import ./terrain { Spot }
 import ./peaks
-
-// Types once the mist has lifted, and returns the screen.
-fn play(edit app: App, typed: Str, size: (Int, Int) = (80, 24)) -> Frame {
-  var session = ui.Session.new(size)
-  app.mist = 0
-  session.send_keys(typed)
-  render(edit session, edit app)
-}
-
-// Each key redraws the screen, so this is quicker than `play`.
-fn press(edit app: App, typed: Str) { _ = play(edit app, typed, (8, 8)) }
 
 test "panning a full circle brings back the same screen, and half of one doesn't" {
   set_time_limit(120s)
@@ -103,12 +91,6 @@ test "naming summits lists the angles between them, and x takes a name back" {
 
   erased = play(edit app, "x").text()
   expect erased.contains("3?") and not erased.contains("7?")
-}
-
-// The keys that turn the bare eye to within half a degree of a bearing.
-fn keys_to_face(trek: Trek, bearing: angle.Bearing) -> Text {
-  degrees = (angle.clockwise(trek.gaze.heading, bearing) + degree / 2) / degree
-  "d".repeat(degrees / 4) + "D".repeat(degrees % 4)
 }
 
 test "after a guess, the screen says which summits she misread" {
@@ -286,28 +268,11 @@ test "on any screen, q leads out, and no key loses her work until she has said y
   check_ways_out(app, not is_over and (pass > 1 or has_named or has_guessed))
 }
 
-fn at_pass(seed: Int, pass: Int) -> App {
-  var app = App(seed)
-  press(edit app, "\t\rn".repeat(pass - 1))
-  app
-}
-
 test "Esc puts the summary away, and leaves the last guess to look at" {
   var app = at_pass(6, 5)
   last = play(edit app, "\t\r").runs()
   expect play(edit app, "n").text().contains("--seed 6")
   expect play(edit app, "\x1b").runs() == last
-}
-
-// Turns the bare eye until the dial shows this many degrees.
-fn face(edit app: App, degrees: Int) {
-  press(edit app, keys_to_face(app.trek, app.trek.bearing_of(degrees * degree)))
-}
-
-// Opens the map, and moves the marker by this many meters.
-fn move_marker(edit app: App, east: Int, north: Int) {
-  press(edit app, "\t")
-  app.trek.move_guess(east, north)
 }
 
 fn called_hidden(edit app: App) -> List<Text> {
