@@ -50,13 +50,25 @@ pub fn Gaze.tilted(self, nudges: Int) -> Gaze {
   Gaze { ..self, tilt: (@tilt + nudges * @vertical_nudge()).clamp(min_tilt, max_tilt) }
 }
 
-// Positive is closer. Binoculars are aimed just under the skyline, or they'd often show only sky.
+// Positive is closer.
 pub fn Gaze.zoomed(self, steps: Int, skyline: Slope) -> Gaze {
   claim result.heading == @heading
 
   zoom = Zoom.all.get(Int(@zoom) + steps) else return self
+  aimed(@heading, zoom, skyline)
+}
+
+// `skyline` is the one on the new heading. If that's no turn at all, she keeps her tilt.
+pub fn Gaze.turned_to(self, heading: Bearing, skyline: Slope) -> Gaze {
+  claim result.heading == heading and result.zoom == @zoom
+
+  if heading == @heading { self } else { aimed(heading, @zoom, skyline) }
+}
+
+// Binoculars are aimed just under the skyline, or they'd often show only sky.
+fn aimed(heading: Bearing, zoom: Zoom, skyline: Slope) -> Gaze {
   tilt = if zoom is :bare_eye { resting_tilt } else { skyline - 4 * slope_per_degree / zoom.power }
-  Gaze { heading: @heading, tilt: tilt.clamp(min_tilt, max_tilt), zoom }
+  Gaze { heading, tilt: tilt.clamp(min_tilt, max_tilt), zoom }
 }
 
 // A gaze, fitted to a picture whose pixels are twice as tall as they're wide. Like any panorama,

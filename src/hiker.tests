@@ -8,6 +8,7 @@ import ./peaks { peak_count }
 import ./picture { Medium }
 import ./route { pass_count }
 import ./terrain { Spot }
+import ./theme
 import ./trek { Trek }
 import ./view
 
@@ -47,6 +48,26 @@ pub fn face(edit app: App, degrees: Int) {
 pub fn move_marker(edit app: App, east: Int, north: Int) {
   press(edit app, "\t")
   app.trek.move_guess(east, north)
+}
+
+// Seed 31, with 3 named at 17°, 5 at 127°, the pin at 200°, and 7 at 288°, where she still faces.
+pub fn with_four_stops() -> App {
+  var app = App(31)
+  for (degrees, key) in [(17, "3"), (127, "5"), (200, " "), (288, "7")] {
+    face(edit app, degrees)
+    press(edit app, key)
+  }
+
+  app
+}
+
+// What the screen says that the dial reads.
+pub fn readout(screen: Frame) -> Text {
+  badge = theme.badge(theme.crosshair_color)
+  [run] = screen.runs()
+      .flat_map(row => row.filter(run => run.style == badge and run.text.ends_with("° ")))
+    else panic("there isn't just one readout")
+  run.text.trim()
 }
 
 pub fn at_any_pass(seed: Int, edit rng: Rng) -> Trek {

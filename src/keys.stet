@@ -23,9 +23,9 @@ pub table Pace | nudges: Int       | meters: Int {
 pub table hints(stage: Stage, focus: Focus) -> Str {
   :lost     | :skyline => "←→↑↓ look  +/- zoom  Space measure  1-7 name  x erase  Tab map"
   :lost     | :map     => "←→↑↓ move  Shift finer  Enter mark your guess  Tab view"
-  :found    | :skyline => "←→↑↓ compare the skylines  +/- zoom  Tab map  n next pass"
+  :found    | :skyline => "←→↑↓ look  +/- zoom  [ ] peaks  Tab map  n next pass"
   :found    | :map     => "Tab view  n next pass"
-  :finished | :skyline => "←→↑↓ compare the skylines  +/- zoom  Tab map  n end the trek"
+  :finished | :skyline => "←→↑↓ look  +/- zoom  [ ] peaks  Tab map  n end the trek"
   :finished | :map     => "Tab view  n end the trek"
 }
 
@@ -40,6 +40,7 @@ pub fn handle(edit app: App) {
   }
 
   if app.focus is :skyline { use_instruments(edit app.trek) }
+  if app.focus is not :map { jump(edit app.trek) }
   if ui.is_pressed(:tab) or is_typed('m') { app.switch_focus() }
   if ui.is_pressed(:enter) { app.mark_guess() }
   if is_typed('n') { app.go_on() }
@@ -56,6 +57,11 @@ fn use_instruments(edit trek: Trek) {
   if is_typed(' ') { trek.toggle_pin() }
   if is_typed('+') or is_typed('=') { trek.zoom(1) }
   if is_typed('-') { trek.zoom(-1) }
+}
+
+fn jump(edit trek: Trek) {
+  if is_typed('[') { trek.jump(:left) }
+  if is_typed(']') { trek.jump(:right) }
 }
 
 fn is_typed(char: Char) -> Bool { ui.is_pressed(:char(char)) }

@@ -156,8 +156,20 @@ fn draw_dial(edit frame: Frame, trek: Trek, lens: Lens) {
     }
   }
 
-  readout = " {angle.in_degrees(trek.reading())} "
-  put_at(edit frame, lens, trek.gaze.heading, row, readout, theme.badge(theme.crosshair_color))
+  put_at(
+    edit frame,
+    lens,
+    trek.gaze.heading,
+    row,
+    readout(trek),
+    theme.badge(theme.crosshair_color),
+  )
+}
+
+// The dial has no 360.
+fn readout(trek: Trek) -> Text {
+  is_nearly_round = angle.rounds_to_zero(angle.full_circle - trek.reading())
+  " {angle.in_degrees(if is_nearly_round { 0 } else { trek.reading() })} "
 }
 
 fn label_at(lens: Lens, bearing: Bearing, row: Int, text: Str, color: Rgb) -> Label {

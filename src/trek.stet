@@ -3,6 +3,7 @@ import random
 import ./angle { Bearing, full_circle }
 import ./debrief
 import ./gaze { Gaze }
+import ./jumps { Side }
 import ./mountains { Mountains }
 import ./notebook { Notebook, Reading, Sighting }
 import ./panorama { Scene, Weather }
@@ -70,7 +71,9 @@ fn arrive(seed: Int, take planned: Frozen<Route>, take earlier_misses: List<Size
 pub fn Trek.range(self) -> read Mountains { @route.range }
 
 // What the dial shows under the crosshair.
-pub fn Trek.reading(self) -> Reading { angle.clockwise(@dial_zero, @gaze.heading) }
+pub fn Trek.reading(self) -> Reading { @reading_of(@gaze.heading) }
+
+pub fn Trek.reading_of(self, bearing: Bearing) -> Reading { angle.clockwise(@dial_zero, bearing) }
 
 pub fn Trek.bearing_of(self, reading: Reading) -> Bearing { angle.turn(@dial_zero, reading) }
 
@@ -89,6 +92,32 @@ pub fn Trek.tilt(edit self, nudges: Int) { @gaze = @gaze.tilted(nudges) }
 
 pub fn Trek.zoom(edit self, steps: Int) {
   @gaze = @gaze.zoomed(steps, sight.skyline(@range().ground, @scene.spot, @gaze.heading))
+}
+
+fn Trek.face(edit self, bearing: Bearing) {
+  @gaze = @gaze.turned_to(bearing, sight.skyline(@range().ground, @scene.spot, bearing))
+}
+
+pub fn Trek.jump(edit self, side: Side) {
+  claim @differs_only_in_gaze(old self)
+
+  if @has_guessed {
+    @jump_to_summit(side)
+  } else if jumps.next_stop(@noted_readings(), @reading(), side) is some(stop) {
+    @face(@bearing_of(stop))
+  }
+}
+
+// Her sightings and the pin. She chose them all herself, so jumping to them gives nothing away.
+fn Trek.noted_readings(self) -> List<Reading> {
+  sighted = @notebook.sightings.map(sighting => sighting.reading)
+  if @pin is some(pin) { sighted + [@reading_of(pin)] } else { sighted }
+}
+
+fn Trek.jump_to_summit(edit self, side: Side) {
+  summits = debrief.landmarks(@range(), @scene.spot)
+  stop = jumps.next_stop(summits.map(summit => summit.bearing), @gaze.heading, side) else return
+  @face(stop)
 }
 
 // Moves the pin to the crosshair, or takes it away if it's there already.
