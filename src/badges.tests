@@ -18,3 +18,10 @@ pub fn find(frame: Frame, text: Str, color: Rgb) -> Cell? {
 
   none
 }
+
+// The text of every badge of this color, in reading order.
+pub fn texts(frame: Frame, color: Rgb) -> List<Text> {
+  frame.runs()
+    .flat_map(runs => runs.filter(run => run.style == theme.badge(color)))
+    .map(run => run.text)
+}

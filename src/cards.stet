@@ -36,7 +36,10 @@ const instructions: List<(Text, Text)> = [
     "Tab opens the map. Move the + until its arms meet the peaks you named and the angles agree. Three peaks fix a spot, and a fourth checks it. So do the peaks that are hidden.",
   ),
   ("Guess", "Enter marks the +, and draws its skyline over the real one."),
-  ("Jump", "[ and ] turn to the next sighting or the pin, and after a guess to the next summit."),
+  (
+    "Jump",
+    "[ and ] turn to the next sighting or the pin, and after a guess to the next summit, to say what you misread.",
+  ),
 ]
 
 fn help(edit app: App) {

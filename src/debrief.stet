@@ -38,7 +38,7 @@ pub table remark(earned: Int) -> Str {
 pub data Landmark { peak: PeakId, bearing: Bearing, slope: Slope }
 
 // A summit has no place in the view from that very summit.
-fn landmark_of(range: Mountains, from: Spot, id: PeakId) -> Landmark? {
+pub fn landmark_of(range: Mountains, from: Spot, id: PeakId) -> Landmark? {
   peak = range.peaks[id]
   if from == peak.spot { return none }
 

@@ -4,6 +4,7 @@ import extra/term_ui as ui
 import extra/tui { Frame }
 import ./angle { degree }
 import ./app { App }
+import ./badges
 import ./peaks { peak_count }
 import ./picture { Medium }
 import ./route { pass_count }
@@ -61,13 +62,25 @@ pub fn with_four_stops() -> App {
   app
 }
 
+// Seed 31, facing 0°, after a guess that's this many meters from the center.
+pub fn guessed_at(east: Int, north: Int) -> App {
+  var app = App(31)
+  move_marker(edit app, east, north)
+  press(edit app, "\r")
+  app
+}
+
+// The line of text that says what she misread.
+pub fn finding_on(screen: Frame) -> Text? {
+  line = try badges.texts(screen, theme.finding_color).first()
+  "{line.trim()}"
+}
+
 // What the screen says that the dial reads.
 pub fn readout(screen: Frame) -> Text {
-  badge = theme.badge(theme.crosshair_color)
-  [run] = screen.runs()
-      .flat_map(row => row.filter(run => run.style == badge and run.text.ends_with("° ")))
+  [text] = badges.texts(screen, theme.crosshair_color).filter(badge => badge.ends_with("° "))
     else panic("there isn't just one readout")
-  run.text.trim()
+  text.trim()
 }
 
 pub fn at_any_pass(seed: Int, edit rng: Rng) -> Trek {

@@ -76,7 +76,8 @@ fn steer(edit app: App, arrow: Arrow, pace: Pace) {
   }
 }
 
-// Any mix of pans that adds up to whole circles leaves all that the screen is drawn from as it was.
+// Any mix of pans that adds up to whole circles leaves all that the screen is drawn from as it was,
+// but for a finding, which goes at the first turn.
 pub fn circles_change_nothing(start: App, presses: [(Arrow, Pace)]) -> ProofOnly<Bool> {
   require start.focus is :skyline
   require presses.all(((arrow, _)) => arrow is :left | :right)
@@ -84,13 +85,20 @@ pub fn circles_change_nothing(start: App, presses: [(Arrow, Pace)]) -> ProofOnly
   claim result
 
   var app = copy start, nudges = 0
-  for (arrow, pace) in presses {
+  for done, (arrow, pace) in presses {
     invariant app.trek.gaze == start.trek.gaze.panned(nudges)
-    invariant app.trek.differs_only_in_gaze(start.trek)
+    invariant app.trek.differs_only_in_looking(start.trek)
+    invariant app.trek.finding == if done == 0 { start.trek.finding } else { none }
 
     steer(edit app, arrow, pace)
     nudges += if arrow is :right { pace.nudges } else { -pace.nudges }
   }
 
-  proof_only(nudges.floor_mod(360 * start.trek.gaze.zoom.power) != 0 or identical(app, start))
+  proof_only(
+    nudges.floor_mod(360 * start.trek.gaze.zoom.power) != 0
+      or (identical(app, App { ..start, trek: app.trek })
+        and app.trek.differs_only_in_looking(start.trek)
+        and app.trek.gaze == start.trek.gaze
+        and app.trek.finding == if presses.is_empty() { start.trek.finding } else { none })
+  )
 }

@@ -28,16 +28,27 @@ pub fn draw(edit frame: Frame, app: App, medium: Medium) {
   if trek.has_guessed { trace_guessed_skyline(edit picture, trek, lens, medium) }
   picture.draw(edit frame, medium)
 
-  var written = List<Label>()
-  if trek.has_guessed {
-    (text, style) = (" line: skyline from your guess ", theme.badge(theme.guess_color))
-    written.push(Label { text, style, column: 0, row: frame.rows - 2 })
-  }
-
+  var written = captions(trek, frame.rows - 2)
   label_pointers(edit written, pointers, lens)
   if trek.has_guessed { label_summits(edit written, trek, lens) }
   labels.draw(edit frame, written)
   draw_dial(edit frame, trek, lens)
+}
+
+// After a guess, these are the key to her line, and any finding in the row above it.
+fn captions(trek: Trek, last_row: Int) -> List<Label> {
+  var written = List<Label>()
+  if trek.has_guessed {
+    (text, style) = (" line: skyline from your guess ", theme.badge(theme.guess_color))
+    written.push(Label { text, style, column: 0, row: last_row })
+  }
+
+  if trek.finding is some(finding) {
+    (text, style) = (" {finding.sentence(trek.range().peaks)} ", theme.badge(theme.finding_color))
+    written.push(Label { text, style, column: 0, row: last_row - 1 })
+  }
+
+  written
 }
 
 // A label in the sky, with a line down toward the skyline.

@@ -167,3 +167,35 @@ test "however close the sightings and the pin are, each label can be read over i
     expect found?.column == column - (pointer.label.char_count() - 1) / 2
   }
 }
+
+test "a finding hides no label, at any zoom and tilt" (seed: Int) {
+  set_time_limit(120s)
+  var rng = random.stream(seed, 9), trek = hiker.at_any_pass(seed, edit rng)
+  hiker.look_about(edit trek, edit rng)
+  hiker.move_marker_near(edit trek, trek.scene.spot, 5, edit rng)
+  trek.mark_guess()
+  trek.zoom(rng.below(4))
+  for _ in 0..8 {
+    trek.jump(:right)
+    trek.toggle_pin()
+
+    // Looking up brings the summit's labels down to the finding's row.
+    trek.tilt(rng.between(0, 25))
+    var plain = copy trek
+    plain.pan(360 * trek.gaze.zoom.power)
+
+    var told = Frame.new((80, if rng.chance(0.5) { 13 } else { 6 })), untold = copy told
+    draw(edit told, App { trek, mist: 0 }, :ink)
+    draw(edit untold, App { trek: plain, mist: 0 }, :ink)
+    expect hiker.finding_on(told) == trek.finding?.sentence(trek.range().peaks)
+    for color in [
+      theme.truth_color,
+      theme.guess_color,
+      theme.sighting_color,
+      theme.pin_color,
+      theme.crosshair_color,
+    ] {
+      expect badges.texts(told, color).sorted() == badges.texts(untold, color).sorted()
+    }
+  }
+}

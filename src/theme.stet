@@ -8,6 +8,7 @@ pub const pin_color = srgb(0x40f0d0)
 pub const sighting_color = srgb(0xffd820)
 pub const guess_color = srgb(0xff2c9c)
 pub const truth_color = srgb(0x70f070)
+pub const finding_color = srgb(0xffd8ec)
 
 pub const guess_symbol = "+"
 pub const truth_symbol = "@"

@@ -2,6 +2,7 @@
 import random
 import ./angle { Bearing, full_circle }
 import ./debrief
+import ./findings { Finding }
 import ./gaze { Gaze }
 import ./jumps { Side }
 import ./mountains { Mountains }
@@ -27,6 +28,8 @@ pub type Trek {
   pub readonly notebook: Notebook = Notebook(),
   pub readonly guess: Spot = terrain.center,
   pub readonly has_guessed: Bool = false,
+  // What her last jump found, until she turns away.
+  pub readonly finding: Finding? = none,
 }
   claim @earlier_misses.size < pass_count
 
@@ -34,6 +37,9 @@ pub type Trek {
   claim has_landmarks(@route.range, @scene.spot)
 
   claim @scene.spot == @route.passes[@earlier_misses.size]
+
+  // She's told nothing until she has guessed.
+  claim @has_guessed or @finding is none
 
   // Until she walks on, she stays where she is, and a guess and its sightings are final.
   claim every method except [walk_on] {
@@ -78,14 +84,17 @@ pub fn Trek.reading_of(self, bearing: Bearing) -> Reading { angle.clockwise(@dia
 pub fn Trek.bearing_of(self, reading: Reading) -> Bearing { angle.turn(@dial_zero, reading) }
 
 pub fn Trek.pan(edit self, nudges: Int) {
-  // Nothing else changes, so when the gaze comes back, the whole game is as it was.
-  claim identical(self, Trek { ..old self, gaze: (old @gaze).panned(nudges) })
+  // Nothing else changes, so when the gaze comes back, the game is as it was, less any finding.
+  claim @differs_only_in_looking(old self) and @gaze == (old @gaze).panned(nudges)
+  claim @finding == if nudges == 0 { old @finding } else { none }
 
   @gaze = @gaze.panned(nudges)
+  if nudges != 0 { @finding = none }
 }
 
-pub spec fn Trek.differs_only_in_gaze(self, other: Trek) -> Bool {
-  identical(self, Trek { ..other, gaze: @gaze })
+// Only where she looks, and what she's told of it, may differ.
+pub spec fn Trek.differs_only_in_looking(self, other: Trek) -> Bool {
+  identical(Trek { ..self, finding: none }, Trek { ..other, gaze: @gaze, finding: none })
 }
 
 pub fn Trek.tilt(edit self, nudges: Int) { @gaze = @gaze.tilted(nudges) }
@@ -99,7 +108,7 @@ fn Trek.face(edit self, bearing: Bearing) {
 }
 
 pub fn Trek.jump(edit self, side: Side) {
-  claim @differs_only_in_gaze(old self)
+  claim @differs_only_in_looking(old self)
 
   if @has_guessed {
     @jump_to_summit(side)
@@ -115,9 +124,13 @@ fn Trek.noted_readings(self) -> List<Reading> {
 }
 
 fn Trek.jump_to_summit(edit self, side: Side) {
+  require @has_guessed
+
   summits = debrief.landmarks(@range(), @scene.spot)
   stop = jumps.next_stop(summits.map(summit => summit.bearing), @gaze.heading, side) else return
+  faced = summits.first_where(summit => summit.bearing == stop) else panic("a stop is a summit")
   @face(stop)
+  @finding = findings.of_summit(@range(), faced, @guess)
 }
 
 // Moves the pin to the crosshair, or takes it away if it's there already.

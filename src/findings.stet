@@ -1,0 +1,49 @@
+// What she misread: how the view from her guess differs from the real one.
+import ./angle
+import ./debrief { Landmark }
+import ./mountains { Mountains }
+import ./peaks { Peak, PeakId }
+import ./sight { Slope }
+import ./terrain { Spot }
+
+// The angles are from the real view to the guess's, with north lined up.
+pub type Finding =
+  | moved(peak: PeakId, right: Int, higher: Int)
+  | hidden(peak: PeakId)
+  | underfoot(peak: PeakId)
+
+// What becomes of a summit that's in sight from the pass, if she stands at her guess.
+pub fn of_summit(range: Mountains, real: Landmark, guess: Spot) -> Finding {
+  guessed = debrief.landmark_of(range, guess, real.peak) else return :underfoot(real.peak)
+  if sight.is_hidden(range.ground, guess, range.peaks[real.peak]) { return :hidden(real.peak) }
+
+  :moved(real.peak, angle.offset(real.bearing, guessed.bearing), rise(real.slope, guessed.slope))
+}
+
+// The angle up from one line of sight to another.
+fn rise(from: Slope, to: Slope) -> Int {
+  angle.from_radians((F64(to) / sight.slope_scale).atan() - (F64(from) / sight.slope_scale).atan())
+}
+
+pub fn Finding.sentence(self, peaks: [Peak]) -> Text {
+  match self {
+    :moved(peak, right, higher) => about(peaks, peak, movement(right, higher))
+    :hidden(peak) => about(peaks, peak, "hidden")
+    :underfoot(peak) => about(peaks, peak, "underfoot")
+  }
+}
+
+fn about(peaks: [Peak], id: PeakId, state: Str) -> Text {
+  "From your guess, {id + 1} {peaks[id].title()} is {state}."
+}
+
+fn movement(right: Int, higher: Int) -> Text {
+  var parts = List<Text>()
+  if not angle.rounds_to_zero(right) { parts.push(in_words(right, "right", "left")) }
+  if not angle.rounds_to_zero(higher) { parts.push(in_words(higher, "higher", "lower")) }
+  if parts.is_empty() { "no different" } else { parts.join(" and ") }
+}
+
+fn in_words(amount: Int, positive: Str, negative: Str) -> Text {
+  "{angle.in_degrees(amount.abs())} {if amount > 0 { positive } else { negative }}"
+}
