@@ -38,7 +38,7 @@ const instructions: List<(Text, Text)> = [
   ("Guess", "Enter marks the +, and draws its skyline over the real one."),
   (
     "Jump",
-    "[ and ] turn to the next sighting or the pin, and after a guess to the next summit, to say what you misread.",
+    "[ and ] turn to the next sighting or the pin, and after a guess to the next summit, to say what you misread. p then finds where the skylines differ most.",
   ),
 ]
 

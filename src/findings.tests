@@ -1,4 +1,5 @@
 import random
+import ./angle { degree }
 import ./app { App }
 import ./hiker { finding_on, guessed_at, play, press, readout }
 import ./survey
@@ -40,7 +41,7 @@ test "a summit may have moved only sideways, be no different, or be underfoot" {
 
 test "the line goes when she turns or walks on, and not before" {
   var app = guessed_at(1_500, -1_200)
-  line = finding_on(play(edit app, "]"))
+  line = finding_on(play(edit app, each("]", "p")))
   expect line is not none and finding_on(play(edit app, "wS+ x1\tad\t?\r")) == line
   expect finding_on(play(edit app, each("d", "A", "da", "n"))) is none
 }
@@ -103,4 +104,51 @@ test "after any guess, the jumps visit each summit in sight, and tell the truth 
     expect (guessed.1 - real.1 - figure(line, "higher", "lower")).abs()
       < 0.051 + (0.5 / F64(nearest)).to_degrees()
   }
+}
+
+test "p finds where the skylines differ most, or stays put if they agree" {
+  (north, reading, line) = each(
+    (-1_200, "153.0°", "Your line is 3.8° too high here."),
+    (-1_400, "236.0°", "Your line is 3.9° too low here."),
+    (-1_300, "0.0°", "The skylines agree."),
+  )
+  var app = guessed_at(1_500, north)
+  screen = play(edit app, "p")
+  expect readout(screen) == reading and finding_on(screen) == line
+}
+
+test "p keeps her tilt if it doesn't turn her" {
+  var app = guessed_at(1_500, each(-1_200, -1_300))
+  press(edit app, "ddp+ww")
+  gaze = app.trek.gaze
+  expect finding_on(play(edit app, "p")) is not none and app.trek.gaze == gaze
+}
+
+fn skyline_degrees(trek: Trek, from: Spot, reading: Bearing) -> F64 {
+  highest = survey.uncovered(trek.range().ground, from, trek.bearing_of(reading)).last()?.slope
+  (F64(max(highest else 0, 0)) / 1e6).atan().to_degrees()
+}
+
+test "after any guess, p tells of the widest gap between the skylines" (seed: Int) {
+  set_time_limit(120s)
+  var rng = random.stream(seed, 9), trek = hiker.at_any_pass(seed, edit rng)
+  hiker.move_marker_near(
+    edit trek,
+    trek.scene.spot,
+    if rng.chance(0.5) { 2 } else { 150 },
+    edit rng,
+  )
+  trek.mark_guess()
+  gaps = List.filled_by(360, degrees => {
+    reading = degrees * degree
+    skyline_degrees(trek, trek.guess, reading) - skyline_degrees(trek, trek.scene.spot, reading)
+  })
+
+  var app = App { trek }
+  line = finding_on(play(edit app, "p")) else panic("p says nothing")
+  expect app.trek.reading() % degree == 0
+
+  found = gaps[app.trek.reading() / degree]
+  expect gaps.all(gap => gap.abs() <= found.abs() + 1.0 / 3_600.0)
+  expect (figure(line, "too high", "too low") - found).abs() < 0.051
 }

@@ -12,7 +12,7 @@ test "with no other stop, a jump changes nothing" {
   var app = App(31)
   press(edit app, each("", "+wwd", "ww3 "))
   before = copy app
-  press(edit app, each("]", "["))
+  press(edit app, each("]", "[", "p"))
   expect app == before
 }
 
@@ -35,7 +35,7 @@ test "on the map, a jump does nothing" {
   var app = hiker.with_four_stops()
   press(edit app, each("\t", "\t\r\t"))
   before = copy app
-  press(edit app, each("]", "["))
+  press(edit app, each("]", "[", "p"))
   expect app == before
 }
 

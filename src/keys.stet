@@ -23,9 +23,9 @@ pub table Pace | nudges: Int       | meters: Int {
 pub table hints(stage: Stage, focus: Focus) -> Str {
   :lost     | :skyline => "←→↑↓ look  +/- zoom  Space measure  1-7 name  x erase  Tab map"
   :lost     | :map     => "←→↑↓ move  Shift finer  Enter mark your guess  Tab view"
-  :found    | :skyline => "←→↑↓ look  +/- zoom  [ ] peaks  Tab map  n next pass"
+  :found    | :skyline => "←→↑↓ +/-  [ ] peaks  p misfit  Tab map  n next pass"
   :found    | :map     => "Tab view  n next pass"
-  :finished | :skyline => "←→↑↓ look  +/- zoom  [ ] peaks  Tab map  n end the trek"
+  :finished | :skyline => "←→↑↓ +/-  [ ] peaks  p misfit  Tab map  n end the trek"
   :finished | :map     => "Tab view  n end the trek"
 }
 
@@ -62,6 +62,7 @@ fn use_instruments(edit trek: Trek) {
 fn jump(edit trek: Trek) {
   if is_typed('[') { trek.jump(:left) }
   if is_typed(']') { trek.jump(:right) }
+  if is_typed('p') { trek.jump_to_misfit() }
 }
 
 fn is_typed(char: Char) -> Bool { ui.is_pressed(:char(char)) }

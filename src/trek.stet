@@ -1,6 +1,6 @@
 // The state of a game, and what the player can do to it. This knows nothing about the screen.
 import random
-import ./angle { Bearing, full_circle }
+import ./angle { Bearing, degree, full_circle }
 import ./debrief
 import ./findings { Finding }
 import ./gaze { Gaze }
@@ -131,6 +131,26 @@ fn Trek.jump_to_summit(edit self, side: Side) {
   faced = summits.first_where(summit => summit.bearing == stop) else panic("a stop is a summit")
   @face(stop)
   @finding = findings.of_summit(@range(), faced, @guess)
+}
+
+// Turns to the whole degree of the dial where the two skylines differ most.
+pub fn Trek.jump_to_misfit(edit self) {
+  claim @differs_only_in_looking(old self)
+  claim @has_guessed or identical(self, old self)
+
+  if not @has_guessed { return }
+
+  misfits = List.filled_by(360, degrees => {
+    findings.misfit(@range().ground, @scene.spot, @guess, @bearing_of(degrees * degree))
+  })
+
+  worst = findings.worst(misfits)
+  if angle.rounds_to_zero(misfits[worst]) {
+    @finding = :agreement
+  } else {
+    @face(@bearing_of(worst * degree))
+    @finding = :misfit(misfits[worst])
+  }
 }
 
 // Moves the pin to the crosshair, or takes it away if it's there already.

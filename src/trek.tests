@@ -83,7 +83,7 @@ test "before a guess, only the scenery depends on where she is and where north i
   var rng = random.stream(seed, 9)
   var here = App { trek: hiker.at_any_pass(seed, edit rng), mist: max(rng.between(-90, 30), 0) }
   var there = App { ..here, trek: elsewhere(here.trek, edit rng) }
-  keys = "wasdddddWASD+- 1234567xn[]".char_list()
+  keys = "wasdddddWASD+- 1234567xn[]p".char_list()
   for ending in ["", "\t", "m", "?"] {
     typed = List.filled_by(30, _ => "{keys[rng.below(keys.size)]}").join("") + ending
     size = (rng.between(80, 110), rng.between(24, 50))
