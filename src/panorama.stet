@@ -20,12 +20,23 @@ pub table Weather | sky: Rgb       | haze: Rgb      | sunlight: Rgb  | shade: Rg
 pub data Scene { spot: Spot, weather: Weather, sun: Bearing }
 
 pub fn paint(edit picture: Picture, ground: Terrain, scene: Scene, lens: Lens) {
+  paint_along(edit picture, ground, scene, x => lens.bearing_at(x), y => lens.slope_at(y))
+}
+
+// Each column of pixels has a bearing, and each row a slope.
+pub fn paint_along(
+  edit picture: Picture,
+  ground: Terrain,
+  scene: Scene,
+  bearing_at: fn(Int) -> Bearing,
+  slope_at: fn(Int) -> Slope,
+) {
   eye = Eye(ground, scene.spot)
 
   // These run from the bottom row up to one above the top, which shows whether that row is a crest.
-  lines = List.filled_by(picture.height + 1, up => lens.slope_at(picture.height - 1 - up))
+  lines = List.filled_by(picture.height + 1, up => slope_at(picture.height - 1 - up))
   for x in 0..picture.width {
-    bearing = lens.bearing_at(x)
+    bearing = bearing_at(x)
     samples = sight.profile(ground, eye, bearing)
     hits = sight.first_hits(samples, lines)
     surfaces = List.filled_by(lines.size, up => surface(eye, lines[up], samples.get(hits[up])))

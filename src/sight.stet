@@ -13,7 +13,7 @@ pub type Slope = Int
 
 pub const slope_scale = 1_000_000.0
 
-fn slope_of(rise: F64, distance: F64) -> Slope {
+pub fn slope_of(rise: F64, distance: F64) -> Slope {
   (slope_scale * rise / distance).to_int() else panic("a line of sight is vertical")
 }
 

@@ -50,9 +50,7 @@ pub type Terrain {
 } where heights.size == (cells + 1) * (cells + 1)
 
 pub fn Terrain.new(height_at: fn(Point) -> F64) -> Terrain {
-  heights = List.filled_by((cells + 1) * (cells + 1), index => {
-    height_at(vec2(F64(index % (cells + 1)), F64(index / (cells + 1))) * F64(grid_step))
-  })
+  heights = List.filled_by((cells + 1) * (cells + 1), index => height_at(corner(index)))
 
   Terrain { heights, steepest: steepest_of(heights) }
 }
@@ -88,6 +86,17 @@ pub fn Terrain.height_at(self, point: Point) -> F64 {
   south_height = @heights[south] + (@heights[south + 1] - @heights[south]) * across
   north_height = @heights[north] + (@heights[north + 1] - @heights[north]) * across
   south_height + (north_height - south_height) * up
+}
+
+// Visits each corner of the grid that's above this level, with its height.
+pub fn Terrain.each_corner_above(self, level: F64, visit: fn(Point, F64)) {
+  for index, height in @heights {
+    if height > level { visit(corner(index), height) }
+  }
+}
+
+fn corner(index: Size) -> Point {
+  vec2(F64(index % (cells + 1)), F64(index / (cells + 1))) * F64(grid_step)
 }
 
 // The cell that a coordinate is in, and how far through that cell it is.

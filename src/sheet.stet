@@ -1,0 +1,107 @@
+// The whole horizon, painted as one long picture that starts at the dial's 0. It's made from the
+// bare ground, and never sees the list of peaks, so it can't show which summits are mapped.
+import ./angle { Bearing, full_circle }
+import ./notebook { Reading }
+import ./panorama { Scene }
+import ./picture { Picture }
+import ./sight { Eye, Slope }
+import ./terrain { Spot, Terrain }
+
+// A row of sky for labels, a row of mountains, and a row of foreground.
+pub const min_rows = 3
+
+// All that a sheet depends on, apart from the ground. Its size is in cells.
+pub data Subject { scene: Scene, dial_zero: Bearing, columns: Size, rows: Size }
+  where columns >= 1 and rows >= min_rows
+
+fn Subject.width(self) -> Size { 2 * @columns }
+
+// Each column of pixels has an equal share of the circle.
+pub fn Subject.x_of(self, reading: Reading) -> Int {
+  claim 0 <= result < 2 * @columns
+  claim result * full_circle <= reading * 2 * @columns < (result + 1) * full_circle
+
+  reading * @width() / full_circle
+}
+
+fn Subject.middle_of(self, x: Int) -> Bearing {
+  angle.turn(@dial_zero, (2 * x + 1) * full_circle / (2 * @width()))
+}
+
+// As in the view, rows of pixels are evenly spaced in slope.
+pub type Scale { horizon: Size, per_pixel: Slope } where per_pixel >= 1
+
+// The largest scale that leaves room for labels over the real skyline's highest point.
+fn Scale.new(rows: Size, highest: Slope) -> Scale {
+  require rows >= min_rows and highest >= 0
+
+  // No part of the skyline is cut off, or lies in the first or last row of cells.
+  claim every slope in 0..=highest { 2 <= result.y_of(slope) < 2 * rows - 2 }
+
+  margin = max(rows / 3, 2)
+  horizon = 2 * rows - 1 - margin
+  Scale { horizon, per_pixel: highest / (horizon - margin + 1) + 1 }
+}
+
+pub fn Scale.slope_at(self, y: Int) -> Slope { (@horizon - y) * @per_pixel }
+
+// The highest row of pixels that's at or below this slope.
+fn Scale.y_of(self, slope: Slope) -> Int {
+  claim @slope_at(result) <= slope < @slope_at(result - 1)
+
+  @horizon - slope.floor_div(@per_pixel)
+}
+
+pub data Sheet {
+  subject: Subject,
+  scale: Scale,
+  picture: Picture,
+  // The row that the real skyline is in, for each column of pixels.
+  skyline: List<Int>,
+}
+
+pub fn Sheet.new(ground: Terrain, subject: Subject) -> Sheet {
+  bearings = column_bearings(ground, subject)
+  real = skyline_from(ground, subject.scene.spot, bearings)
+  scale = Scale(subject.rows, real.max() else panic("a sheet has no columns"))
+  skyline = real.map(slope => scale.y_of(slope))
+
+  var picture = Picture(subject.columns, subject.rows)
+  panorama.paint_along(
+    edit picture,
+    ground,
+    subject.scene,
+    x => bearings[x],
+    y => scale.slope_at(y),
+  )
+  ink_cliffs(edit picture, skyline)
+  Sheet { subject, scale, picture, skyline }
+}
+
+fn skyline_from(ground: Terrain, spot: Spot, bearings: [Bearing]) -> List<Slope> {
+  bearings.map(bearing => sight.skyline(ground, spot, bearing))
+}
+
+// A column looks along its middle, unless a corner of the ground's grid stands higher within it.
+// Every sharp top is such a corner, so none is lost between two columns.
+fn column_bearings(ground: Terrain, subject: Subject) -> List<Bearing> {
+  var bearings = List.filled_by(subject.width(), x => subject.middle_of(x))
+  var highest = skyline_from(ground, subject.scene.spot, bearings)
+  eye = Eye(ground, subject.scene.spot)
+  ground.each_corner_above(eye.height, (point, height) => {
+    bearing = terrain.bearing_of(point - eye.point)
+    slope = sight.slope_of(height - eye.height, (point - eye.point).length())
+    x = subject.x_of(angle.clockwise(subject.dial_zero, bearing))
+    if slope > highest[x] { (bearings[x], highest[x]) = (bearing, slope) }
+  })
+
+  bearings
+}
+
+// At this scale a needle can be one pixel wide, and its crest alone would be a dot in the sky.
+fn ink_cliffs(edit picture: Picture, skyline: [Int]) {
+  for x, top in skyline {
+    (left, right) = (skyline[(x - 1).floor_mod(skyline.size)], skyline[(x + 1) % skyline.size])
+    for y in top..max(left, right) { picture.ink(x, y, picture.at(x, y).color) }
+  }
+}
