@@ -6,6 +6,7 @@ import ./app { App, full_mist }
 import ./debrief { Landmark }
 import ./gaze { Lens }
 import ./labels { Area, Label }
+import ./overlay { Pointer, pointers_of }
 import ./panorama
 import ./peaks { peak_count }
 import ./picture { Medium, Picture }
@@ -24,57 +25,19 @@ pub fn draw(edit frame: Frame, app: App, medium: Medium) {
   if app.mist > 0 { panorama.veil(edit picture, F64(app.mist) / F64(full_mist)) }
 
   pointers = pointers_of(trek)
-  for pointer in pointers { draw_hairline(edit picture, trek, lens, pointer) }
+  for pointer in pointers {
+    skyline = lens.y_of(sight.skyline(trek.range().ground, trek.scene.spot, pointer.bearing))
+    overlay.draw_hairline(edit picture, lens.x_of(pointer.bearing), skyline, pointer.color)
+  }
+
   if trek.has_guessed { trace_guessed_skyline(edit picture, trek, lens, medium) }
   picture.draw(edit frame, medium)
 
-  var written = captions(trek, frame.rows - 2)
+  var written = overlay.captions(trek, frame.rows - 2)
   label_pointers(edit written, pointers, lens)
   if trek.has_guessed { label_summits(edit written, trek, lens) }
   labels.draw(edit frame, written)
   draw_dial(edit frame, trek, lens)
-}
-
-// After a guess, these are the key to her line, and any finding in the row above it.
-fn captions(trek: Trek, last_row: Int) -> List<Label> {
-  var written = List<Label>()
-  if trek.has_guessed {
-    (text, style) = (" line: skyline from your guess ", theme.badge(theme.guess_color))
-    written.push(Label { text, style, column: 0, row: last_row })
-  }
-
-  if trek.finding is some(finding) {
-    (text, style) = (" {finding.sentence(trek.range().peaks)} ", theme.badge(theme.finding_color))
-    written.push(Label { text, style, column: 0, row: last_row - 1 })
-  }
-
-  written
-}
-
-// A label in the sky, with a line down toward the skyline.
-data Pointer { bearing: Bearing, color: Rgb, label: Text, row: Int }
-
-fn pointers_of(trek: Trek) -> List<Pointer> {
-  var pointers = trek.notebook.sightings.map(sighting => Pointer {
-    bearing: trek.bearing_of(sighting.reading),
-    color: theme.sighting_color,
-    label: "{sighting.peak + 1}?",
-    row: 0,
-  })
-
-  var crosshair = Pointer {
-    bearing: trek.gaze.heading,
-    color: theme.crosshair_color,
-    label: "",
-    row: 1,
-  }
-
-  if trek.pin is some(pin) {
-    pointers.push(Pointer { bearing: pin, color: theme.pin_color, label: "pin", row: 1 })
-    crosshair.label = " {angle.in_degrees(angle.offset(pin, trek.gaze.heading).abs())} from pin "
-  }
-
-  pointers + [crosshair]
 }
 
 // The crosshair's label is placed first, so that it stays put while the others slide past.
@@ -86,33 +49,12 @@ fn label_pointers(edit written: List<Label>, pointers: [Pointer], lens: Lens) {
   }
 }
 
-// It stops short of the skyline, so as not to cover the summit that it points at.
-fn draw_hairline(edit picture: Picture, trek: Trek, lens: Lens, pointer: Pointer) {
-  skyline = lens.y_of(sight.skyline(trek.range().ground, trek.scene.spot, pointer.bearing))
-  for y in 0..picture.height {
-    if y < skyline - 2 or y > max(skyline + 2, picture.height - 3) {
-      picture.ink(lens.x_of(pointer.bearing), y, pointer.color)
-    }
-  }
-}
-
-// Both skylines have north in the same place, so they part wherever the guess misleads. Without
-// colors the line is dashed, and so it is along the picture's edge where it's too high or low to
-// fit.
 fn trace_guessed_skyline(edit picture: Picture, trek: Trek, lens: Lens, medium: Medium) {
-  var previous: Int? = none
-  for x in 0..picture.width {
-    exact = lens.y_of(sight.skyline(trek.range().ground, trek.guess, lens.bearing_at(x)))
-    y = max(min(exact, picture.height - 1), 0)
-    is_solid = medium is not :ink and y == exact
-    if is_solid or x % 4 < 2 {
-      // Cliffs are joined up, so that the line has no gaps.
-      from = if previous is some(last) { last + (y - last).sign() } else { y }
-      for row in min(from, y)..=max(from, y) { picture.ink(x, row, theme.guess_color) }
-    }
+  line = List.filled_by(picture.width, x => {
+    lens.y_of(sight.skyline(trek.range().ground, trek.guess, lens.bearing_at(x)))
+  })
 
-    previous = y
-  }
+  overlay.trace_line(edit picture, line, medium)
 }
 
 // Names the real summits, and numbers them again where they'd have stood from the guess.
@@ -172,15 +114,9 @@ fn draw_dial(edit frame: Frame, trek: Trek, lens: Lens) {
     lens,
     trek.gaze.heading,
     row,
-    readout(trek),
+    overlay.readout(trek),
     theme.badge(theme.crosshair_color),
   )
-}
-
-// The dial has no 360.
-fn readout(trek: Trek) -> Text {
-  is_nearly_round = angle.rounds_to_zero(angle.full_circle - trek.reading())
-  " {angle.in_degrees(if is_nearly_round { 0 } else { trek.reading() })} "
 }
 
 fn label_at(lens: Lens, bearing: Bearing, row: Int, text: Str, color: Rgb) -> Label {

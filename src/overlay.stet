@@ -1,0 +1,80 @@
+// What's drawn over the mountains, in the view and in the sketch alike.
+import shading { Rgb }
+import ./angle { Bearing }
+import ./labels { Label }
+import ./picture { Medium, Picture }
+import ./theme
+import ./trek { Trek }
+
+// After a guess, these are the key to her line, and any finding in the row above it.
+pub fn captions(trek: Trek, last_row: Int) -> List<Label> {
+  var written = List<Label>()
+  if trek.has_guessed {
+    (text, style) = (" line: skyline from your guess ", theme.badge(theme.guess_color))
+    written.push(Label { text, style, column: 0, row: last_row })
+  }
+
+  if trek.finding is some(finding) {
+    (text, style) = (" {finding.sentence(trek.range().peaks)} ", theme.badge(theme.finding_color))
+    written.push(Label { text, style, column: 0, row: last_row - 1 })
+  }
+
+  written
+}
+
+// A label in the sky, with a line down toward the skyline.
+pub data Pointer { bearing: Bearing, color: Rgb, label: Text, row: Int }
+
+pub fn pointers_of(trek: Trek) -> List<Pointer> {
+  var pointers = trek.notebook.sightings.map(sighting => Pointer {
+    bearing: trek.bearing_of(sighting.reading),
+    color: theme.sighting_color,
+    label: "{sighting.peak + 1}?",
+    row: 0,
+  })
+
+  var crosshair = Pointer {
+    bearing: trek.gaze.heading,
+    color: theme.crosshair_color,
+    label: "",
+    row: 1,
+  }
+
+  if trek.pin is some(pin) {
+    pointers.push(Pointer { bearing: pin, color: theme.pin_color, label: "pin", row: 1 })
+    crosshair.label = " {angle.in_degrees(angle.offset(pin, trek.gaze.heading).abs())} from pin "
+  }
+
+  pointers + [crosshair]
+}
+
+// It stops short of the skyline, so as not to cover the summit that it points at.
+pub fn draw_hairline(edit picture: Picture, x: Int, skyline: Int, color: Rgb) {
+  for y in 0..picture.height {
+    if y < skyline - 2 or y > max(skyline + 2, picture.height - 3) { picture.ink(x, y, color) }
+  }
+}
+
+// Both skylines have north in the same place, so they part wherever the guess misleads. Without
+// colors the line is dashed, and so it is along the picture's edge where it's too high or low to
+// fit. `line` has its row in each column of pixels.
+pub fn trace_line(edit picture: Picture, line: [Int], medium: Medium) {
+  var previous: Int? = none
+  for x, exact in line {
+    y = max(min(exact, picture.height - 1), 0)
+    is_solid = medium is not :ink and y == exact
+    if is_solid or x % 4 < 2 {
+      // Cliffs are joined up, so that the line has no gaps.
+      from = if previous is some(last) { last + (y - last).sign() } else { y }
+      for row in min(from, y)..=max(from, y) { picture.ink(x, row, theme.guess_color) }
+    }
+
+    previous = y
+  }
+}
+
+// The dial has no 360.
+pub fn readout(trek: Trek) -> Text {
+  is_nearly_round = angle.rounds_to_zero(angle.full_circle - trek.reading())
+  " {angle.in_degrees(if is_nearly_round { 0 } else { trek.reading() })} "
+}
