@@ -3,7 +3,7 @@ import random
 import ./trek { Trek }
 
 // What the arrow keys move, which also gets most of the screen.
-pub type Focus = skyline | map
+pub type Focus = skyline | map | sketch
 
 // A box of text over the screen, which takes the keys until it's closed.
 pub type Card = help | leaving | summary
@@ -20,8 +20,12 @@ pub data App { trek: Trek, focus: Focus = :skyline, card: Card? = none, mist: Mi
 
 pub fn App.new(seed: Int) -> App { App { trek: Trek(seed) } }
 
-pub fn App.switch_focus(edit self) {
+pub fn App.toggle_map(edit self) {
   @focus = if @focus is :map { :skyline } else { :map }
+}
+
+pub fn App.toggle_sketch(edit self) {
+  @focus = if @focus is :sketch { :skyline } else { :sketch }
 }
 
 pub fn App.mark_guess(edit self) {

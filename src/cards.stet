@@ -26,6 +26,7 @@ const instructions: List<(Text, Text)> = [
     "Look",
     "The arrows or WASD pan and tilt, and more finely with Shift. + and - work the binoculars. The dial's 0 isn't north.",
   ),
+  ("Sketch", "c shows the whole circle at once. c or Esc goes back."),
   ("Measure", "Space drops a pin. Pan away to read the angle from it."),
   (
     "Name",

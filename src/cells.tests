@@ -21,10 +21,18 @@ pub fn Cells.new(frame: Frame) -> Cells {
 // The blocks that fill each quarter of a cell, in reading order.
 const fillers: List<Text> = ["▘▀▌▚▛▜▙█", "▝▀▐▞▛▜▟█", "▖▄▌▞▛▙▟█", "▗▄▐▚▜▙▟█"]
 
+fn Cell.fills(self, x: Int, y: Int) -> Bool { fillers[y % 2 * 2 + x % 2].contains("{@char}") }
+
+// The color of a pixel of a painting.
+pub fn Cells.color_at(self, x: Int, y: Int) -> tui.Color {
+  cell = @rows[y / 2][x / 2]
+  if cell.fills(x, y) { cell.style.color } else { cell.style.background }
+}
+
 // Whether a pixel of a line drawing is inked. It's none if a label covers it.
 pub fn Cells.is_inked(self, x: Int, y: Int) -> Bool? {
   cell = @rows[y / 2][x / 2]
-  if cell.style == Style {} { fillers[y % 2 * 2 + x % 2].contains("{cell.char}") } else { none }
+  if cell.style == Style {} { cell.fills(x, y) } else { none }
 }
 
 // The text of each row, with blanks in place of the pictures' blocks.

@@ -18,11 +18,16 @@ pub fn render(edit session: ui.Session, edit app: App, medium: Medium = :paint) 
 }
 
 // Types once the mist has lifted, and returns the screen.
-pub fn play(edit app: App, typed: Str, size: (Int, Int) = (80, 24)) -> Frame {
+pub fn play(
+  edit app: App,
+  typed: Str,
+  size: (Int, Int) = (80, 24),
+  medium: Medium = :paint,
+) -> Frame {
   var session = ui.Session.new(size)
   app.mist = 0
   session.send_keys(typed)
-  render(edit session, edit app)
+  render(edit session, edit app, medium)
 }
 
 // Each key redraws the screen, so this is quicker than `play`.

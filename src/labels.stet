@@ -7,7 +7,7 @@ pub data Label { text: Text, style: Style, column: Int, row: Int }
 fn Label.end(self) -> Int { @column + @text.char_count() }
 
 // Labels need a gap between them, or a 1 and a 3 would read as 13.
-fn Label.touches(self, other: Label) -> Bool {
+pub fn Label.touches(self, other: Label) -> Bool {
   @row == other.row and @column <= other.end() and other.column <= @end()
 }
 

@@ -33,6 +33,13 @@ pub fn Picture.ink(edit self, x: Int, y: Int, color: Rgb) {
   @set(x, y, Pixel { color, is_inked: true })
 }
 
+// The part that fills these columns of cells.
+pub fn Picture.part(self, first: Size, columns: Size) -> Picture {
+  width = 2 * columns
+  pixels = List.filled_by(width * @height, index => @at(2 * first + index % width, index / width))
+  Picture { width, height: @height, pixels }
+}
+
 pub fn Picture.draw(self, edit frame: Frame, medium: Medium) {
   for y in 0..@height by 2 {
     for x in 0..@width by 2 {

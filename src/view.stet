@@ -8,6 +8,7 @@ import ./lookout
 import ./map_case
 import ./picture { Medium }
 import ./route { pass_count }
+import ./sketch
 import ./theme
 import ./trek { Trek }
 
@@ -15,7 +16,12 @@ import ./trek { Trek }
 pub fn show(edit app: App, medium: Medium) {
   title_bar(app.trek)
   backdrop: Medium = if app.card is not none and medium is :paint { :wash } else { medium }
-  ui.with_size((columns, rows) => panes(app, columns, rows, backdrop))
+  if app.focus is :sketch {
+    ui.canvas((edit frame) => sketch.draw(edit frame, app, backdrop))
+  } else {
+    ui.with_size((columns, rows) => panes(app, columns, rows, backdrop))
+  }
+
   ui.label("{keys.hints(app.trek.stage(), app.focus)}  ? help  q quit", style: theme.muted)
   cards.show(edit app)
   keys.handle(edit app)

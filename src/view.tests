@@ -421,7 +421,7 @@ test "from 80 by 24 up, no text is cut short, on any screen" (seed: Int) {
   }
 
   for _ in 0..2 {
-    for typed in ["", "\t", "?", "q", "n"] {
+    for typed in ["", "\t", "c", "?", "q", "n"] {
       // The layout changes most among the narrow screens.
       size = (80 + rng.below(if rng.chance(0.8) { 16 } else { 100 }), rng.between(24, 60))
       var shown = copy app

@@ -1,0 +1,82 @@
+// The screen that shows the whole horizon: a sheet that's cut into strips, each over its own dial.
+import extra/tui { Frame, Style }
+import ./angle { degree }
+import ./app { App, full_mist }
+import ./labels { Label }
+import ./notebook { Reading }
+import ./overlay
+import ./panorama
+import ./picture { Medium }
+import ./sheet { Sheet, Subject, min_rows }
+import ./theme
+import ./trek { Trek }
+
+pub fn draw(edit frame: Frame, app: App, medium: Medium) {
+  if frame.columns == 0 { return }
+
+  trek = app.trek
+  sheet = Sheet(trek.range().ground, subject_of(trek, frame.columns, frame.rows))
+  var picture = copy sheet.picture
+  if app.mist > 0 { panorama.veil(edit picture, F64(app.mist) / F64(full_mist)) }
+
+  for index in 0..sheet.subject.columns / frame.columns {
+    strip = Strip { subject: sheet.subject, first: index * frame.columns, columns: frame.columns }
+    var part = Frame.new((strip.columns, sheet.subject.rows + 1))
+    picture.part(strip.first, strip.columns).draw(edit part, medium)
+    labels.draw(edit part, strip.dial(trek))
+    frame.put_frame(0, index * part.rows, part)
+  }
+}
+
+// The sheet that fills this many cells, once it's cut into strips.
+fn subject_of(trek: Trek, columns: Size, rows: Size) -> Subject {
+  strips = strip_count(columns, rows)
+  Subject {
+    scene: trek.scene,
+    dial_zero: trek.bearing_of(0),
+    columns: strips * columns,
+    rows: max(rows / strips - 1, min_rows),
+  }
+}
+
+// From top to bottom, a strip usually takes in about this many degrees.
+const usual_degrees = 24
+
+// As many as there can be without squashing the mountains. A cell is twice as tall as it's wide.
+fn strip_count(columns: Size, rows: Size) -> Int {
+  [6, 4, 3, 2].first_where(count => 2 * (rows / count - 1) * 360 >= count * columns * usual_degrees)
+    else 1
+}
+
+// Some columns of a sheet's cells.
+data Strip { subject: Subject, first: Size, columns: Size }
+
+// Text that's centered on a reading, or moved in from the strip's end so that all of it shows. It's
+// none if the reading is on another strip.
+fn Strip.label(self, reading: Reading, row: Int, text: Str, style: Style) -> Label? {
+  middle = @subject.x_of(reading) / 2 - @first
+  if not (0 <= middle < @columns) { return none }
+
+  width = text.char_count()
+  Label { text, style, column: max(min(middle - (width - 1) / 2, @columns - width), 0), row }
+}
+
+fn Strip.dial(self, trek: Trek) -> List<Label> {
+  var written = List<Label>()
+  (row, badge) = (@subject.rows, theme.badge(theme.crosshair_color))
+  if @label(trek.reading(), row, overlay.readout(trek), badge) is some(readout) {
+    written.push(readout)
+  }
+
+  // Each strip begins with a number.
+  span = 360 * @columns / @subject.columns
+  step = [1, 2, 5, 10, 20, 30].first_where(
+    degrees => span % degrees == 0 and @subject.x_of(degrees * degree) >= 16
+  ) else span
+  for degrees in 0..360 by step {
+    number = @label(degrees * degree, row, "{degrees}", theme.muted) else continue
+    if not written.any(other => number.touches(other)) { written.push(number) }
+  }
+
+  written
+}

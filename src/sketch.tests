@@ -1,0 +1,80 @@
+// These tests open the sketch by its keys, and read it back from the screen.
+import ./cells { Cells }
+import ./hiker { at_pass, play, press }
+
+// A screen that shows the sketch, and the sheet that it should be cut from.
+data Page { screen: Frame, cells: Cells, sheet: Sheet }
+
+fn Page.new(edit app: App, typed: Str, medium: Medium = :ink, size: (Int, Int) = (80, 24)) -> Page {
+  screen = play(edit app, typed, size, medium)
+  sheet = Sheet(app.trek.range().ground, subject_of(app.trek, size.0, size.1 - 2))
+  Page { screen, cells: Cells(screen), sheet }
+}
+
+// The screen's pixel for the top of a strip, on this reading.
+fn Page.top_of(self, reading: Reading) -> (Int, Int) {
+  (x, width) = (reading * @sheet.picture.width / (360 * degree), 2 * @screen.columns)
+  (x % width, 2 + x / width * (@sheet.picture.height + 2))
+}
+
+fn Page.degrees_at(self, y: Int) -> F64 {
+  (F64(@sheet.scale.slope_at(y)) / 1e6).atan().to_degrees()
+}
+
+test "c opens the sketch from the view or the map, and c, Esc, Tab or m leaves it" {
+  var app = App(31)
+  press(edit app, each("", "\t", "\t\r", "\t\r\t"))
+  expect play(edit app, "").text().contains("c sketch")
+  expect not play(edit app, "c").text().contains("Peaks") and app.focus is :sketch
+
+  (key, is_to_map) = each(("c", false), ("\x1b", false), ("\t", true), ("m", true))
+  press(edit app, key)
+  expect app.focus == if is_to_map { :map } else { :skyline }
+}
+
+test "tilting, zooming, naming, erasing, Space and Enter do nothing in the sketch" {
+  var app = hiker.with_four_stops()
+  press(edit app, "+c")
+  before = copy app
+  for key in ["w", "S", "\x1b[A", "+", "-", "1", "x", " ", "\r", "n", "?\x1b", "qn"] {
+    press(edit app, key)
+    expect app == before
+  }
+}
+
+test "the dials go once round from 0, and the strips fill the screen" {
+  var app = App(31)
+  page = Page(edit app, "c", size: each((80, 24), (81, 41), (80, 90), (200, 50), (300, 24)))
+  var numbers = List<Int>(), last_row = 0
+  for row, line in page.cells.writing()[..page.screen.rows - 1] {
+    for number in line.words().filter_map(word => word.to_int()).filter(_ => row > 0) {
+      (x, y) = page.top_of(number * degree)
+      expect row == (y + page.sheet.picture.height) / 2
+        and page.cells.rows[row][x / 2].char.is_digit()
+      numbers.push(number)
+      last_row = row
+    }
+  }
+
+  expect hiker.readout(page.screen) == "0.0°"
+  expect numbers == List.filled_by(360 / numbers[0] - 1, index => (index + 1) * numbers[0])
+
+  // Too few rows are left over to give each strip another.
+  expect page.screen.rows - 2 - last_row < page.sheet.subject.columns / page.screen.columns
+}
+
+test "a far needle reaches its height, with colors or without" {
+  (seed, pass, tenths, degrees) = each((20, 1, 3_348, 8.5), (26, 5, 3_121, 9.1))
+  var app = at_pass(seed, pass)
+  (drawn, painted) = (Page(edit app, "c"), Page(edit app, "", :paint))
+  (x, top) = drawn.top_of(tenths * degree / 10)
+
+  var y = 0
+  while drawn.cells.is_inked(x, top + y) == false { y += 1 }
+  expect drawn.degrees_at(y) <= degrees + 0.05 and degrees - 0.05 < drawn.degrees_at(y - 1)
+
+  // Its tip isn't the color of the sky to either side.
+  tip = painted.cells.color_at(x, top + y)
+  expect tip != painted.cells.color_at(x - 2, top + y)
+    and tip != painted.cells.color_at(x + 2, top + y)
+}
