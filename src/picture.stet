@@ -87,7 +87,9 @@ fn in_two_colors(cell: [Pixel; 4]) -> (Int, Style) {
   (block, Style { color: average(cell, block), background: average(cell, full_block - block) })
 }
 
-fn difference(a: Rgb, b: Rgb) -> F32 { (a.r - b.r).abs() + (a.g - b.g).abs() + (a.b - b.b).abs() }
+pub fn difference(a: Rgb, b: Rgb) -> F32 {
+  (a.r - b.r).abs() + (a.g - b.g).abs() + (a.b - b.b).abs()
+}
 
 fn average(cell: [Pixel; 4], block: Int) -> tui.Color {
   var total = shading.black, count: F32 = 0.0

@@ -1,9 +1,10 @@
 // The whole horizon, painted as one long picture that starts at the dial's 0. It's made from the
 // bare ground, and never sees the list of peaks, so it can't show which summits are mapped.
+import shading { Rgb }
 import ./angle { Bearing, full_circle }
 import ./notebook { Reading }
 import ./panorama { Scene }
-import ./picture { Picture }
+import ./picture { Picture, Pixel, difference }
 import ./sight { Eye, Slope }
 import ./terrain { Spot, Terrain }
 
@@ -75,6 +76,7 @@ pub fn Sheet.new(ground: Terrain, subject: Subject) -> Sheet {
     y => scale.slope_at(y),
   )
   ink_cliffs(edit picture, skyline)
+  sharpen(edit picture, skyline)
   Sheet { subject, scale, picture, skyline }
 }
 
@@ -104,4 +106,43 @@ fn ink_cliffs(edit picture: Picture, skyline: [Int]) {
     (left, right) = (skyline[(x - 1).floor_mod(skyline.size)], skyline[(x + 1) % skyline.size])
     for y in top..max(left, right) { picture.ink(x, y, picture.at(x, y).color) }
   }
+}
+
+// A cell has only two colors. Along the skyline, one has to be kept for the mountains' rim, or a
+// dark tip over bright snow would be lumped in with the sky.
+fn sharpen(edit picture: Picture, skyline: [Int]) {
+  for left in 0..picture.width by 2 {
+    lower = if skyline[left] > skyline[left + 1] { left } else { left + 1 }
+    for top in 0..=skyline[lower] by 2 {
+      cell = [(left, top), (left + 1, top), (left, top + 1), (left + 1, top + 1)]
+      sky = cell.filter(((x, y)) => y < skyline[x])
+      land = cell.filter(((x, y)) => y >= skyline[x])
+      if sky.is_empty() {
+        // The skyline runs along this cell's top.
+        recolor(edit picture, cell[2..], blend(picture, cell[2..]))
+        set_off(edit picture, cell[..2], picture.at(lower, top - 1).color)
+      } else if not land.is_empty() {
+        sky_color = blend(picture, sky)
+        recolor(edit picture, sky, sky_color)
+        set_off(edit picture, land, sky_color)
+      }
+    }
+  }
+}
+
+// Far snow in the shade can be just the color of the sky, and is then darkened.
+fn set_off(edit picture: Picture, rim: [(Int, Int)], sky: Rgb) {
+  color = blend(picture, rim)
+  is_faint = difference(color, sky) < 0.25 * difference(shading.black, sky)
+  recolor(edit picture, rim, if is_faint { color * 0.6 } else { color })
+}
+
+fn blend(picture: Picture, pixels: [(Int, Int)]) -> Rgb {
+  var total = shading.black
+  for (x, y) in pixels { total = total + picture.at(x, y).color }
+  total * (1.0 / F32(pixels.size))
+}
+
+fn recolor(edit picture: Picture, pixels: [(Int, Int)], color: Rgb) {
+  for (x, y) in pixels { picture.set(x, y, Pixel { ..picture.at(x, y), color }) }
 }

@@ -1,4 +1,5 @@
 // These tests open the sketch by its keys, and read it back from the screen.
+import random
 import ./cells { Cells }
 import ./hiker { at_pass, play, press }
 
@@ -11,10 +12,15 @@ fn Page.new(edit app: App, typed: Str, medium: Medium = :ink, size: (Int, Int) =
   Page { screen, cells: Cells(screen), sheet }
 }
 
+// The screen's pixel for a pixel of the sheet.
+fn Page.place_of(self, x: Int, y: Int) -> (Int, Int) {
+  width = 2 * @screen.columns
+  (x % width, 2 + x / width * (@sheet.picture.height + 2) + y)
+}
+
 // The screen's pixel for the top of a strip, on this reading.
 fn Page.top_of(self, reading: Reading) -> (Int, Int) {
-  (x, width) = (reading * @sheet.picture.width / (360 * degree), 2 * @screen.columns)
-  (x % width, 2 + x / width * (@sheet.picture.height + 2))
+  @place_of(reading * @sheet.picture.width / (360 * degree), 0)
 }
 
 fn Page.degrees_at(self, y: Int) -> F64 {
@@ -77,4 +83,32 @@ test "a far needle reaches its height, with colors or without" {
   tip = painted.cells.color_at(x, top + y)
   expect tip != painted.cells.color_at(x - 2, top + y)
     and tip != painted.cells.color_at(x + 2, top + y)
+}
+
+fn any_size(edit rng: random.Rng) -> (Int, Int) {
+  if rng.chance(0.5) { (80, 24) } else { (rng.between(80, 120), rng.between(24, 45)) }
+}
+
+fn contrast(one: tui.Color, other: tui.Color) -> Int {
+  (:rgb(r, g, b), :rgb(red, green, blue)) = (one, other) else panic("a pixel isn't painted")
+  (Int(r) - red).abs() + (Int(g) - green).abs() + (Int(b) - blue).abs()
+}
+
+test "every pixel of the skyline shows against the sky, with colors or without" (seed: Int) {
+  set_time_limit(120s)
+  var rng = random.stream(seed, 9)
+  var app = App { trek: hiker.at_any_pass(seed, edit rng) }
+  size = any_size(edit rng)
+  (drawn, painted) = (Page(edit app, "c", :ink, size), Page(edit app, "", :paint, size))
+  for column, row in drawn.sheet.skyline {
+    // The horizon itself may be only cloud.
+    if drawn.sheet.scale.slope_at(row) == 0 { continue }
+
+    (x, y) = drawn.place_of(column, row)
+    expect drawn.cells.is_inked(x, y) == true and drawn.cells.is_inked(x, y - 1) == false
+
+    // The nearest sky is beside it in its own cell, or else over it.
+    (sky_x, sky_y) = if drawn.sheet.skyline[column ^ 1] > row { (x ^ 1, y) } else { (x, y - 1) }
+    expect contrast(painted.cells.color_at(x, y), painted.cells.color_at(sky_x, sky_y)) >= 15
+  }
 }
