@@ -1,9 +1,12 @@
 // A trek, and the state of the interface around it.
 import random
+import ./gaze { Gaze }
+import ./sheet { Sheet, Subject }
 import ./trek { Trek }
 
-// What the arrow keys move, which also gets most of the screen.
-pub type Focus = skyline | map | sketch
+// What the arrow keys move, which also gets most of the screen. The sketch has the gaze that it was
+// opened with.
+pub type Focus = skyline | map | sketch(Gaze)
 
 // A box of text over the screen, which takes the keys until it's closed.
 pub type Card = help | leaving | summary
@@ -16,16 +19,41 @@ pub type Mist = Int where 0 <= it <= full_mist
 
 pub const full_mist = 30
 
-pub data App { trek: Trek, focus: Focus = :skyline, card: Card? = none, mist: Mist = full_mist }
+pub data App {
+  trek: Trek,
+  focus: Focus = :skyline,
+  card: Card? = none,
+  mist: Mist = full_mist,
+  // The sketch's sheet takes too long to paint again for each key.
+  last_sheet: Frozen<Sheet>? = none,
+}
 
 pub fn App.new(seed: Int) -> App { App { trek: Trek(seed) } }
 
 pub fn App.toggle_map(edit self) {
-  @focus = if @focus is :map { :skyline } else { :map }
+  @move_focus(if @focus is :map { :skyline } else { :map })
 }
 
 pub fn App.toggle_sketch(edit self) {
-  @focus = if @focus is :sketch { :skyline } else { :sketch }
+  @move_focus(if @focus is :sketch(_) { :skyline } else { :sketch(@trek.gaze) })
+}
+
+fn App.move_focus(edit self, focus: Focus) {
+  claim @trek.differs_only_in_looking(old @trek)
+
+  if @focus is :sketch(opened) { @trek.resume(opened) }
+  @focus = focus
+}
+
+// An app's ground never changes, since a new trek is a new app.
+pub fn App.sheet(edit self, subject: Subject) -> Frozen<Sheet> {
+  claim result.subject == subject
+
+  if @last_sheet is some(last) and last.subject == subject { return last }
+
+  painted = Frozen.of(Sheet(@trek.range().ground, subject))
+  @last_sheet = painted
+  painted
 }
 
 pub fn App.mark_guess(edit self) {

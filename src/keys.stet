@@ -21,15 +21,15 @@ pub table Pace | nudges: Int       | meters: Int {
 }
 
 pub table hints(stage: Stage, focus: Focus) -> Str {
-  :lost     | :skyline => "←→↑↓ +/-  Space measure  1-7 name  x erase  c sketch  Tab map"
-  :lost     | :map     => "←→↑↓ move  Shift finer  Enter mark guess  c sketch  Tab view"
-  :lost     | :sketch  => "←→ turn  Shift finer  [ ] sightings  c view  Tab map"
-  :found    | :skyline => "←→↑↓ +/-  [ ] peaks  p misfit  c sketch  Tab map  n next pass"
-  :found    | :map     => "c sketch  Tab view  n next pass"
-  :found    | :sketch  => "←→ turn  [ ] peaks  p misfit  c view  Tab map  n next pass"
-  :finished | :skyline => "←→↑↓ +/-  [ ] peaks  p misfit  c sketch  Tab map  n end the trek"
-  :finished | :map     => "c sketch  Tab view  n end the trek"
-  :finished | :sketch  => "←→ turn  [ ] peaks  p misfit  c view  Tab map  n end the trek"
+  :lost     | :skyline   => "←→↑↓ +/-  Space measure  1-7 name  x erase  c sketch  Tab map"
+  :lost     | :map       => "←→↑↓ move  Shift finer  Enter mark guess  c sketch  Tab view"
+  :lost     | :sketch(_) => "←→ turn  Shift finer  [ ] sightings  c view  Tab map"
+  :found    | :skyline   => "←→↑↓ +/-  [ ] peaks  p misfit  c sketch  Tab map  n next pass"
+  :found    | :map       => "c sketch  Tab view  n next pass"
+  :found    | :sketch(_) => "←→ turn  [ ] peaks  p misfit  c view  Tab map  n next pass"
+  :finished | :skyline   => "←→↑↓ +/-  [ ] peaks  p misfit  c sketch  Tab map  n end the trek"
+  :finished | :map       => "c sketch  Tab view  n end the trek"
+  :finished | :sketch(_) => "←→ turn  [ ] peaks  p misfit  c view  Tab map  n end the trek"
 }
 
 pub fn handle(edit app: App) {
@@ -45,7 +45,7 @@ pub fn handle(edit app: App) {
   if app.focus is :skyline { use_instruments(edit app.trek) }
   if app.focus is not :map { jump(edit app.trek) }
   if ui.is_pressed(:tab) or is_typed('m') { app.toggle_map() }
-  if is_typed('c') or (app.focus is :sketch and ui.is_pressed(:escape)) { app.toggle_sketch() }
+  if is_typed('c') or (app.focus is :sketch(_) and ui.is_pressed(:escape)) { app.toggle_sketch() }
   if ui.is_pressed(:enter) { app.mark_guess() }
   if is_typed('n') { app.go_on() }
   if is_typed('?') { app.card = :help }
@@ -72,13 +72,16 @@ fn jump(edit trek: Trek) {
 fn is_typed(char: Char) -> Bool { ui.is_pressed(:char(char)) }
 
 fn steer(edit app: App, arrow: Arrow, pace: Pace) {
+  claim app.focus is :map or app.trek.differs_only_in_looking(old app.trek)
+
   match app.focus {
     :skyline => {
       app.trek.pan(arrow.x * pace.nudges)
       app.trek.tilt(arrow.y * pace.nudges)
     }
     :map => app.trek.move_guess(arrow.x * pace.meters, arrow.y * pace.meters)
-    :sketch => {}
+    // Here a nudge is a whole degree, whatever the zoom.
+    :sketch(_) => app.trek.pan(arrow.x * pace.nudges * app.trek.gaze.zoom.power)
   }
 }
 

@@ -11,11 +11,11 @@ import ./sheet { Sheet, Subject, min_rows }
 import ./theme
 import ./trek { Trek }
 
-pub fn draw(edit frame: Frame, app: App, medium: Medium) {
+pub fn draw(edit frame: Frame, edit app: App, medium: Medium) {
   if frame.columns == 0 { return }
 
+  sheet = app.sheet(subject_of(app.trek, frame.columns, frame.rows))
   trek = app.trek
-  sheet = Sheet(trek.range().ground, subject_of(trek, frame.columns, frame.rows))
   var picture = copy sheet.picture
   if app.mist > 0 { panorama.veil(edit picture, F64(app.mist) / F64(full_mist)) }
 

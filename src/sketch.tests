@@ -31,7 +31,7 @@ test "c opens the sketch from the view or the map, and c, Esc, Tab or m leaves i
   var app = App(31)
   press(edit app, each("", "\t", "\t\r", "\t\r\t"))
   expect play(edit app, "").text().contains("c sketch")
-  expect not play(edit app, "c").text().contains("Peaks") and app.focus is :sketch
+  expect not play(edit app, "c").text().contains("Peaks") and app.focus is :sketch(_)
 
   (key, is_to_map) = each(("c", false), ("\x1b", false), ("\t", true), ("m", true))
   press(edit app, key)
@@ -110,5 +110,34 @@ test "every pixel of the skyline shows against the sky, with colors or without" 
     // The nearest sky is beside it in its own cell, or else over it.
     (sky_x, sky_y) = if drawn.sheet.skyline[column ^ 1] > row { (x ^ 1, y) } else { (x, y - 1) }
     expect contrast(painted.cells.color_at(x, y), painted.cells.color_at(sky_x, sky_y)) >= 15
+  }
+}
+
+test "a full circle in the sketch brings back the sketch, and then the view with its tilt" {
+  var app = App(31)
+  (view, opened) = (play(edit app, "+++ww").runs(), play(edit app, "c").runs())
+  expect hiker.readout(play(edit app, "\x1b[C")) == "4.0°"
+
+  press(edit app, "d".repeat(89))
+  expect play(edit app, "").runs() == opened and play(edit app, "c").runs() == view
+}
+
+test "the view is aimed as zooming does, if the sketch leaves her facing a new way" {
+  (zoom, way_out) = each(("", "c"), ("+", "\x1b"), ("+++", "\t"))
+  var app = App(31), by_hand = copy app
+  press(edit app, "{zoom}wwcddaD\x1b[1;2C{way_out}")
+  press(edit by_hand, "dDD{zoom}")
+  expect app.trek.reading() == 6 * degree and app.trek == by_hand.trek
+}
+
+test "a sheet that's kept is never out of date" {
+  // The screen widens, and then she guesses, walks on, and starts another trek.
+  steps = [("c", 80), ("", 81), ("\t\rc", 81), ("nc", 81), ("\t\rcn\rc", 81)]
+  var app = at_pass(6, 4)
+  for (typed, columns) in steps {
+    _ = play(edit app, typed, (columns, 24))
+    kept = play(edit app, "d", (columns, 24)).runs()
+    expect app.last_sheet.take() is not none
+    expect play(edit app, "", (columns, 24)).runs() == kept
   }
 }

@@ -107,6 +107,16 @@ fn Trek.face(edit self, bearing: Bearing) {
   @gaze = @gaze.turned_to(bearing, sight.skyline(@range().ground, @scene.spot, bearing))
 }
 
+// Takes up an earlier gaze again, as if she had turned from there to here in one move.
+pub fn Trek.resume(edit self, earlier: Gaze) {
+  claim @gaze.heading == old @gaze.heading
+  claim @gaze.heading != earlier.heading or @gaze == earlier
+
+  heading = @gaze.heading
+  @gaze = earlier
+  @face(heading)
+}
+
 pub fn Trek.jump(edit self, side: Side) {
   claim @differs_only_in_looking(old self)
 

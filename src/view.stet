@@ -12,12 +12,13 @@ import ./sketch
 import ./theme
 import ./trek { Trek }
 
-// This runs again after every key or timer, so it changes the state only inside a handler.
+// This runs again after every key or timer, so it changes the state only inside a handler, apart
+// from keeping the sketch's sheet.
 pub fn show(edit app: App, medium: Medium) {
   title_bar(app.trek)
   backdrop: Medium = if app.card is not none and medium is :paint { :wash } else { medium }
-  if app.focus is :sketch {
-    ui.canvas((edit frame) => sketch.draw(edit frame, app, backdrop))
+  if app.focus is :sketch(_) {
+    ui.canvas((edit frame) => sketch.draw(edit frame, edit app, backdrop))
   } else {
     ui.with_size((columns, rows) => panes(app, columns, rows, backdrop))
   }
