@@ -25,6 +25,7 @@ pub fn captions(trek: Trek, last_row: Int) -> List<Label> {
 // A label in the sky, with a line down toward the skyline.
 pub data Pointer { bearing: Bearing, color: Rgb, label: Text, row: Int }
 
+// Her sightings, then any pin, and last the crosshair.
 pub fn pointers_of(trek: Trek) -> List<Pointer> {
   var pointers = trek.notebook.sightings.map(sighting => Pointer {
     bearing: trek.bearing_of(sighting.reading),

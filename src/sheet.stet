@@ -80,6 +80,12 @@ pub fn Sheet.new(ground: Terrain, subject: Subject) -> Sheet {
   Sheet { subject, scale, picture, skyline }
 }
 
+// The higher and the lower of the skyline's two pixels in a column of cells.
+pub fn Sheet.skyline_in(self, column: Int) -> (Int, Int) {
+  (left, right) = (@skyline[2 * column], @skyline[2 * column + 1])
+  (min(left, right), max(left, right))
+}
+
 fn skyline_from(ground: Terrain, spot: Spot, bearings: [Bearing]) -> List<Slope> {
   bearings.map(bearing => sight.skyline(ground, spot, bearing))
 }

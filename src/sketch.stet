@@ -2,9 +2,9 @@
 import extra/tui { Frame, Style }
 import ./angle { degree }
 import ./app { App, full_mist }
-import ./labels { Label }
+import ./labels { Area, Label }
 import ./notebook { Reading }
-import ./overlay
+import ./overlay { Pointer, pointers_of }
 import ./panorama
 import ./picture { Medium }
 import ./sheet { Sheet, Subject, min_rows }
@@ -19,11 +19,17 @@ pub fn draw(edit frame: Frame, edit app: App, medium: Medium) {
   var picture = copy sheet.picture
   if app.mist > 0 { panorama.veil(edit picture, F64(app.mist) / F64(full_mist)) }
 
+  for pointer in pointers_of(trek) {
+    // A hairline would spoil a tip in the other half of its cell, so it stops short of both.
+    x = sheet.subject.x_of(trek.reading_of(pointer.bearing))
+    overlay.draw_hairline(edit picture, x, sheet.skyline_in(x / 2).0, pointer.color)
+  }
+
   for index in 0..sheet.subject.columns / frame.columns {
     strip = Strip { subject: sheet.subject, first: index * frame.columns, columns: frame.columns }
     var part = Frame.new((strip.columns, sheet.subject.rows + 1))
     picture.part(strip.first, strip.columns).draw(edit part, medium)
-    labels.draw(edit part, strip.dial(trek))
+    labels.draw(edit part, strip.lettering(sheet, trek) + strip.dial(trek))
     frame.put_frame(0, index * part.rows, part)
   }
 }
@@ -59,6 +65,35 @@ fn Strip.label(self, reading: Reading, row: Int, text: Str, style: Style) -> Lab
 
   width = text.char_count()
   Label { text, style, column: max(min(middle - (width - 1) / 2, @columns - width), 0), row }
+}
+
+// Labels keep clear of the real skyline, as they do of each other.
+fn Strip.lettering(self, sheet: Sheet, trek: Trek) -> List<Label> {
+  var written = List<Label>()
+  for column in 0..@columns {
+    (high, low) = sheet.skyline_in(@first + column)
+    for row in high / 2..=low / 2 {
+      written.push(Label { text: " ", style: Style {}, column, row })
+    }
+  }
+
+  reserved = written.size
+  for label in @wanted_labels(trek) {
+    labels.fit_in(edit written, label, Area { columns: @columns, top: 0, rows: @subject.rows })
+  }
+
+  written.split_off(reserved)
+}
+
+// The crosshair's comes last, so that the others stay put as she turns. It's wide, so it goes in
+// the foreground.
+fn Strip.wanted_labels(self, trek: Trek) -> List<Label> {
+  var pointers = pointers_of(trek)
+  crosshair = pointers.pop() else panic("there's no crosshair")
+  pointers.push(Pointer { ..crosshair, row: @subject.rows - 1 })
+  pointers.filter(pointer => not pointer.label.is_empty()).filter_map(pointer => {
+    @label(trek.reading_of(pointer.bearing), pointer.row, pointer.label, theme.badge(pointer.color))
+  })
 }
 
 fn Strip.dial(self, trek: Trek) -> List<Label> {

@@ -1,5 +1,7 @@
 // These tests open the sketch by its keys, and read it back from the screen.
 import random
+import shading { Rgb }
+import ./badges
 import ./cells { Cells }
 import ./hiker { at_pass, play, press }
 
@@ -140,4 +142,66 @@ test "a sheet that's kept is never out of date" {
     expect app.last_sheet.take() is not none
     expect play(edit app, "", (columns, 24)).runs() == kept
   }
+}
+
+// Whether a label can be read, in the right strip, and centered on this reading.
+fn Page.has_label(self, text: Str, color: Rgb, reading: Reading) -> Bool {
+  found = badges.find(@screen, text, color) else return false
+  (x, top) = @top_of(reading)
+  found.column == x / 2 - (text.char_count() - 1) / 2
+    and 0 <= found.row - top / 2 < @sheet.subject.rows
+}
+
+test "the sketch shows the sightings, the pin and the crosshair, and no other peak's number" {
+  var app = hiker.with_four_stops()
+  page = Page(edit app, "ca", each(Medium.paint, Medium.ink))
+  for (text, color, degrees) in [
+    ("3?", theme.sighting_color, 17),
+    ("5?", theme.sighting_color, 127),
+    ("pin", theme.pin_color, 200),
+    ("7?", theme.sighting_color, 288),
+    (" 84.0° from pin ", theme.crosshair_color, 284),
+  ] {
+    expect page.has_label(text, color, degrees * degree)
+  }
+
+  writing = page.cells.writing()
+  expect (writing[1..11] + writing[12..22]).join(" ").words().list()
+    == ["3?", "5?", "7?", "pin", "84.0°", "from", "pin"]
+}
+
+test "the crosshair's hairline follows the dial" {
+  var app = App(31)
+  strides = each(0, 10, 45, 89)
+  press(edit app, "c" + "d".repeat(strides))
+  page = Page(edit app, "")
+  (x, top) = page.top_of(4 * strides * degree)
+  for column in 0..160 { expect page.cells.is_inked(column, top) == (column == x) }
+}
+
+fn Page.check_labels(self, trek: Trek) {
+  for pointer in pointers_of(trek) {
+    expect badges.find(@screen, pointer.label, pointer.color) is not none
+  }
+
+  for column, row in @sheet.skyline {
+    (x, y) = @place_of(column, row)
+    expect @cells.is_inked(x, y) is not none
+  }
+}
+
+test "however they're crowded, all labels can be read, and none covers the skyline" (seed: Int) {
+  set_time_limit(120s)
+  var rng = random.stream(seed, 9)
+  var app = App { trek: hiker.at_any_pass(seed, edit rng) }
+
+  // They crowd round a peak, or round the end of a strip.
+  peak = app.trek.reading_of(app.trek.scene.spot.bearing_to(app.trek.range().peaks[0].spot))
+  app.trek.pan(if rng.chance(0.5) { peak / degree - 5 } else { 180 * rng.below(2) - 5 })
+  for id in 0..7 {
+    app.trek.pan(rng.between(1, 2))
+    app.trek.name_summit(id)
+  }
+
+  Page(edit app, "a c", :ink, any_size(edit rng)).check_labels(app.trek)
 }
