@@ -15,6 +15,7 @@ test "a part that rounds to 0.0° is left out" {
 test "each jump says what she misread about the next summit" {
   var app = guessed_at(1_800, -1_500)
   expect app.trek.score() == 897
+  press(edit app, each("", "c"))
   for (reading, line) in [
     ("16.7°", "From your guess, 3 Anvar Dome is 3.5° right and 1.0° higher."),
     ("45.7°", "From your guess, 1 Sella Horn is hidden."),
@@ -42,8 +43,8 @@ test "a summit may have moved only sideways, be no different, or be underfoot" {
 test "the line goes when she turns or walks on, and not before" {
   var app = guessed_at(1_500, -1_200)
   line = finding_on(play(edit app, each("]", "p")))
-  expect line is not none and finding_on(play(edit app, "wS+ x1\tad\t?\r")) == line
-  expect finding_on(play(edit app, each("d", "A", "da", "n"))) is none
+  expect line is not none and finding_on(play(edit app, "wS+ x1\tad\t?\rcwc")) == line
+  expect finding_on(play(edit app, each("d", "A", "da", "cD", "n"))) is none
 }
 
 test "a full circle after a jump brings back all but the line" {
@@ -113,7 +114,7 @@ test "p finds where the skylines differ most, or stays put if they agree" {
     (-1_300, "0.0°", "The skylines agree."),
   )
   var app = guessed_at(1_500, north)
-  screen = play(edit app, "p")
+  screen = play(edit app, each("p", "cp"))
   expect readout(screen) == reading and finding_on(screen) == line
 }
 

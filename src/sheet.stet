@@ -11,9 +11,15 @@ import ./terrain { Spot, Terrain }
 // A row of sky for labels, a row of mountains, and a row of foreground.
 pub const min_rows = 3
 
-// All that a sheet depends on, apart from the ground. Its size is in cells.
-pub data Subject { scene: Scene, dial_zero: Bearing, columns: Size, rows: Size }
-  where columns >= 1 and rows >= min_rows
+// All that a sheet depends on, apart from the ground. It has a guess only once that's marked, and
+// its size is in cells.
+pub data Subject {
+  scene: Scene,
+  dial_zero: Bearing,
+  columns: Size,
+  rows: Size,
+  guess: Spot? = none,
+} where columns >= 1 and rows >= min_rows
 
 fn Subject.width(self) -> Size { 2 * @columns }
 
@@ -32,22 +38,24 @@ fn Subject.middle_of(self, x: Int) -> Bearing {
 // As in the view, rows of pixels are evenly spaced in slope.
 pub type Scale { horizon: Size, per_pixel: Slope } where per_pixel >= 1
 
-// The largest scale that leaves room for labels over the real skyline's highest point.
-fn Scale.new(rows: Size, highest: Slope) -> Scale {
+// The largest scale that leaves room for labels over the real skyline's `highest` point, and takes
+// in her line as far as `reach`.
+fn Scale.new(rows: Size, highest: Slope, reach: Slope) -> Scale {
   require rows >= min_rows and highest >= 0
 
   // No part of the skyline is cut off, or lies in the first or last row of cells.
   claim every slope in 0..=highest { 2 <= result.y_of(slope) < 2 * rows - 2 }
+  claim every slope in 0..=reach { 0 <= result.y_of(slope) < 2 * rows }
 
   margin = max(rows / 3, 2)
   horizon = 2 * rows - 1 - margin
-  Scale { horizon, per_pixel: highest / (horizon - margin + 1) + 1 }
+  Scale { horizon, per_pixel: max(highest / (horizon - margin + 1), reach / (horizon + 1)) + 1 }
 }
 
 pub fn Scale.slope_at(self, y: Int) -> Slope { (@horizon - y) * @per_pixel }
 
 // The highest row of pixels that's at or below this slope.
-fn Scale.y_of(self, slope: Slope) -> Int {
+pub fn Scale.y_of(self, slope: Slope) -> Int {
   claim @slope_at(result) <= slope < @slope_at(result - 1)
 
   @horizon - slope.floor_div(@per_pixel)
@@ -59,13 +67,25 @@ pub data Sheet {
   picture: Picture,
   // The row that the real skyline is in, for each column of pixels.
   skyline: List<Int>,
+  // The same for the skyline from her guess, if she has made one. It's -1 where it's too high.
+  line: List<Int>,
 }
 
+// Fitting her line any higher than 30° would flatten the real mountains.
+const steepest_line: Slope = 577_350
+
 pub fn Sheet.new(ground: Terrain, subject: Subject) -> Sheet {
-  bearings = column_bearings(ground, subject)
+  bearings = column_bearings(ground, subject, subject.scene.spot)
   real = skyline_from(ground, subject.scene.spot, bearings)
-  scale = Scale(subject.rows, real.max() else panic("a sheet has no columns"))
+  guessed: List<Slope> = match subject.guess {
+    some(guess) => skyline_from(ground, guess, column_bearings(ground, subject, guess))
+    none => []
+  }
+
+  highest = real.max() else panic("a sheet has no columns")
+  scale = Scale(subject.rows, highest, min(guessed.max() else 0, steepest_line))
   skyline = real.map(slope => scale.y_of(slope))
+  line = guessed.map(slope => if slope > steepest_line { -1 } else { scale.y_of(slope) })
 
   var picture = Picture(subject.columns, subject.rows)
   panorama.paint_along(
@@ -77,7 +97,7 @@ pub fn Sheet.new(ground: Terrain, subject: Subject) -> Sheet {
   )
   ink_cliffs(edit picture, skyline)
   sharpen(edit picture, skyline)
-  Sheet { subject, scale, picture, skyline }
+  Sheet { subject, scale, picture, skyline, line }
 }
 
 // The higher and the lower of the skyline's two pixels in a column of cells.
@@ -92,10 +112,10 @@ fn skyline_from(ground: Terrain, spot: Spot, bearings: [Bearing]) -> List<Slope>
 
 // A column looks along its middle, unless a corner of the ground's grid stands higher within it.
 // Every sharp top is such a corner, so none is lost between two columns.
-fn column_bearings(ground: Terrain, subject: Subject) -> List<Bearing> {
+fn column_bearings(ground: Terrain, subject: Subject, from: Spot) -> List<Bearing> {
   var bearings = List.filled_by(subject.width(), x => subject.middle_of(x))
-  var highest = skyline_from(ground, subject.scene.spot, bearings)
-  eye = Eye(ground, subject.scene.spot)
+  var highest = skyline_from(ground, from, bearings)
+  eye = Eye(ground, from)
   ground.each_corner_above(eye.height, (point, height) => {
     bearing = terrain.bearing_of(point - eye.point)
     slope = sight.slope_of(height - eye.height, (point - eye.point).length())

@@ -21,7 +21,7 @@ test "each column shows the view's skyline, on a reading of its own" (seed: Int)
   trek = hiker.at_any_pass(seed, edit rng)
   (ground, subject) = (trek.range().ground, any_subject(trek, edit rng))
   Sheet { scale, picture, skyline, .. } = Sheet(ground, subject)
-  for x, bearing in column_bearings(ground, subject) {
+  for x, bearing in column_bearings(ground, subject, trek.scene.spot) {
     expect trek.reading_of(bearing) * picture.width / (360 * degree) == x
 
     slope = max(survey.uncovered(ground, trek.scene.spot, bearing).last()?.slope else 0, 0)
@@ -71,4 +71,21 @@ test "turning the mountains and the dial together changes no part of the skyline
   turned = Terrain(point => ground.height_at(vec2(20_000.0 - point.y, point.x)))
   turned_subject = Subject { ..subject, dial_zero: angle.turn(subject.dial_zero, 90 * degree) }
   expect Sheet(ground, subject).skyline == Sheet(turned, turned_subject).skyline
+}
+
+test "her line is the skyline from her guess, and fits on the sheet up to 30°" (seed: Int) {
+  set_time_limit(120s)
+  var rng = random.stream(seed, 9), trek = hiker.at_any_pass(seed, edit rng)
+  hiker.move_marker_near(edit trek, trek.scene.spot, [0, 3, 30, 150][rng.below(4)], edit rng)
+  (ground, subject) = (trek.range().ground, any_subject(trek, edit rng))
+  Sheet { scale, picture, skyline, line, .. } =
+    Sheet(ground, Subject { ..subject, guess: trek.guess })
+  expect trek.guess != trek.scene.spot or line == skyline
+  for x, bearing in column_bearings(ground, subject, trek.guess) {
+    expect trek.reading_of(bearing) * picture.width / (360 * degree) == x
+
+    slope = max(survey.uncovered(ground, trek.guess, bearing).last()?.slope else 0, 0)
+    expect (line[x] < 0) == ((F64(slope) / 1e6).atan().to_degrees() > 30.0)
+    expect line[x] < 0 or scale.slope_at(line[x]) <= slope < scale.slope_at(line[x] - 1)
+  }
 }

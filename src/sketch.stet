@@ -2,6 +2,7 @@
 import extra/tui { Frame, Style }
 import ./angle { degree }
 import ./app { App, full_mist }
+import ./debrief
 import ./labels { Area, Label }
 import ./notebook { Reading }
 import ./overlay { Pointer, pointers_of }
@@ -25,23 +26,50 @@ pub fn draw(edit frame: Frame, edit app: App, medium: Medium) {
     overlay.draw_hairline(edit picture, x, sheet.skyline_in(x / 2).0, pointer.color)
   }
 
+  overlay.trace_line(edit picture, sheet.line, medium)
+  labeled = labeled_pointers(sheet, trek)
   for index in 0..sheet.subject.columns / frame.columns {
     strip = Strip { subject: sheet.subject, first: index * frame.columns, columns: frame.columns }
     var part = Frame.new((strip.columns, sheet.subject.rows + 1))
     picture.part(strip.first, strip.columns).draw(edit part, medium)
-    labels.draw(edit part, strip.lettering(sheet, trek) + strip.dial(trek))
+    labels.draw(edit part, strip.lettering(sheet, trek, labeled) + strip.dial(trek))
     frame.put_frame(0, index * part.rows, part)
   }
+
+  labels.draw(edit frame, overlay.captions(trek, frame.rows - 1))
 }
 
-// The sheet that fills this many cells, once it's cut into strips.
+// The crosshair's label comes last, so that the others stay put as she turns. It's wide, so it goes
+// in the foreground.
+fn labeled_pointers(sheet: Sheet, trek: Trek) -> List<Pointer> {
+  var pointers = pointers_of(trek)
+  crosshair = pointers.pop() else panic("there's no crosshair")
+  foreground = sheet.subject.rows - 1
+  if trek.has_guessed {
+    pointers += debrief.landmarks(trek.range(), trek.scene.spot).map(summit => Pointer {
+      bearing: summit.bearing,
+      color: theme.truth_color,
+      label: "{summit.peak + 1}",
+      row: min(sheet.scale.y_of(summit.slope) / 2 - 1, foreground),
+    })
+  }
+
+  if not crosshair.label.is_empty() { pointers.push(Pointer { ..crosshair, row: foreground }) }
+  pointers
+}
+
+const caption_rows = 2
+
+// The sheet that fills this many cells, once it's cut into strips and has any captions under it.
 fn subject_of(trek: Trek, columns: Size, rows: Size) -> Subject {
+  room = if trek.has_guessed { rows - caption_rows } else { rows }
   strips = strip_count(columns, rows)
   Subject {
     scene: trek.scene,
     dial_zero: trek.bearing_of(0),
     columns: strips * columns,
-    rows: max(rows / strips - 1, min_rows),
+    rows: max(room / strips - 1, min_rows),
+    guess: if trek.has_guessed { trek.guess } else { none },
   }
 }
 
@@ -68,7 +96,7 @@ fn Strip.label(self, reading: Reading, row: Int, text: Str, style: Style) -> Lab
 }
 
 // Labels keep clear of the real skyline, as they do of each other.
-fn Strip.lettering(self, sheet: Sheet, trek: Trek) -> List<Label> {
+fn Strip.lettering(self, sheet: Sheet, trek: Trek, pointers: [Pointer]) -> List<Label> {
   var written = List<Label>()
   for column in 0..@columns {
     (high, low) = sheet.skyline_in(@first + column)
@@ -78,22 +106,13 @@ fn Strip.lettering(self, sheet: Sheet, trek: Trek) -> List<Label> {
   }
 
   reserved = written.size
-  for label in @wanted_labels(trek) {
+  for pointer in pointers {
+    (reading, style) = (trek.reading_of(pointer.bearing), theme.badge(pointer.color))
+    label = @label(reading, pointer.row, pointer.label, style) else continue
     labels.fit_in(edit written, label, Area { columns: @columns, top: 0, rows: @subject.rows })
   }
 
   written.split_off(reserved)
-}
-
-// The crosshair's comes last, so that the others stay put as she turns. It's wide, so it goes in
-// the foreground.
-fn Strip.wanted_labels(self, trek: Trek) -> List<Label> {
-  var pointers = pointers_of(trek)
-  crosshair = pointers.pop() else panic("there's no crosshair")
-  pointers.push(Pointer { ..crosshair, row: @subject.rows - 1 })
-  pointers.filter(pointer => not pointer.label.is_empty()).filter_map(pointer => {
-    @label(trek.reading_of(pointer.bearing), pointer.row, pointer.label, theme.badge(pointer.color))
-  })
 }
 
 fn Strip.dial(self, trek: Trek) -> List<Label> {

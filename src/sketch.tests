@@ -204,4 +204,43 @@ test "however they're crowded, all labels can be read, and none covers the skyli
   }
 
   Page(edit app, "a c", :ink, any_size(edit rng)).check_labels(app.trek)
+
+  hiker.move_marker_near(edit app.trek, app.trek.scene.spot, rng.below(10), edit rng)
+  press(edit app, "\t\r c]")
+  page = Page(edit app, "", :ink, any_size(edit rng))
+  page.check_labels(app.trek)
+  expect hiker.finding_on(page.screen) == app.trek.finding?.sentence(app.trek.range().peaks)
+  expect badges.texts(page.screen, theme.truth_color)[1..].sorted()
+    == debrief.landmarks(app.trek.range(), app.trek.scene.spot).map(summit => "{summit.peak + 1}")
+}
+
+test "after a guess, the sketch numbers just the peaks in sight from the pass" {
+  var app = hiker.guessed_at(1_800, -1_500)
+  page = Page(edit app, "c", :paint)
+
+  // The first badge of this color is the title's.
+  expect badges.texts(page.screen, theme.truth_color)[1..].size == 5
+  for (number, tenths) in [("3", 167), ("1", 457), ("5", 1_270), ("2", 2_248), ("7", 2_883)] {
+    expect page.has_label(number, theme.truth_color, tenths * degree / 10)
+  }
+}
+
+test "a line over 30° high is dashed along the top, and n leaves nothing of it behind" {
+  var app = hiker.guessed_at(0, 0)
+  (page, drawn) = (Page(edit app, "c]", :paint), Page(edit app, ""))
+  (x, top) = page.top_of(239 * degree)
+  pink = picture.terminal_color(theme.guess_color)
+  for column in x - 4..x + 4 {
+    expect (page.cells.color_at(column, top) == pink) == (column % 4 < 2)
+  }
+
+  expect page.degrees_at(0) < 30.0 < page.degrees_at(-1)
+  for column, row in drawn.sheet.skyline {
+    place = drawn.place_of(column, row)
+    expect drawn.sheet.scale.slope_at(row) == 0 or drawn.cells.is_inked(place.0, place.1) == true
+  }
+
+  next = play(edit app, "n")
+  expect app.focus is :skyline and next.text().contains("Pass 2 of 5")
+  expect not next.text().contains("your guess")
 }
