@@ -141,13 +141,17 @@ fn sharpen(edit picture: Picture, skyline: [Int]) {
     lower = if skyline[left] > skyline[left + 1] { left } else { left + 1 }
     for top in 0..=skyline[lower] by 2 {
       cell = [(left, top), (left + 1, top), (left, top + 1), (left + 1, top + 1)]
+
+      // A mountain's rim is inked. The sky and the clouds' horizon aren't, and are left alone.
+      if not cell.any(((x, y)) => picture.at(x, y).is_inked) { continue }
+
       sky = cell.filter(((x, y)) => y < skyline[x])
       land = cell.filter(((x, y)) => y >= skyline[x])
       if sky.is_empty() {
         // The skyline runs along this cell's top.
         recolor(edit picture, cell[2..], blend(picture, cell[2..]))
         set_off(edit picture, cell[..2], picture.at(lower, top - 1).color)
-      } else if not land.is_empty() {
+      } else {
         sky_color = blend(picture, sky)
         recolor(edit picture, sky, sky_color)
         set_off(edit picture, land, sky_color)
