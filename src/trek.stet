@@ -97,6 +97,14 @@ pub spec fn Trek.differs_only_in_looking(self, other: Trek) -> Bool {
   identical(Trek { ..self, finding: none }, Trek { ..other, gaze: @gaze, finding: none })
 }
 
+// So whatever changes only that leaves her work alone.
+pub proof fn looking_is_harmless(before: Trek, after: Trek) {
+  require after.differs_only_in_looking(before)
+
+  claim after.notebook == before.notebook and after.pin == before.pin
+  claim after.guess == before.guess and after.score() == before.score()
+}
+
 pub fn Trek.tilt(edit self, nudges: Int) { @gaze = @gaze.tilted(nudges) }
 
 pub fn Trek.zoom(edit self, steps: Int) {
@@ -131,6 +139,20 @@ pub fn Trek.jump(edit self, side: Side) {
 fn Trek.noted_readings(self) -> List<Reading> {
   sighted = @notebook.sightings.map(sighting => sighting.reading)
   if @pin is some(pin) { sighted + [@reading_of(pin)] } else { sighted }
+}
+
+// Before a guess, where a jump ends on the dial can't depend on the pass, on north or on the peaks.
+pub fn jumps_keep_the_secret(here: Trek, there: Trek, side: Side) -> ProofOnly<Bool> {
+  require not here.has_guessed and not there.has_guessed
+  require here.notebook == there.notebook and here.reading() == there.reading()
+  require here.pin.map(pin => here.reading_of(pin)) == there.pin.map(pin => there.reading_of(pin))
+
+  claim result
+
+  var ours = copy here, theirs = copy there
+  ours.jump(side)
+  theirs.jump(side)
+  proof_only(ours.reading() == theirs.reading())
 }
 
 fn Trek.jump_to_summit(edit self, side: Side) {

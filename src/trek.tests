@@ -102,3 +102,46 @@ test "before a guess, only the scenery depends on where she is and where north i
     }
   }
 }
+
+test "before a guess, the sketch says the same on any pass, and wherever north is" (seed: Int) {
+  set_time_limit(120s)
+  var rng = random.stream(seed, 9)
+  var here = App { trek: hiker.at_any_pass(seed, edit rng), mist: 0 }
+  var there = App { ..here, trek: elsewhere(here.trek, edit rng) }, on_the_spot = copy here
+  hiker.move_marker_near(edit on_the_spot.trek, here.trek.scene.spot, 0, edit rng)
+
+  keys = "wasdddddAD+- 1234567x[]p".char_list()
+  typed =
+    List.filled_by(40, at => if at == 30 { "c" } else { "{keys[rng.below(keys.size)]}" }).join("")
+  size = (rng.between(80, 110), rng.between(24, 50))
+  (ours, theirs) =
+    (screen_after(edit here, typed, size, :ink), screen_after(edit there, typed, size, :ink))
+
+  // A label may move aside for the skyline.
+  expect words_on(ours) == words_on(theirs)
+
+  // Nor does it show whether her marker is on the pass.
+  expect screen_after(edit on_the_spot, typed, size, :ink).runs() == ours.runs()
+}
+
+fn words_on(screen: Frame) -> List<Text> {
+  Cells(screen).writing().join(" ").words().map(word => "{word}").sorted()
+}
+
+test "no key in the sketch, and no jump, changes her sightings, her marker or her score" (
+  seed: Int,
+) {
+  set_time_limit(120s)
+  var rng = random.stream(seed, 9)
+  var app = App { trek: hiker.at_any_pass(seed, edit rng), mist: 0 }
+  hiker.look_about(edit app.trek, edit rng)
+  hiker.move_marker_near(edit app.trek, app.trek.scene.spot, 9, edit rng)
+  if rng.chance(0.5) { app.trek.mark_guess() }
+
+  before = copy app.trek
+  var keys = "wasdWASD+=- 1234567x[]p\r".char_list().map(key => "{key}")
+  rng.shuffle(edit keys)
+  _ = screen_after(edit app, "]p[\tc{keys.join("")}c", (0, 0), :ink)
+  expect app.trek.notebook == before.notebook and app.trek.pin == before.pin
+  expect app.trek.guess == before.guess and app.trek.score() == before.score()
+}
