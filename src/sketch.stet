@@ -76,10 +76,11 @@ fn subject_of(trek: Trek, columns: Size, rows: Size) -> Subject {
 // From top to bottom, a strip usually takes in about this many degrees.
 const usual_degrees = 24
 
-// As many as there can be without squashing the mountains. A cell is twice as tall as it's wide.
+// As many as there can be without squashing the mountains, whose cells are twice as tall as they're
+// wide. A single strip would stretch every dome into a spire.
 fn strip_count(columns: Size, rows: Size) -> Int {
-  [6, 4, 3, 2].first_where(count => 2 * (rows / count - 1) * 360 >= count * columns * usual_degrees)
-    else 1
+  [6, 4, 3].first_where(count => 2 * (rows / count - 1) * 360 >= count * columns * usual_degrees)
+    else 2
 }
 
 // Some columns of a sheet's cells.
