@@ -24,8 +24,7 @@ pub fn draw(edit frame: Frame, app: App, medium: Medium) {
   panorama.paint(edit picture, trek.range().ground, trek.scene, lens)
   if app.mist > 0 { panorama.veil(edit picture, F64(app.mist) / F64(full_mist)) }
 
-  pointers = pointers_of(trek)
-  for pointer in pointers {
+  for pointer in pointers_of(trek) {
     skyline = lens.y_of(sight.skyline(trek.range().ground, trek.scene.spot, pointer.bearing))
     overlay.draw_hairline(edit picture, lens.x_of(pointer.bearing), skyline, pointer.color)
   }
@@ -33,11 +32,27 @@ pub fn draw(edit frame: Frame, app: App, medium: Medium) {
   if trek.has_guessed { trace_guessed_skyline(edit picture, trek, lens, medium) }
   picture.draw(edit frame, medium)
 
-  var written = overlay.captions(trek, frame.rows - 2)
-  label_pointers(edit written, pointers, lens)
-  if trek.has_guessed { label_summits(edit written, trek, lens) }
-  labels.draw(edit frame, written)
+  labels.draw(edit frame, lettering(trek, lens))
   draw_dial(edit frame, trek, lens)
+}
+
+// A finding takes a free row if there's one, so that no label moves as it comes and goes. Otherwise
+// the labels make way for it.
+fn lettering(trek: Trek, lens: Lens) -> List<Label> {
+  area = Area { columns: lens.width / 2, top: 0, rows: lens.height / 2 }
+  captions = overlay.captions(trek, area.rows - 1)
+  if captions is [key, finding] {
+    written = labels_around([key], trek, lens)
+    if finding.placed(area, written) is some(placed) { return written + [placed] }
+  }
+
+  labels_around(captions, trek, lens)
+}
+
+fn labels_around(take written: List<Label>, trek: Trek, lens: Lens) -> List<Label> {
+  label_pointers(edit written, pointers_of(trek), lens)
+  if trek.has_guessed { label_summits(edit written, trek, lens) }
+  written
 }
 
 // The crosshair's label is placed first, so that it stays put while the others slide past.

@@ -168,8 +168,7 @@ test "however close the sightings and the pin are, each label can be read over i
   }
 }
 
-test "a finding hides no label, at any zoom and tilt" (seed: Int) {
-  set_time_limit(120s)
+fn check_findings(seed: Int) {
   var rng = random.stream(seed, 9), trek = hiker.at_any_pass(seed, edit rng)
   hiker.look_about(edit trek, edit rng)
   hiker.move_marker_near(edit trek, trek.scene.spot, 5, edit rng)
@@ -195,7 +194,25 @@ test "a finding hides no label, at any zoom and tilt" (seed: Int) {
       theme.pin_color,
       theme.crosshair_color,
     ] {
-      expect badges.texts(told, color).sorted() == badges.texts(untold, color).sorted()
+      // A label that was cut by the edge may be whole once it has made way.
+      (shown, due) = (badges.texts(told, color), badges.texts(untold, color))
+      expect shown.size == due.size and due.all(text => shown.any(other => other.contains(text)))
+    }
+
+    // In the full view there's room enough that no label moves.
+    if told.rows == 13 {
+      for row, text in told.text().lines() {
+        expect told.runs()[row] == untold.runs()[row] or text.contains("From your guess")
+      }
     }
   }
+}
+
+test "a finding hides no label, at any zoom and tilt" (seed: Int) {
+  set_time_limit(120s)
+  check_findings(seed)
+}
+
+test "a finding hides no label among five names, one of them cut by the edge" {
+  check_findings(112)
 }
