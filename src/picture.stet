@@ -41,13 +41,18 @@ pub fn Picture.part(self, first: Size, columns: Size) -> Picture {
 }
 
 pub fn Picture.draw(self, edit frame: Frame, medium: Medium) {
+  // Along a row of sky, each cell is like the last, and choosing its colors is slow.
+  var last: [Pixel; 4]? = none, block = 0, style = Style {}
   for y in 0..@height by 2 {
     for x in 0..@width by 2 {
       cell = [@at(x, y), @at(x + 1, y), @at(x, y + 1), @at(x + 1, y + 1)]
-      (block, style) = match medium {
-        :paint => in_two_colors(cell)
-        :wash => (0, Style { background: average(cell, full_block) })
-        :ink => (block_where(cell, pixel => pixel.is_inked), Style {})
+      if last != cell {
+        last = cell
+        (block, style) = match medium {
+          :paint => in_two_colors(cell)
+          :wash => (0, Style { background: average(cell, full_block) })
+          :ink => (block_where(cell, pixel => pixel.is_inked), Style {})
+        }
       }
 
       // A line drawing leaves alone whatever is between its lines.
