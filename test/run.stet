@@ -30,7 +30,14 @@ fn main() {
   terminal = Exec.stream(child, :input) else panic("it has no terminal")
   var screen = tui.Pane.new(80, 24, 0)
   wait_for(terminal, edit screen, "no compass")
-  for (keys, text) in [("\r ddd", "12.0° from pin"), ("\t\r", "m off"), ("n", "Pass 2 of 5")] {
+  steps: List<(Text, Text)> = [
+    ("\r ddd", "12.0° from pin"),
+    ("c" + "d".repeat(40), "172.0° from pin"),
+    ("\t\r", "m off"),
+    ("c]", "From your guess, "),
+    ("n", "Pass 2 of 5"),
+  ]
+  for (keys, text) in steps {
     terminal.add(keys.bytes)
     wait_for(terminal, edit screen, text)
   }
