@@ -39,7 +39,7 @@
 - A peak's label stands over its summit, even when it's another part of the top that shows.
 - A sighting is right if the named peak's top shows under the crosshair, at any tilt, or if that peak is in sight with its summit within 6°. How far off it was is measured to the summit. Sightings don't affect the score.
 - A sighting that isn't right is put down to the top that shows highest under the crosshair, or else to the nearest summit within 6° whose peak is in sight, or else to no mapped summit.
-- The sketch shows the circle once, from the dial's 0, in equal strips. How many there are goes by the screen's size alone.
+- The sketch shows the circle once, from the dial's 0, in two to six equal strips. How many goes by the screen's size alone.
 - Its one scale of height fits the real skyline, and after a guess her line too, up to 30°. Above that, her line is dashed along the top.
 - A column of the sketch shows the highest top within it, mapped or not, so a narrow summit keeps its height.
 - The sketch's labels keep clear of each other and of the real skyline, and move in from a strip's ends. As in the view, the dial leaves out a number that the readout would touch.
@@ -47,7 +47,7 @@
 - A jump passes over a stop that's exactly under the crosshair, and with no other stop, nothing changes. Summits that are exactly in line are one stop, which tells of the lower number.
 - After a guess, a jump to a summit says how far right or left, and higher or lower, it is from the guess, leaving out a part that rounds to 0.0°. Or else it "is no different", "is hidden" or, if she guessed that very summit, "is underfoot".
 - `p` takes the whole degree of the dial where the skylines' angles differ most, to a second of arc, and the lowest reading on a tie. If that rounds to 0.0°, it stays put and says that they agree.
-- Those lines of text hide no label, and go when she turns or walks on. Tilting, zooming and changing screens leave them.
+- Those lines of text hide no label, and go when she turns or walks on. In the view, a line takes the lowest free row, and labels make way for it only if there's none. Tilting, zooming and changing screens leave them.
 - No angle prints as "-0.0°", and the dial reads 0.0° where it would round to 360.0°.
 - Points fall from 1,000 to 0 at a miss of about 4 km.
 - Nothing is saved, so `q` asks first if an unfinished trek has a sighting or a guess.

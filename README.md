@@ -8,32 +8,42 @@ The mist lifts on a pass in invented mountains. You have a map and binoculars, b
 
 It's a full-screen terminal game, for 80 by 24 or larger. It looks best in 24-bit color. With 16 colors or `NO_COLOR`, it's a line drawing.
 
-| Key | In the view | On the map |
-|-|-|-|
-| Arrows or `w a s d` | Pan and tilt | Move the marker 500 m |
-| The same with Shift | Pan and tilt finely | Move it 100 m |
-| `+` `-` | Zoom, up to 8× | |
-| Space | Drop a pin to measure from | |
-| `1` to `7` | Name the summit under the crosshair | |
-| `x` | Take back the nearest name | |
-| Tab or `m` | Open the map | Go back to the view |
-| Enter | | Mark your guess |
+| Key | In the view | In the sketch | On the map |
+|-|-|-|-|
+| Arrows or `w a s d` | Pan and tilt | Turn 4° | Move the marker 500 m |
+| The same with Shift | Pan and tilt finely | Turn 1° | Move it 100 m |
+| `+` `-` | Zoom, up to 8× | | |
+| Space | Drop a pin to measure from | | |
+| `1` to `7` | Name the summit under the crosshair | | |
+| `x` | Take back the nearest name | | |
+| `[` `]` | Jump left or right to the next stop | The same | |
+| `p` | After a guess, jump to where the skylines differ most | The same | |
+| `c` | Open the sketch | Go to the view, as Esc does | Open the sketch |
+| Tab or `m` | Open the map | Open the map | Go back to the view |
+| Enter | | | Mark your guess |
 
 `n` walks on after a guess, `?` shows the instructions, and `q` quits.
 
 The mapped peaks are horns, domes, tables and needles. One shape has only one peak, so look for that first. The summits that you name become the arms of a protractor on the map. Move it until each arm meets its peak. If they won't all meet, or the legend says that a peak you can see is hidden from there, you may have misnamed one.
 
+The sketch shows the whole circle at once, in strips, from the dial's 0. After a guess it adds your line, up to 30° high, and numbers the peaks in sight. Before a guess, a jump stops at your sightings and the pin. Afterwards it stops at each summit in sight, and says how that would have looked from your guess.
+
 A peak's top is its highest 60 m, and the peak is hidden only when none of its top shows. A sliver under half a degree wide may go either way.
 
 ## What's proved
 - **Ridges hide what's behind them.** The ground along a bearing is sampled nearest first, up to 25 m apart. Each line of sight gets the first sample that reaches it, and never one behind a ridge as high in the view. It's only tested that the samples reach the map's edge, have the right heights, take in every crest that shows, and are painted rightly.
-- **A full circle comes back.** Any mix of left and right pans, coarse or fine, that adds up to whole circles at one zoom leaves the whole game as it was. Reading the keys, and that the screen is then the same, are only tested.
+- **A full circle comes back.** Any mix of left and right pans, coarse or fine, that adds up to whole circles at one zoom leaves the whole game as it was, except that a jump's line of text has gone. Reading the keys, and that the screen is then the same, are only tested.
 - **Every start is checked.** Each pass is checked at run time, and the player never stands anywhere that failed. The check accepts a pass only if it finds three mapped peaks in clear sight, each 60° to 170° round from the one before, and so never all on one side of her. That it judges sight and bearings rightly is only tested. A trek's passes are at least 1.5 km apart.
 - **The search for mountains ends,** after at most 100 ranges and a spare one. That it ends with five passes, and not by giving up, is only tested.
 - **Before a guess, the map gives nothing away.** It depends only on the mountains, the marker and the dial's readings in the notebook. At every pass, the dial starts at 0 and the marker at the center. The rest of the screen is only tested.
 - **A skyline is the highest sample on its bearing,** or the horizon if that's higher, and the row that's worked out for it is the highest whose line of sight doesn't pass over it. Drawing that line from the marked spot is only tested.
 - **A guess and its sightings are final** until she walks on. The miss is the straight line from the guess to the pass. A shorter miss never scores less, and only one of 150 m or less gets the full 1,000 points. Adding up the trek's score is only tested.
 - **A top that's found under the crosshair is never denied.** A sighting records the crosshair's exact bearing. It's right just when the named peak's top is found there, or that peak is found in sight with its summit within 6°. A sighting of a top is never "no mapped summit". Finding those peaks, and the rest of the verdict, are only tested.
+- **A jump skips no stop.** Of the stops that it's given, it picks the first on that side, apart from one that's exactly under the crosshair. Listing the stops and turning to that one are only tested.
+- **Before a guess, a jump gives nothing away.** Where it ends on the dial depends only on the readings of the crosshair, the sightings and the pin. `p` changes nothing, and there's no line of text to show.
+- **Jumping, and turning in the sketch or opening and closing it, leave the sightings, the pin, the marker and the score alone.** That the other keys do nothing in the sketch is only tested.
+- **`p` picks the greatest of the gaps** that were measured between the skylines, and the first on a tie. Measuring them is only tested.
+- **The sketch's scale has room** for every height from the horizon to the highest that it's given, and each reading of the dial has its place, in order and evenly spaced. Finding those heights, and drawing them, are only tested.
 - The notebook never has one peak in two directions.
 
 ## What's only tested
@@ -45,8 +55,13 @@ A peak's top is its highest 60 m, and the peak is hidden only when none of its t
 - The line that's drawn after a guess is the outline of the view from the marked spot, at any zoom and tilt.
 - The legend and the labels count a peak as hidden just when the view would show none of its top, apart from slivers and a top that only its own shoulder covers.
 - After a guess, both of a peak's labels can be read, with the higher summit's on top.
+- Each column of the sketch shows the view's skyline on a reading within that column, and reaches every mapped summit's height to within a pixel, with colors or without. Its line is the skyline from the marked spot.
+- Before a guess, the sketch has the same words on any pass, and its skyline doesn't show north. It's painted without the list of peaks, and draws a nameless top as fully as a mapped one.
+- The sketch's labels can all be read, and none covers the real skyline. The picture that's kept between keys is never out of date.
+- What a jump or `p` says agrees with a separate, plain model, and hides no label.
+- No angle prints as "-0.0°".
 - A player who names the summits rightly and fits the angles gets full marks, on two whole treks.
 - The labels of sightings, the pin and the map's arms can all be read, however close they are.
-- From 80 by 24 up, the legend, the angles, the verdicts and the cards are never cut short.
+- From 80 by 24 up, the legend, the angles, the verdicts, the hints and the cards are never cut short.
 - Whatever card is open, `q` asks before it ends a trek that's under way.
 - The keys, that no size of screen crashes it, and putting the terminal back.
