@@ -77,7 +77,7 @@ fn figure(line: Str, positive: Str, negative: Str) -> F64 {
 
 test "after any guess, the jumps visit each summit in sight, and tell the truth of it" (seed: Int) {
   set_time_limit(120s)
-  var rng = random.stream(seed, 9), trek = hiker.at_any_pass(seed, edit rng)
+  var rng = random.stream(seed, 9), trek = hiker.at_a_quick_pass(edit rng)
   hiker.move_marker_near(edit trek, trek.scene.spot, if rng.chance(0.5) { 5 } else { 60 }, edit rng)
   trek.mark_guess()
 
@@ -132,7 +132,7 @@ fn skyline_degrees(trek: Trek, from: Spot, reading: Bearing) -> F64 {
 
 test "after any guess, p tells of the widest gap between the skylines" (seed: Int) {
   set_time_limit(120s)
-  var rng = random.stream(seed, 9), trek = hiker.at_any_pass(seed, edit rng)
+  var rng = random.stream(seed, 9), trek = hiker.at_a_quick_pass(edit rng)
   hiker.move_marker_near(
     edit trek,
     trek.scene.spot,

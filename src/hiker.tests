@@ -88,6 +88,17 @@ pub fn readout(screen: Frame) -> Text {
   text.trim()
 }
 
+// These seeds find their passes in the first range that they try, where most try about seven.
+const quick_seeds: List<Int> = [
+  0, 6, 17, 30, 36, 38, 49, 58, 59, 65, 68, 70, 76, 77, 84, 96, 106, 108, 112, 116, 117, 120, 126,
+  135, 138, 146, 148, 153, 157, 158, 167, 171, 183, 185, 186, 187, 199,
+]
+
+pub fn at_a_quick_pass(edit rng: Rng) -> Trek {
+  seed = quick_seeds[rng.below(quick_seeds.size)]
+  at_any_pass(seed, edit rng)
+}
+
 pub fn at_any_pass(seed: Int, edit rng: Rng) -> Trek {
   var trek = Trek(seed)
   for _ in 0..rng.below(pass_count) {

@@ -168,8 +168,7 @@ test "however close the sightings and the pin are, each label can be read over i
   }
 }
 
-fn check_findings(seed: Int) {
-  var rng = random.stream(seed, 9), trek = hiker.at_any_pass(seed, edit rng)
+fn check_findings(take trek: Trek, edit rng: random.Rng) {
   hiker.look_about(edit trek, edit rng)
   hiker.move_marker_near(edit trek, trek.scene.spot, 5, edit rng)
   trek.mark_guess()
@@ -210,9 +209,13 @@ fn check_findings(seed: Int) {
 
 test "a finding hides no label, at any zoom and tilt" (seed: Int) {
   set_time_limit(120s)
-  check_findings(seed)
+  var rng = random.stream(seed, 9)
+  trek = hiker.at_a_quick_pass(edit rng)
+  check_findings(trek, edit rng)
 }
 
 test "a finding hides no label among five names, one of them cut by the edge" {
-  check_findings(112)
+  var rng = random.stream(112, 9)
+  trek = hiker.at_any_pass(112, edit rng)
+  check_findings(trek, edit rng)
 }

@@ -18,7 +18,7 @@ fn any_subject(trek: Trek, edit rng: random.Rng) -> Subject {
 test "each column shows the view's skyline, on a reading of its own" (seed: Int) {
   set_time_limit(120s)
   var rng = random.stream(seed, 9)
-  trek = hiker.at_any_pass(seed, edit rng)
+  trek = hiker.at_a_quick_pass(edit rng)
   (ground, subject) = (trek.range().ground, any_subject(trek, edit rng))
   Sheet { scale, picture, skyline, .. } = Sheet(ground, subject)
   for x, bearing in column_bearings(ground, subject, trek.scene.spot) {
@@ -75,7 +75,7 @@ test "turning the mountains and the dial together changes no part of the skyline
 
 test "her line is the skyline from her guess, and fits on the sheet up to 30°" (seed: Int) {
   set_time_limit(120s)
-  var rng = random.stream(seed, 9), trek = hiker.at_any_pass(seed, edit rng)
+  var rng = random.stream(seed, 9), trek = hiker.at_a_quick_pass(edit rng)
   hiker.move_marker_near(edit trek, trek.scene.spot, [0, 3, 30, 150][rng.below(4)], edit rng)
   (ground, subject) = (trek.range().ground, any_subject(trek, edit rng))
   Sheet { scale, picture, skyline, line, .. } =

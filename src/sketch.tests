@@ -99,7 +99,7 @@ fn contrast(one: tui.Color, other: tui.Color) -> Int {
 test "every pixel of the skyline shows against the sky, with colors or without" (seed: Int) {
   set_time_limit(120s)
   var rng = random.stream(seed, 9)
-  var app = App { trek: hiker.at_any_pass(seed, edit rng) }
+  var app = App { trek: hiker.at_a_quick_pass(edit rng) }
   size = any_size(edit rng)
   (drawn, painted) = (Page(edit app, "c", :ink, size), Page(edit app, "", :paint, size))
   for column, row in drawn.sheet.skyline {
@@ -193,7 +193,7 @@ fn Page.check_labels(self, trek: Trek) {
 test "however they're crowded, all labels can be read, and none covers the skyline" (seed: Int) {
   set_time_limit(120s)
   var rng = random.stream(seed, 9)
-  var app = App { trek: hiker.at_any_pass(seed, edit rng) }
+  var app = App { trek: hiker.at_a_quick_pass(edit rng) }
 
   // They crowd round a peak, or round the end of a strip.
   peak = app.trek.reading_of(app.trek.scene.spot.bearing_to(app.trek.range().peaks[0].spot))

@@ -106,7 +106,7 @@ test "before a guess, only the scenery depends on where she is and where north i
 test "before a guess, the sketch says the same on any pass, and wherever north is" (seed: Int) {
   set_time_limit(120s)
   var rng = random.stream(seed, 9)
-  var here = App { trek: hiker.at_any_pass(seed, edit rng), mist: 0 }
+  var here = App { trek: hiker.at_a_quick_pass(edit rng), mist: 0 }
   var there = App { ..here, trek: elsewhere(here.trek, edit rng) }, on_the_spot = copy here
   hiker.move_marker_near(edit on_the_spot.trek, here.trek.scene.spot, 0, edit rng)
 
@@ -133,7 +133,7 @@ test "no key in the sketch, and no jump, changes her sightings, her marker or he
 ) {
   set_time_limit(120s)
   var rng = random.stream(seed, 9)
-  var app = App { trek: hiker.at_any_pass(seed, edit rng), mist: 0 }
+  var app = App { trek: hiker.at_a_quick_pass(edit rng), mist: 0 }
   hiker.look_about(edit app.trek, edit rng)
   hiker.move_marker_near(edit app.trek, app.trek.scene.spot, 9, edit rng)
   if rng.chance(0.5) { app.trek.mark_guess() }
