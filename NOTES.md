@@ -1,7 +1,7 @@
 # Notes
 
 ## Open questions about the spec
-- **Is the line of text after a jump part of "the same view"?** No. It goes at the first turn, and a full circle doesn't bring it back, though it brings back all else. The alternative is to show it whenever she faces that way again.
+- **Does the route reach the pass that she's on, before she has guessed it?** No. The ticket gives a letter to each pass that she has reached, but that letter, the leg to it or that leg's length would tell her where she is, against rule 5. So until she guesses, the route and "Walked" stop at the pass before. The fifth pass is then either secret or marked `@`, so E is never seen. The alternative for E is to show it beside the last `@`.
 
 ## What must always hold
 1. The mountains that I see are the mountains on my map.
@@ -16,6 +16,8 @@
 10. The sketch shows the same skyline as the view, on the same readings, with no mapped summit lost.
 11. Before a guess, neither the sketch nor a jump tells me where I am, where north is, or which summits are mapped.
 12. Sketching and jumping never change my sightings, marker or score.
+13. The route joins my real passes in the order that I walked them, and the distance is that route's length.
+14. The route never hides a peak's number or name, an arm's number, the `+` or the `@`.
 
 ## Other rules
 - The map is 20 km square with north at the top, and names seven peaks. Lesser tops have no names. Its edge is under the clouds, so nothing in sight is off the map.
@@ -48,6 +50,10 @@
 - After a guess, a jump to a summit says how far right or left, and higher or lower, it is from the guess, leaving out a part that rounds to 0.0°. Or else it "is no different", "is hidden" or, if she guessed that very summit, "is underfoot".
 - `p` takes the whole degree of the dial where the skylines' angles differ most, to a second of arc, and the lowest reading on a tie. If that rounds to 0.0°, it stays put and says that they agree.
 - Those lines of text hide no label, and go when she turns or walks on. In the view, a line takes the lowest free row, and labels make way for it only if there's none. Tilting, zooming and changing screens leave them.
+- A jump's line of text isn't part of the view. It goes at the first turn, and a full circle doesn't bring it back, though it brings back all else.
+- The route is drawn only on the open map. Its legs are straight dotted lines, under the arms and all text.
+- The route's passes are lettered from A, apart from one that's marked `@`. A letter that would touch other text moves as an arm's number does. Nothing moves for it, not even a later letter that's clear on its own pass.
+- "Walked" is the sum of the route's legs, ignoring height, rounded once to the nearest 0.1 km. It's beside the open map and in the summary. New mountains start a new route.
 - No angle prints as "-0.0°", and the dial reads 0.0° where it would round to 360.0°.
 - Points fall from 1,000 to 0 at a miss of about 4 km.
 - Nothing is saved, so `q` asks first if an unfinished trek has a sighting or a guess.
