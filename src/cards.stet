@@ -2,6 +2,7 @@
 import extra/term_ui as ui
 import ./app { App }
 import ./debrief
+import ./map_case
 import ./route { pass_count }
 import ./theme
 
@@ -87,6 +88,7 @@ fn summary(edit app: App) {
     )
 
     ui.label("{app.trek.score()} out of {pass_count * debrief.max_points}", style: theme.heading)
+    map_case.distance_walked(app.trek)
     ui.text("To walk this trek again, use --seed {app.trek.seed}")
     if ui.is_pressed(:enter, help: "new mountains") { app.start_another_trek() }
     if ui.is_pressed(:escape, help: "look back") { app.card = none }

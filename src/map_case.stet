@@ -10,6 +10,7 @@ import ./mountains { Mountains }
 import ./notebook { Gap, Notebook }
 import ./peaks { peak_count }
 import ./picture { Medium, Picture }
+import ./route
 import ./sight
 import ./terrain { Spot }
 import ./theme
@@ -32,8 +33,19 @@ pub fn rows_that_fit(columns: Size, wanted: Size) -> Int {
 pub fn show(app: App, rows: Size, medium: Medium) {
   ui.row(height: :fixed(rows), gap: 2, () => {
     ui.canvas(width: :fixed(2 * rows), (edit frame) => draw_map(edit frame, app.trek, medium))
-    if rows >= stacked_height { ui.column(gap: 1, () => papers(app)) } else { papers(app) }
+    if rows >= stacked_height {
+      ui.column(gap: 1, () => {
+        papers(app)
+        if app.focus is :map { distance_walked(app.trek) }
+      })
+    } else {
+      papers(app)
+    }
   })
+}
+
+pub fn distance_walked(trek: Trek) {
+  ui.label("Walked {(route.length(trek.known_passes()) / 1_000.0).to_fixed(1)} km")
 }
 
 fn draw_map(edit frame: Frame, trek: Trek, medium: Medium) {

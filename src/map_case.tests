@@ -3,7 +3,7 @@ import random
 import ./badges
 import ./cells { Cells }
 import ./gaze { Lens }
-import ./hiker
+import ./hiker { at_pass, play }
 import ./lookout
 import ./survey { Mark }
 import ./terrain { Point, Terrain }
@@ -115,4 +115,44 @@ test "however close the arms are, each has its number, and no peak's lettering i
       }
     }
   }
+}
+
+// These keys guess the center, and open the map again.
+const guess_and_look = "\t\r\t"
+
+// What the screen says after "Walked", if it says that once.
+fn walked_on(screen: Frame) -> Text? {
+  text = screen.text()
+  if text.count("Walked ") != 1 { return none }
+  after = try text.cut_text("Walked ").1
+  "{after.cut_text(" km").0} km"
+}
+
+test "the open map says how far she has walked, and rounds only the total" {
+  (seed, pass, distance) = each(
+    (31, 1, "0.0 km"),
+    (31, 2, "1.5 km"),
+    (31, 3, "6.0 km"),
+    (31, 5, "20.6 km"),
+    (20, 2, "7.2 km"),
+    (20, 5, "27.7 km"),
+  )
+  var app = at_pass(seed, pass)
+  expect walked_on(play(edit app, guess_and_look)) == distance
+  expect walked_on(play(edit app, "\t", each((80, 24), (120, 60)))) is none
+}
+
+test "the distance leaves out the last leg until she has guessed" {
+  var app = App(31)
+  for distance in ["0.0 km", "0.0 km", "1.5 km", "6.0 km", "8.0 km"] {
+    expect walked_on(play(edit app, "\t")) == distance
+    hiker.press(edit app, "\rn")
+  }
+}
+
+test "the summary gives the same distance, and new mountains start again from none" {
+  var app = at_pass(31, 5)
+  summary = play(edit app, "\t\rn")
+  expect walked_on(summary) == "20.6 km" and summary.text().contains("1077 out of 5000")
+  expect walked_on(play(edit app, "\r{guess_and_look}")) == "0.0 km"
 }

@@ -18,6 +18,17 @@ spec fn are_spaced(passes: [Spot]) -> Bool {
   }
 }
 
+// The length of the straight legs between these passes. It doesn't add up `distance_to`, whose lost
+// fractions of a meter could change how the total rounds.
+pub fn length(passes: [Spot]) -> F64 {
+  var meters = 0.0
+  for next in 1..passes.size {
+    meters += (passes[next].point() - passes[next - 1].point()).length()
+  }
+
+  meters
+}
+
 // About one range in seven has enough passes, so fewer than one seed in a million needs more.
 const max_ranges = 100
 

@@ -100,3 +100,15 @@ test "a search that runs out of tries ends on the spare range, whose passes are 
   check_route(route)
   expect route == from_seed(6)
 }
+
+test "a route's length is that of its legs, with no fraction of a meter lost" (passes: List<Spot>) {
+  // This is in hundredths of a millimeter, and each leg is rounded down.
+  var total = 0
+  for next in 1..passes.size {
+    east = (passes[next].east - passes[next - 1].east) * 100_000
+    north = (passes[next].north - passes[next - 1].north) * 100_000
+    total += (east * east + north * north).isqrt()
+  }
+
+  expect (length(passes) - F64(total) / 100_000.0).abs() <= 0.0001 * F64(passes.size)
+}

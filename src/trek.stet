@@ -240,6 +240,16 @@ pub fn Trek.misses(self) -> List<Size> {
 
 pub fn Trek.score(self) -> Int { @misses().sum(miss => debrief.points(miss)) }
 
+// The passes that she has guessed, in the order that she walked them. The one that she's on is a
+// secret until then, and so is the leg that led to it.
+pub fn Trek.known_passes(self) -> [Spot] {
+  claim result
+    == @route.passes[..@earlier_misses.size] + if @has_guessed { [@scene.spot] } else { [] }
+  claim result.has(@scene.spot) == @has_guessed
+
+  @route.passes[..@misses().size]
+}
+
 // This counts from 1.
 pub fn Trek.pass_number(self) -> Int { @earlier_misses.size + 1 }
 
@@ -256,6 +266,9 @@ pub fn Trek.is_under_way(self) -> Bool {
 
 pub fn Trek.walk_on(edit self) {
   require @stage() is :found
+
+  // Setting out tells her nothing of where she's going.
+  claim @known_passes() == (old self).known_passes()
 
   self = arrive(@seed, @route, @misses())
 }

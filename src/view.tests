@@ -2,6 +2,7 @@
 import random
 import ./angle { degree }
 import ./badges
+import ./cells { Cells }
 import ./hiker { at_pass, face, keys_to_face, move_marker, play, press, render }
 import ./survey
 import ./terrain { Spot }
@@ -155,12 +156,19 @@ test "a player who names the summits rightly and fits the angles gets full marks
   expect app.trek.range().peaks != old_peaks
 }
 
-test "before a guess, the map and the papers look the same from every pass" {
+test "before a guess, the map and the papers look the same from every pass, but for the route" {
   var app = App(1)
   typed = "1dddddddddd4dddddddddddddddddddd6\tddw"
-  first = play(edit app, typed).runs()
+  first = Cells(play(edit app, typed))
+  walked = first.writing().find_where(line => line.contains("Walked")) else panic("no distance")
   for _ in 2..=5 {
-    expect play(edit app, "\rn{typed}").runs()[1..] == first[1..]
+    later = Cells(play(edit app, "\rn{typed}"))
+    for row in 1..24 {
+      // The map is 42 columns wide, and the distance is beside it.
+      for column in 0..if row == walked { 42 } else { 80 } {
+        expect later.rows[row][column] == first.rows[row][column]
+      }
+    }
   }
 }
 
