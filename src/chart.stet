@@ -93,11 +93,14 @@ pub fn peak_labels(frame: Frame, peaks: [Peak]) -> List<Label> {
   written
 }
 
+// The passes have letters from A, since the peaks have the numbers.
+pub fn pass_labels(frame: Frame, passes: [Spot], style: Style) -> List<Label> {
+  List.filled_by(passes.size, day => {
+    label_at(frame, passes[day].point(), "{Char(u8('A') + u8(day))}", style)
+  })
+}
+
 pub fn label_at(frame: Frame, point: Point, text: Str, style: Style) -> Label {
   (column, row) = position_of(point, frame.columns, frame.rows)
   Label { text, style, column, row }
-}
-
-pub fn mark(edit frame: Frame, spot: Spot, symbol: Str, style: Style) {
-  labels.draw(edit frame, [label_at(frame, spot.point(), symbol, style)])
 }

@@ -2,6 +2,10 @@ import random
 import ./cells { Cells }
 import ./mountains
 
+fn mark(edit frame: Frame, spot: Spot, symbol: Str, style: Style) {
+  labels.draw(edit frame, [label_at(frame, spot.point(), symbol, style)])
+}
+
 test "north is up and east is right, and a mark in any corner is on the map" {
   var frame = Frame.new((3, 2))
   mark(edit frame, Spot { east: 0, north: extent }, "a", Style {})

@@ -94,8 +94,10 @@ const quick_seeds: List<Int> = [
   135, 138, 146, 148, 153, 157, 158, 167, 171, 183, 185, 186, 187, 199,
 ]
 
+pub fn quick_seed(edit rng: Rng) -> Int { quick_seeds[rng.below(quick_seeds.size)] }
+
 pub fn at_a_quick_pass(edit rng: Rng) -> Trek {
-  seed = quick_seeds[rng.below(quick_seeds.size)]
+  seed = quick_seed(edit rng)
   at_any_pass(seed, edit rng)
 }
 

@@ -41,6 +41,20 @@ pub fn fit_in(edit written: List<Label>, label: Label, area: Area) {
   if label.placed(area, written) is some(placed) { written.push(placed) }
 }
 
+// Adds several labels. Those that are clear already go first, so that one which has to move doesn't
+// push another from its place.
+pub fn fit_all_in(edit written: List<Label>, wanted: [Label], area: Area) {
+  // What was written stays where it is, and nothing that's added touches it.
+  spec kept = (old written).size
+  claim written.size >= kept and written[..kept] == old written
+  claim every added in written[kept..] {
+    every other in old written { not added.touches(other) }
+  }
+
+  in_order = wanted.sorted_by(label => written.any(other => label.touches(other)))
+  for label in in_order { fit_in(edit written, label, area) }
+}
+
 pub fn draw(edit frame: Frame, written: [Label]) {
   for label in written { frame.put(label.column, label.row, label.text, label.style) }
 }

@@ -20,3 +20,9 @@ test "a label may be cut by the picture's side, but isn't brought in from beside
   expect place_of(-4, 2, []) is none and place_of(10, 2, []) is none
   expect place_of(0, 4, []) is none
 }
+
+test "a label that has to move doesn't take the place of one that needn't" {
+  var written: List<Label> = [word_at(0, 2)]
+  fit_all_in(edit written, [word_at(0, 2), word_at(0, 1)], Area { columns: 10, top: 1, rows: 4 })
+  expect written == [word_at(0, 2), word_at(0, 1), word_at(0, 3)]
+}

@@ -31,12 +31,16 @@ pub fn rows_that_fit(columns: Size, wanted: Size) -> Int {
 
 // A square map is twice as many columns wide as it's rows high.
 pub fn show(app: App, rows: Size, medium: Medium) {
+  is_open = app.focus is :map
   ui.row(height: :fixed(rows), gap: 2, () => {
-    ui.canvas(width: :fixed(2 * rows), (edit frame) => draw_map(edit frame, app.trek, medium))
+    ui.canvas(
+      width: :fixed(2 * rows),
+      (edit frame) => draw_map(edit frame, app.trek, is_open, medium),
+    )
     if rows >= stacked_height {
       ui.column(gap: 1, () => {
         papers(app)
-        if app.focus is :map { distance_walked(app.trek) }
+        if is_open { distance_walked(app.trek) }
       })
     } else {
       papers(app)
@@ -48,11 +52,11 @@ pub fn distance_walked(trek: Trek) {
   ui.label("Walked {(route.length(trek.known_passes()) / 1_000.0).to_fixed(1)} km")
 }
 
-fn draw_map(edit frame: Frame, trek: Trek, medium: Medium) {
-  draw_working_map(edit frame, trek.range(), trek.notebook, trek.guess, medium)
-  if trek.has_guessed {
-    chart.mark(edit frame, trek.scene.spot, theme.truth_symbol, theme.badge(theme.truth_color))
-  }
+// Only the open map has room for her route.
+fn draw_map(edit frame: Frame, trek: Trek, is_open: Bool, medium: Medium) {
+  passes: [Spot] = if is_open { trek.known_passes() } else { [] }
+  truth: Spot? = if trek.has_guessed { trek.scene.spot } else { none }
+  draw_working_map(edit frame, trek.range(), trek.notebook, trek.guess, passes, truth, medium)
 }
 
 fn draw_working_map(
@@ -60,6 +64,8 @@ fn draw_working_map(
   range: Mountains,
   notebook: Notebook,
   marker: Spot,
+  passes: [Spot],
+  truth: Spot?,
   medium: Medium,
 ) {
   var picture = Picture(frame.columns, frame.rows)
@@ -73,33 +79,44 @@ fn draw_working_map(
 
   picture.draw(edit frame, medium)
 
+  area = Area { columns: frame.columns, top: 0, rows: frame.rows }
   badge = theme.badge(theme.guess_color)
   var written = chart.peak_labels(frame, range.peaks)
   written.push(chart.label_at(frame, marker.point(), theme.guess_symbol, badge))
   for index, sighting in notebook.sightings {
     number = chart.ray_label(frame, marker, arms[index], "{sighting.peak + 1}", badge)
-    labels.fit_in(edit written, number, Area { columns: frame.columns, top: 0, rows: frame.rows })
+    labels.fit_in(edit written, number, area)
   }
 
+  real = theme.badge(theme.truth_color)
+  if truth is some(spot) {
+    written.push(chart.label_at(frame, spot.point(), theme.truth_symbol, real))
+  }
+
+  letters = chart.pass_labels(frame, passes.filter(pass => truth != pass), real)
+  labels.fit_all_in(edit written, letters, area)
   labels.draw(edit frame, written)
 }
 
-// Before a guess, the map can't depend on where she is, where she looks or where north is.
+// Before a guess, the map can't depend on where she is, where she looks or where north is. The
+// open map does show the passes that she has left.
 pub fn map_keeps_the_secret(
   here: Trek,
   there: Trek,
   blank: Frame,
+  is_open: Bool,
   medium: Medium,
 ) -> ProofOnly<Bool> {
   require not here.has_guessed and not there.has_guessed
   require here.guess == there.guess and here.notebook == there.notebook
+  require not is_open or here.known_passes() == there.known_passes()
   proved require identical(here.range(), there.range())
 
   claim result
 
   var ours = copy blank, theirs = copy blank
-  draw_map(edit ours, here, medium)
-  draw_map(edit theirs, there, medium)
+  draw_map(edit ours, here, is_open, medium)
+  draw_map(edit theirs, there, is_open, medium)
   proof_only(identical(ours, theirs))
 }
 

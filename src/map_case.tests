@@ -1,7 +1,7 @@
 // This reads places off the drawn map, as a player would, and looks for them in the view.
-import random
+import random { Rng }
 import ./badges
-import ./cells { Cells }
+import ./cells { Cell, Cells }
 import ./gaze { Lens }
 import ./hiker { at_pass, play }
 import ./lookout
@@ -11,7 +11,7 @@ import ./terrain { Point, Terrain }
 // A map this large has a row and two columns for every 100 m, so places can be read off exactly.
 fn large_map(trek: Trek) -> Text {
   var frame = Frame.new((402, 201))
-  draw_map(edit frame, trek, :ink)
+  draw_map(edit frame, trek, is_open: true, medium: :ink)
   frame.text()
 }
 
@@ -101,7 +101,7 @@ test "however close the arms are, each has its number, and no peak's lettering i
   for rows in 9..32 {
     hiker.move_marker_near(edit trek, terrain.center, 100, edit rng)
     var frame = Frame.new((2 * rows, rows)), bare = Frame.new((2 * rows, rows))
-    draw_map(edit frame, trek, :ink)
+    draw_map(edit frame, trek, is_open: true, medium: :ink)
     for sighting in trek.notebook.sightings {
       expect badges.find(frame, "{sighting.peak + 1}", theme.guess_color) is not none
     }
@@ -155,4 +155,123 @@ test "the summary gives the same distance, and new mountains start again from no
   summary = play(edit app, "\t\rn")
   expect walked_on(summary) == "20.6 km" and summary.text().contains("1077 out of 5000")
   expect walked_on(play(edit app, "\r{guess_and_look}")) == "0.0 km"
+}
+
+// The column and row of the screen where a letter or the @ is.
+fn place_of(screen: Frame, symbol: Str) -> (Int, Int)? {
+  badges.find(screen, symbol, theme.truth_color).map(cell => (cell.column, cell.row))
+}
+
+fn letters_on(screen: Frame) -> List<Text> {
+  badges.texts(screen, theme.truth_color).filter(text => text.size == 1 and text != "@").sorted()
+}
+
+// Where seed 31's passes are at 80 by 24, on a map of 42 by 21 under the title.
+const places: List<(Int, Int)> = [(24, 12), (22, 11), (24, 6), (28, 6), (11, 16)]
+
+test "each pass before the @ has its letter, with colors or without" {
+  (pass, medium) = (each(1, 3, 5), each(Medium.paint, :ink))
+  var app = at_pass(31, pass)
+  screen = play(edit app, guess_and_look, medium: medium)
+  letters: List<Text> = ["A", "B", "C", "D"]
+  expect letters_on(screen) == letters[..pass - 1]
+  for day, letter in letters_on(screen) { expect place_of(screen, letter) == places[day] }
+  expect place_of(screen, "@") == places[pass - 1]
+  expect badges.find(screen, "+", theme.guess_color) is not none
+}
+
+test "a letter steps aside for the +" {
+  var app = at_pass(31, 2)
+  hiker.move_marker(edit app, 1_500, -1_300)
+  screen = play(edit app, "\r\t")
+  expect screen.text().contains("438 points") and walked_on(screen) == "1.5 km"
+  expect badges.find(screen, "+", theme.guess_color) == badges.Cell { column: 24, row: 12 }
+  expect place_of(screen, "A") == (24, 11)
+}
+
+test "the small map has no route" {
+  var app = at_pass(31, 3)
+  rows = play(edit app, "{guess_and_look}\t", medium: :ink).text().lines().map(line => "{line}")
+  expect rows[14..23].map(row => row.char_list()[..18].map(char => "{char}").join("")) == [
+    "~~~   ~~~~~~     ~",
+    "~~:::▲4~~~:▲6:   ~",
+    "~ ~~ :  ~~@  ::  ~",
+    "~:~ : :▲5 ~~~ :▲2~",
+    "~~~~~~~~+    ~~ : ",
+    "~ :::   ~  ~ ::: ~",
+    "~~~       ~~ :▲7 ~",
+    "~ ▲1 :::▲3~  ~~~~~",
+    "~~    ~~ ~ ~~~~~~~",
+  ]
+}
+
+// An open map, the same map with no route, and the cells of the passes that she has guessed.
+data Maps { open: Cells, bare: Cells, stops: List<(Int, Int)>, has_guessed: Bool }
+
+// She stops on any pass, before or after her guess, and the marker is often on her route.
+fn Maps.new(edit rng: Rng, medium: Medium) -> Maps {
+  var trek = Trek(hiker.quick_seed(edit rng)), visited: List<Spot> = [trek.scene.spot]
+  for _ in 0..rng.below(route.pass_count) {
+    trek.mark_guess()
+    trek.walk_on()
+    visited.push(trek.scene.spot)
+  }
+
+  hiker.look_about(edit trek, edit rng)
+  near = visited[rng.below(visited.size)]
+  hiker.move_marker_near(edit trek, near, if rng.chance(0.5) { 5 } else { 100 }, edit rng)
+  if rng.chance(0.5) { trek.mark_guess() } else { _ = visited.pop() }
+
+  rows = rng.between(21, 40)
+  var open = Frame.new((2 * rows, rows)), bare = Frame.new((2 * rows, rows))
+  draw_map(edit open, trek, is_open: true, medium: medium)
+  draw_map(edit bare, trek, is_open: false, medium: medium)
+
+  // A pass on the line between two cells is in the western or the northern one.
+  stops = visited.map(
+    spot => ((spot.east * 2 * rows - 1) / 20_000, ((20_000 - spot.north) * rows - 1) / 20_000)
+  )
+  Maps { open: Cells(open), bare: Cells(bare), stops, has_guessed: trek.has_guessed }
+}
+
+fn Cell.is_letter(self) -> Bool { @style == theme.badge(theme.truth_color) and @char != '@' }
+
+// Text is a badge, or a peak's lettering on its patch of paper.
+fn Cell.is_text(self) -> Bool { @style.reverse or @style.background == :rgb(248, 240, 220) }
+
+fn Cells.has_text_by(self, column: Int, row: Int) -> Bool {
+  [column - 1, column, column + 1].any(at => @rows[row].get(at) is some(cell) and cell.is_text())
+}
+
+test "a letter is on its pass or the nearest free row, and hides and moves no text" (seed: Int) {
+  set_time_limit(120s)
+  var rng = random.stream(seed, 9)
+  maps = Maps(edit rng, if rng.chance(0.5) { :paint } else { :ink })
+  var found = Map<Char, (Int, Int)>()
+  for row, line in maps.open.rows {
+    for column, cell in line {
+      if maps.bare.rows[row][column].is_text() { expect cell == maps.bare.rows[row][column] }
+      if cell.is_letter() {
+        expect not found.has(cell.char)
+        found[cell.char] = (column, row)
+      }
+    }
+  }
+
+  expect found.size == maps.stops.size - if maps.has_guessed { 1 } else { 0 }
+  for day in 0..found.size {
+    (column, row) = found.get("ABCDE".char_list()[day]) else panic("a letter is missing")
+    (pass_column, pass_row) = maps.stops[day]
+    expect column == pass_column
+    expect (row == pass_row) == not maps.bare.has_text_by(pass_column, pass_row)
+
+    var others = copy maps.open
+    others.rows[row][column] = maps.bare.rows[row][column]
+    expect not others.has_text_by(column, row)
+    for nearer in 0..others.rows.size {
+      if (nearer - pass_row).abs() < (row - pass_row).abs() {
+        expect others.has_text_by(column, nearer)
+      }
+    }
+  }
 }

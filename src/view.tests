@@ -166,7 +166,9 @@ test "before a guess, the map and the papers look the same from every pass, but 
     for row in 1..24 {
       // The map is 42 columns wide, and the distance is beside it.
       for column in 0..if row == walked { 42 } else { 80 } {
-        expect later.rows[row][column] == first.rows[row][column]
+        cell = later.rows[row][column]
+        is_letter = cell.char is 'A'..='D' and cell.style == theme.badge(theme.truth_color)
+        expect cell == first.rows[row][column] or is_letter
       }
     }
   }
