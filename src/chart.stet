@@ -75,6 +75,24 @@ pub fn ray_label(frame: Frame, from: Spot, bearing: Bearing, text: Str, style: S
   label_at(frame, end, text, style)
 }
 
+// The cells of a straight leg, with one for each row or column it crosses.
+pub fn leg_cells(frame: Frame, from: Spot, to: Spot) -> List<(Int, Int)> {
+  (column, row) = position_of(from.point(), frame.columns, frame.rows)
+  (last_column, last_row) = position_of(to.point(), frame.columns, frame.rows)
+  (across, down) = (last_column - column, last_row - row)
+  steps = max(across.abs(), down.abs())
+  if steps == 0 { return [(column, row)] }
+
+  List.filled_by(steps + 1, step => {
+    (column + share_of(across, step, steps), row + share_of(down, step, steps))
+  })
+}
+
+// `step` parts in `steps` of an amount, to the nearest whole.
+fn share_of(amount: Int, step: Int, steps: Int) -> Int {
+  (2 * amount * step + steps).floor_div(2 * steps)
+}
+
 const lettering = Style { color: :rgb(40, 28, 20), background: :rgb(248, 240, 220) }
 
 // Each peak has its number from the legend, and as much of its name as the map has room for.

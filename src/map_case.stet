@@ -78,6 +78,11 @@ fn draw_working_map(
   for arm in arms { chart.draw_ray(edit picture, marker, arm, theme.guess_color) }
 
   picture.draw(edit frame, medium)
+  for next in 1..passes.size {
+    for (column, row) in chart.leg_cells(frame, passes[next - 1], passes[next]) {
+      picture.draw_dot(edit frame, column, row, medium)
+    }
+  }
 
   area = Area { columns: frame.columns, top: 0, rows: frame.rows }
   badge = theme.badge(theme.guess_color)

@@ -1,5 +1,6 @@
 // This reads places off the drawn map, as a player would, and looks for them in the view.
 import random { Rng }
+import vectors { vec2 }
 import ./badges
 import ./cells { Cell, Cells }
 import ./gaze { Lens }
@@ -139,7 +140,8 @@ test "the open map says how far she has walked, and rounds only the total" {
   )
   var app = at_pass(seed, pass)
   expect walked_on(play(edit app, guess_and_look)) == distance
-  expect walked_on(play(edit app, "\t", each((80, 24), (120, 60)))) is none
+  expect walked_on(play(edit app, "\t")) is none
+    and walked_on(play(edit app, "", (120, 60))) is none
 }
 
 test "the distance leaves out the last leg until she has guessed" {
@@ -150,11 +152,14 @@ test "the distance leaves out the last leg until she has guessed" {
   }
 }
 
-test "the summary gives the same distance, and new mountains start again from none" {
+test "the summary gives the same distance, and new mountains start a new route" {
   var app = at_pass(31, 5)
   summary = play(edit app, "\t\rn")
   expect walked_on(summary) == "20.6 km" and summary.text().contains("1077 out of 5000")
-  expect walked_on(play(edit app, "\r{guess_and_look}")) == "0.0 km"
+
+  afresh = play(edit app, "\r{guess_and_look}")
+  expect walked_on(afresh) == "0.0 km"
+  expect letters_on(afresh).is_empty() and dots_on(Cells(afresh)).is_empty()
 }
 
 // The column and row of the screen where a letter or the @ is.
@@ -205,8 +210,9 @@ test "the small map has no route" {
   ]
 }
 
-// An open map, the same map with no route, and the cells of the passes that she has guessed.
-data Maps { open: Cells, bare: Cells, stops: List<(Int, Int)>, has_guessed: Bool }
+// An open map, the same map with no route, painted or not and as a line drawing, and the cells of
+// the passes that she has guessed.
+data Maps { open: Cells, bare: Cells, inked: Cells, stops: List<(Int, Int)>, has_guessed: Bool }
 
 // She stops on any pass, before or after her guess, and the marker is often on her route.
 fn Maps.new(edit rng: Rng, medium: Medium) -> Maps {
@@ -223,15 +229,24 @@ fn Maps.new(edit rng: Rng, medium: Medium) -> Maps {
   if rng.chance(0.5) { trek.mark_guess() } else { _ = visited.pop() }
 
   rows = rng.between(21, 40)
-  var open = Frame.new((2 * rows, rows)), bare = Frame.new((2 * rows, rows))
-  draw_map(edit open, trek, is_open: true, medium: medium)
-  draw_map(edit bare, trek, is_open: false, medium: medium)
 
   // A pass on the line between two cells is in the western or the northern one.
   stops = visited.map(
     spot => ((spot.east * 2 * rows - 1) / 20_000, ((20_000 - spot.north) * rows - 1) / 20_000)
   )
-  Maps { open: Cells(open), bare: Cells(bare), stops, has_guessed: trek.has_guessed }
+  Maps {
+    open: drawn_map(trek, rows, is_open: true, medium: medium),
+    bare: drawn_map(trek, rows, is_open: false, medium: medium),
+    inked: drawn_map(trek, rows, is_open: false, medium: :ink),
+    stops,
+    has_guessed: trek.has_guessed,
+  }
+}
+
+fn drawn_map(trek: Trek, rows: Size, is_open: Bool, medium: Medium) -> Cells {
+  var frame = Frame.new((2 * rows, rows))
+  draw_map(edit frame, trek, is_open, medium)
+  Cells(frame)
 }
 
 fn Cell.is_letter(self) -> Bool { @style == theme.badge(theme.truth_color) and @char != '@' }
@@ -272,6 +287,137 @@ test "a letter is on its pass or the nearest free row, and hides and moves no te
       if (nearer - pass_row).abs() < (row - pass_row).abs() {
         expect others.has_text_by(column, nearer)
       }
+    }
+  }
+}
+
+// These are in reading order.
+fn dots_on(cells: Cells) -> List<(Int, Int)> {
+  var dots = List<(Int, Int)>()
+  for row, line in cells.rows {
+    for column, cell in line {
+      if cell.char == '•' { dots.push((column, row)) }
+    }
+  }
+
+  dots
+}
+
+test "the dotted line runs from A through each letter to the @, with colors or without" {
+  medium = each(Medium.paint, :ink)
+  var first = App(31), third = at_pass(31, 3), fifth = at_pass(31, 5)
+  expect dots_on(Cells(play(edit first, guess_and_look, medium: medium))).is_empty()
+
+  a_to_c: List<(Int, Int)> = [(24, 7), (23, 8), (23, 9), (22, 10), (23, 12)]
+  expect dots_on(Cells(play(edit third, guess_and_look, medium: medium))) == a_to_c
+
+  // The last leg passes under the +.
+  c_to_d: List<(Int, Int)> = [(25, 6), (26, 6), (27, 6)]
+  south_west: List<(Int, Int)> = [
+    (27, 7),
+    (26, 7),
+    (25, 8),
+    (24, 8),
+    (23, 9),
+    (22, 10),
+    (21, 10),
+    (19, 11),
+    (18, 12),
+    (17, 12),
+    (16, 13),
+    (15, 14),
+    (14, 14),
+    (13, 15),
+    (12, 15),
+  ]
+  expect Set.of(dots_on(Cells(play(edit fifth, guess_and_look, medium: medium))))
+    == Set.of(a_to_c + c_to_d + south_west)
+}
+
+test "before a guess, the route ends at the pass that she has left" {
+  var app = at_pass(31, 4)
+  screen = play(edit app, "\t")
+  expect letters_on(screen) == ["A", "B", "C"] and place_of(screen, "C") == places[2]
+  expect dots_on(Cells(screen)) == [(24, 7), (23, 8), (23, 9), (22, 10), (23, 12)]
+}
+
+fn middle_of(cell: (Int, Int)) -> Point { vec2(F64(cell.0), F64(cell.1)) }
+
+// Whether a straight line between the middles of two cells touches a third.
+fn is_on_leg(cell: (Int, Int), from: (Int, Int), to: (Int, Int)) -> Bool {
+  List
+    .filled_by(1_001, step => middle_of(from).mix(middle_of(to), F64(step) / 1_000.0))
+    .any(point => (point - middle_of(cell)).max_abs_component() <= 0.55)
+}
+
+// In a line drawing, only the arms have no style.
+fn Cell.is_arm(self) -> Bool { @style == Style {} and @char != ' ' }
+
+test "dots join her real passes in order, and give way only to the arms and to text" (seed: Int) {
+  set_time_limit(120s)
+  var rng = random.stream(seed, 9)
+  maps = Maps(edit rng, Medium.all[rng.below(3)])
+  legs = List.filled_by(max(maps.stops.size - 1, 0), day => (maps.stops[day], maps.stops[day + 1]))
+  var covered = List<(Int, Int)>()
+  for row, line in maps.open.rows {
+    for column, cell in line {
+      is_arm = maps.inked.rows[row][column].is_arm()
+      if cell.char == '•' {
+        expect not is_arm and legs.any(((from, to)) => is_on_leg((column, row), from, to))
+      } else {
+        expect cell == maps.bare.rows[row][column] or cell.is_letter()
+      }
+
+      if cell.char == '•' or is_arm or cell.is_text() { covered.push((column, row)) }
+    }
+  }
+
+  // No row or column of a leg is left out.
+  for (from, to) in legs {
+    on_leg = covered.filter(cell => is_on_leg(cell, from, to))
+    for column in min(from.0, to.0)..=max(from.0, to.0) {
+      expect on_leg.any(cell => cell.0 == column)
+    }
+
+    for row in min(from.1, to.1)..=max(from.1, to.1) { expect on_leg.any(cell => cell.1 == row) }
+  }
+}
+
+test "with seven arms, the route leaves the arms, the labels and the papers whole" {
+  (size, rows) = each(((80, 24), 21), ((80, 40), 21), ((120, 24), 22))
+  medium = each(Medium.paint, :ink)
+  var app = at_pass(31, 5)
+  for peak in 0..peak_count {
+    hiker.face(edit app, 50 * peak)
+    hiker.press(edit app, "{peak + 1}")
+  }
+
+  screen = play(edit app, guess_and_look, size, medium)
+  expect letters_on(screen) == ["A", "B", "C", "D"] and walked_on(screen) == "20.6 km"
+  expect not screen.text().contains("…") and screen.text().count("? was ") == 7
+  for peak in app.trek.range().peaks { expect screen.text().contains(peak.title()) }
+
+  // The map begins on the same row as the legend.
+  cells = Cells(screen)
+  top = cells.writing().find_where(line => line.contains("Peaks")) else panic("there's no legend")
+  (bare, inked) = (drawn_map(app.trek, rows, false, medium), drawn_map(app.trek, rows, false, :ink))
+  for row, line in bare.rows {
+    for column, cell in line {
+      shown = cells.rows[top + row][column]
+      if cell.is_text() { expect shown == cell }
+      if inked.rows[row][column].is_arm() { expect shown == cell or shown.is_letter() }
+    }
+  }
+
+  expect dots_on(cells).size >= 8
+}
+
+test "a screen with little or no room for the route doesn't crash" {
+  var app = at_pass(6, 5)
+  hiker.press(edit app, guess_and_look)
+  for columns in [0, 1, 2, 5, 30] {
+    for rows in 0..6 {
+      expect play(edit app, "", (columns, rows)).columns == columns
     }
   }
 }

@@ -40,12 +40,37 @@ pub fn Picture.part(self, first: Size, columns: Size) -> Picture {
   Picture { width, height: @height, pixels }
 }
 
+// The pixels of one cell, in reading order.
+fn Picture.cell(self, column: Int, row: Int) -> [Pixel; 4] {
+  (x, y) = (2 * column, 2 * row)
+  [@at(x, y), @at(x + 1, y), @at(x, y + 1), @at(x + 1, y + 1)]
+}
+
+// Puts a dot in a cell of the picture once that's drawn, unless it would break an inked line. As
+// with pixels, one outside the picture is clipped.
+pub fn Picture.draw_dot(self, edit frame: Frame, column: Int, row: Int, medium: Medium) {
+  if not (0 <= 2 * column < @width and 0 <= 2 * row < @height) { return }
+
+  cell = @cell(column, row)
+  if cell.any(pixel => pixel.is_inked) { return }
+
+  var style = Style { bold: true }
+  if medium is not :ink {
+    // Black shows on all but the deepest shade.
+    is_dark = cell.sum(pixel => pixel.color.g) < 4.0 * 0.13
+    style.color = terminal_color(if is_dark { shading.white } else { shading.black })
+    style.background = average(cell, full_block)
+  }
+
+  frame.put(column, row, "•", style)
+}
+
 pub fn Picture.draw(self, edit frame: Frame, medium: Medium) {
   // Along a row of sky, each cell is like the last, and choosing its colors is slow.
   var last: [Pixel; 4]? = none, block = 0, style = Style {}
   for y in 0..@height by 2 {
     for x in 0..@width by 2 {
-      cell = [@at(x, y), @at(x + 1, y), @at(x, y + 1), @at(x + 1, y + 1)]
+      cell = @cell(x / 2, y / 2)
       if last != cell {
         last = cell
         (block, style) = match medium {

@@ -26,3 +26,24 @@ test "a wash is all background, which dimming leaves alone" {
   frame = drawn([(0, 0), (1, 0), (0, 1), (1, 1), (2, 0)], :wash)
   expect frame.text().is_blank() and frame.runs()[0][0].style.background == :rgb(255, 0, 0)
 }
+
+// From 0 for black to 1 for white.
+fn luminance(color: tui.Color) -> F32 {
+  :rgb(r, g, b) = color else panic("it isn't a color of its own")
+  light = shading.srgb(u32(r) * 0x10000 + u32(g) * 0x100 + u32(b))
+  0.2126 * light.r + 0.7152 * light.g + 0.0722 * light.b
+}
+
+test "a dot stands out from the map's ground in any light, by 3 to 1 at least" {
+  (ground, medium) = (each(0x647864, 0x988470, 0xece4d8, 0xd0d0e4), each(Medium.paint, :wash))
+  for percent in 0..=125 {
+    var frame = Frame.new((1, 1)), picture = Picture(1, 1)
+    color = shading.srgb(u32(ground)) * (F32(percent) / 100.0)
+    for quarter in 0..4 { picture.set(quarter % 2, quarter / 2, Pixel { color }) }
+    picture.draw_dot(edit frame, 0, 0, medium)
+
+    style = frame.runs()[0][0].style
+    (dot, behind) = (luminance(style.color) + 0.05, luminance(style.background) + 0.05)
+    expect frame.text().trim() == "•" and max(dot / behind, behind / dot) >= 3.0
+  }
+}

@@ -168,7 +168,7 @@ test "before a guess, the map and the papers look the same from every pass, but 
       for column in 0..if row == walked { 42 } else { 80 } {
         cell = later.rows[row][column]
         is_letter = cell.char is 'A'..='D' and cell.style == theme.badge(theme.truth_color)
-        expect cell == first.rows[row][column] or is_letter
+        expect cell == first.rows[row][column] or is_letter or cell.char == '•'
       }
     }
   }
