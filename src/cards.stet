@@ -42,6 +42,7 @@ const instructions: List<(Text, Text)> = [
     "Jump",
     "[ and ] turn to the next sighting or the pin, and after a guess to the next summit, to say what you misread. p then finds where the skylines differ most.",
   ),
+  ("Route", "Dots on the open map join your real passes, once guessed."),
 ]
 
 fn help(edit app: App) {

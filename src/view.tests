@@ -435,11 +435,20 @@ test "from 80 by 24 up, no text is cut short, on any screen" (seed: Int) {
       // The layout changes most among the narrow screens.
       size = (80 + rng.below(if rng.chance(0.8) { 16 } else { 100 }), rng.between(24, 60))
       var shown = copy app
-      expect not play(edit shown, typed, size).text().contains("…")
+      screen = play(edit shown, typed, size).text()
+      expect not screen.contains("…")
+      if typed == "\t" { expect screen.contains("Walked ") and screen.contains(" km") }
     }
 
     app.trek.mark_guess()
   }
+}
+
+test "at 80 by 24, the instructions mention the route, and can be read to their end" {
+  var app = App(6)
+  screen = play(edit app, "?").text()
+  expect screen.contains("You've climbed all day") and screen.contains("enter look around")
+  expect screen.contains("Route    Dots on the open map join your real passes, once guessed.")
 }
 
 test "two summits that are nearly in line both keep their numbers, in the view and on the map" {

@@ -36,6 +36,7 @@ fn main() {
     ("\t\r", "m off"),
     ("c]", "From your guess, "),
     ("n", "Pass 2 of 5"),
+    ("\t", "Walked 0.0 km"),
   ]
   for (keys, text) in steps {
     terminal.add(keys.bytes)
