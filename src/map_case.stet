@@ -40,7 +40,10 @@ pub fn show(app: App, rows: Size, medium: Medium) {
     if rows >= stacked_height {
       ui.column(gap: 1, () => {
         papers(app)
-        if is_open { distance_walked(app.trek) }
+
+        // From 80 by 24 up there's always room for this and its gap. Below that, the papers come
+        // first.
+        if is_open and rows >= stacked_height + 2 { distance_walked(app.trek) }
       })
     } else {
       papers(app)

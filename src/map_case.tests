@@ -412,6 +412,16 @@ test "with seven arms, the route leaves the arms, the labels and the papers whol
   expect dots_on(cells).size >= 8
 }
 
+test "on a narrow screen, the distance doesn't crowd out a verdict" {
+  var app = at_pass(6, 2)
+  for peak in 0..peak_count { hiker.press(edit app, "d{peak + 1}") }
+  hiker.press(edit app, guess_and_look)
+  for columns in 72..=80 {
+    screen = play(edit app, "", (columns, 24)).text()
+    expect screen.count("? was ") == 7 and not screen.contains("…")
+  }
+}
+
 test "a screen with little or no room for the route doesn't crash" {
   var app = at_pass(6, 5)
   hiker.press(edit app, guess_and_look)
