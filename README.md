@@ -28,6 +28,8 @@ The mapped peaks are horns, domes, tables and needles. One shape has only one pe
 
 The sketch shows the whole circle at once, in strips, from the dial's 0. After a guess it adds your line, up to 30° high, and numbers the peaks in sight. Before a guess, a jump stops at your sightings and the pin. Afterwards it stops at each summit in sight, and says how that would have looked from your guess.
 
+The open map shows your route: the passes where you really stood, lettered from A and joined by dots, and how far you've walked. The pass that you're on joins the route when you guess, as the `@`.
+
 A peak's top is its highest 60 m, and the peak is hidden only when none of its top shows. A sliver under half a degree wide may go either way.
 
 ## What's proved
@@ -35,7 +37,7 @@ A peak's top is its highest 60 m, and the peak is hidden only when none of its t
 - **A full circle comes back.** Any mix of left and right pans, coarse or fine, that adds up to whole circles at one zoom leaves the whole game as it was, except that a jump's line of text has gone. Reading the keys, and that the screen is then the same, are only tested.
 - **Every start is checked.** Each pass is checked at run time, and the player never stands anywhere that failed. The check accepts a pass only if it finds three mapped peaks in clear sight, each 60° to 170° round from the one before, and so never all on one side of her. That it judges sight and bearings rightly is only tested. A trek's passes are at least 1.5 km apart.
 - **The search for mountains ends,** after at most 100 ranges and a spare one. That it ends with five passes, and not by giving up, is only tested.
-- **Before a guess, the map gives nothing away.** It depends only on the mountains, the marker and the dial's readings in the notebook. At every pass, the dial starts at 0 and the marker at the center. The rest of the screen is only tested.
+- **Before a guess, the map gives nothing away.** It depends only on the mountains, the marker, the dial's readings in the notebook and, when it's open, the passes that she has already guessed. At every pass, the dial starts at 0 and the marker at the center. The rest of the screen is only tested.
 - **A skyline is the highest sample on its bearing,** or the horizon if that's higher, and the row that's worked out for it is the highest whose line of sight doesn't pass over it. Drawing that line from the marked spot is only tested.
 - **A guess and its sightings are final** until she walks on. The miss is the straight line from the guess to the pass. A shorter miss never scores less, and only one of 150 m or less gets the full 1,000 points. Adding up the trek's score is only tested.
 - **A top that's found under the crosshair is never denied.** A sighting records the crosshair's exact bearing. It's right just when the named peak's top is found there, or that peak is found in sight with its summit within 6°. A sighting of a top is never "no mapped summit". Finding those peaks, and the rest of the verdict, are only tested.
@@ -44,6 +46,8 @@ A peak's top is its highest 60 m, and the peak is hidden only when none of its t
 - **Jumping, and turning in the sketch or opening and closing it, leave the sightings, the pin, the marker and the score alone.** That the other keys do nothing in the sketch is only tested.
 - **`p` picks the greatest of the gaps** that were measured between the skylines, and the first on a tie. Measuring them is only tested.
 - **The sketch's scale has room** for every height from the horizon to the highest that it's given, and each reading of the dial has its place, in order and evenly spaced. Finding those heights, and drawing them, are only tested.
+- **The route is her real passes, in the order that she walked them.** It includes the one that she's on just when she has guessed, and walking on adds nothing to it. Drawing and measuring it are only tested.
+- **The route's letters move no other text, and touch none** of the labels that they're fitted around. That those are all of the map's labels, and that each letter finds a place, are only tested.
 - The notebook never has one peak in two directions.
 
 ## What's only tested
@@ -62,6 +66,8 @@ A peak's top is its highest 60 m, and the peak is hidden only when none of its t
 - No angle prints as "-0.0°".
 - A player who names the summits rightly and fits the angles gets full marks, on two whole treks.
 - The labels of sightings, the pin and the map's arms can all be read, however close they are.
-- From 80 by 24 up, the legend, the angles, the verdicts, the hints and the cards are never cut short.
+- The route's dots follow each leg with no gap but for the arms and the text, and break or hide neither. They stand out from the ground, and the small map has no route.
+- "Walked" is the length of the route's legs, rounded once, and the summary agrees.
+- From 80 by 24 up, the legend, the angles, the verdicts, the distance, the hints and the cards are never cut short.
 - Whatever card is open, `q` asks before it ends a trek that's under way.
 - The keys, that no size of screen crashes it, and putting the terminal back.
