@@ -33,22 +33,26 @@ The open map shows your route: the passes where you really stood, lettered from 
 A peak's top is its highest 60 m, and the peak is hidden only when none of its top shows. A sliver under half a degree wide may go either way.
 
 ## What's proved
-- **Ridges hide what's behind them.** The ground along a bearing is sampled nearest first, up to 25 m apart. Each line of sight gets the first sample that reaches it, and never one behind a ridge as high in the view. It's only tested that the samples reach the map's edge, have the right heights, take in every crest that shows, and are painted rightly.
-- **A full circle comes back.** Any mix of left and right pans, coarse or fine, that adds up to whole circles at one zoom leaves the whole game as it was, except that a jump's line of text has gone. Reading the keys, and that the screen is then the same, are only tested.
-- **Every start is checked.** Each pass is checked at run time, and the player never stands anywhere that failed. The check accepts a pass only if it finds three mapped peaks in clear sight, each 60° to 170° round from the one before, and so never all on one side of her. That it judges sight and bearings rightly is only tested. A trek's passes are at least 1.5 km apart.
+The proofs are about what the game works out. Reading your keys and drawing the answers on the screen are only tested, for every rule here.
+
+- **Ridges hide what's behind them.** The ground in each direction is checked at points up to 25 m apart, nearest first. A line of sight stops at the first point that reaches it, and never at one behind a ridge. It's only tested that those points reach the map's edge, have the right heights and take in every crest that shows.
+- **A skyline is the highest of those points in the view,** or the horizon if that's higher. It's only tested that your line is the skyline from the spot that you marked.
+- **A full circle comes back.** In the view, any mix of left and right pans that adds up to whole circles at one zoom leaves the game as it was, except that a jump's line of text has gone. A full circle in the sketch is only tested.
+- **Every start is checked** as the trek is made, and you never stand on a pass that failed. The check has to find three mapped peaks in clear sight, each 60° to 170° round from the one before. That it judges sight and directions rightly is only tested.
+- **A trek's passes are at least 1.5 km apart.**
 - **The search for mountains ends,** after at most 100 ranges and a spare one. That it ends with five passes, and not by giving up, is only tested.
-- **Before a guess, the map gives nothing away.** It depends only on the mountains, the marker, the dial's readings in the notebook and, when it's open, the passes that she has already guessed. At every pass, the dial starts at 0 and the marker at the center. The rest of the screen is only tested.
-- **A skyline is the highest sample on its bearing,** or the horizon if that's higher, and the row that's worked out for it is the highest whose line of sight doesn't pass over it. Drawing that line from the marked spot is only tested.
-- **A guess and its sightings are final** until she walks on. The miss is the straight line from the guess to the pass. A shorter miss never scores less, and only one of 150 m or less gets the full 1,000 points. Adding up the trek's score is only tested.
-- **A top that's found under the crosshair is never denied.** A sighting records the crosshair's exact bearing. It's right just when the named peak's top is found there, or that peak is found in sight with its summit within 6°. A sighting of a top is never "no mapped summit". Finding those peaks, and the rest of the verdict, are only tested.
-- **A jump skips no stop.** Of the stops that it's given, it picks the first on that side, apart from one that's exactly under the crosshair. Listing the stops and turning to that one are only tested.
-- **Before a guess, a jump gives nothing away.** Where it ends on the dial depends only on the readings of the crosshair, the sightings and the pin. `p` changes nothing, and there's no line of text to show.
-- **Jumping, and turning in the sketch or opening and closing it, leave the sightings, the pin, the marker and the score alone.** That the other keys do nothing in the sketch is only tested.
-- **`p` picks the greatest of the gaps** that were measured between the skylines, and the first on a tie. Measuring them is only tested.
-- **The sketch's scale has room** for every height from the horizon to the highest that it's given, and each reading of the dial has its place, in order and evenly spaced. Finding those heights, and drawing them, are only tested.
-- **The route is her real passes, in the order that she walked them.** It includes the one that she's on just when she has guessed, and walking on adds nothing to it. Drawing and measuring it are only tested.
-- **The route's letters move no other text, and touch none** of the labels that they're fitted around. That those are all of the map's labels, and that each letter finds a place, are only tested.
-- The notebook never has one peak in two directions.
+- **Before a guess, the map itself gives nothing away.** It depends only on the mountains, your marker, your sightings and, when it's open, the passes that you've already guessed. At every pass, the dial starts at 0 and the marker at the center. It's only tested that the dial's 0 is no clue to north, and that the legend, the angles, "Walked" and the rest of the screen keep the secret.
+- **A guess and its sightings are final** until you walk on.
+- **A closer guess never scores less.** The miss is the straight line from your guess to the pass, and it gets the full 1,000 points just when it's 150 m or less. Adding up the trek's score is only tested.
+- **A sighting records exactly where the crosshair pointed,** and no peak is ever named in two directions.
+- **A name is right** just when that peak's top is found under the crosshair, or the peak is found in sight with its summit within 6°. Where any top is found, you're never told "no mapped summit". Finding those peaks, and the rest of the verdict, are only tested.
+- **A jump skips no stop.** From its list of stops, it picks the first on that side, apart from one that's exactly under the crosshair. Making that list, and turning to the stop, are only tested.
+- **Before a guess, where a jump turns you gives nothing away.** It depends only on where the crosshair, your sightings and the pin are on the dial. There's no line of text, and `p` changes nothing. How a jump tilts the view is only tested.
+- **Looking around never changes your work.** Jumping, turning in the sketch, and opening or closing it leave your sightings, the pin, the marker and the score alone. That the keys for naming, pinning and guessing do nothing in the sketch is only tested.
+- **`p` picks the widest of the gaps** that were measured between the skylines, and the first on a tie. Measuring them, and turning there, are only tested.
+- **The sketch's scale has room** for every height from the horizon to the highest that was found, and the dial's readings are in order and evenly spaced. Finding the highest is only tested.
+- **The route is your real passes, in the order that you walked them.** It includes the one that you're on only once you've guessed, and walking on adds nothing to it. Measuring it is only tested.
+- **The route's letters move no other text.** A letter is added only where a check finds it clear of the map's other labels. It's only tested that the check is right and is given every label, that each letter finds a place, and that the dots hide no text.
 
 ## What's only tested
 - The map and the view are drawn the right way round from one terrain, and each mapped peak is a summit of it, as high as the legend says. A peak in clear sight is drawn in the view on the bearing that's read off the drawn map.
