@@ -29,6 +29,11 @@ pub fn Cells.color_at(self, x: Int, y: Int) -> tui.Color {
   if cell.fills(x, y) { cell.style.color } else { cell.style.background }
 }
 
+pub fn contrast(one: tui.Color, other: tui.Color) -> Int {
+  (:rgb(r, g, b), :rgb(red, green, blue)) = (one, other) else panic("a pixel isn't painted")
+  (Int(r) - red).abs() + (Int(g) - green).abs() + (Int(b) - blue).abs()
+}
+
 // Whether a pixel of a line drawing is inked. It's none if a label covers it.
 pub fn Cells.is_inked(self, x: Int, y: Int) -> Bool? {
   cell = @rows[y / 2][x / 2]

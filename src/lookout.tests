@@ -4,6 +4,7 @@ import ./cells { Cells }
 import ./hiker
 import ./survey
 import ./terrain { Spot }
+import ./xterm
 
 fn top_inked(picture: Picture, x: Int) -> Int? {
   List.filled_by(picture.height, y => picture.at(x, y)).find_where(pixel => pixel.is_inked)
@@ -90,6 +91,28 @@ test "a skyline that's too high for the picture is dashed along its top" {
   trace_guessed_skyline(edit traced, trek, Lens(trek.gaze.tilted(-99), 8, 4), :paint)
   traced.draw(edit frame, :ink)
   expect frame.text().trim_end() == "▀ ▀"
+}
+
+test "with 256 colors, Tarn Table has an unbroken flat top, and no sky under it" {
+  var app = hiker.at_pass(20, 5)
+  hiker.face(edit app, 59)
+  screen = xterm.shown(hiker.play(edit app, "+++", medium: xterm.medium))
+
+  // The view has 12 rows under the title.
+  (trek, lens) = (app.trek, Lens(app.trek.gaze, 160, 24))
+  var tops = Set<Int>(), table = List<(Int, Int)>()
+  for x in lens.x_of(trek.bearing_of(56 * degree))..=lens.x_of(trek.bearing_of(61 * degree)) {
+    top = skyline_row(trek, trek.scene.spot, lens, x)
+    tops.add(top)
+    for y in top..24 { table.push((x, 2 + y)) }
+  }
+
+  expect tops.all(top => 9 <= top <= 11)
+
+  // The sky reaches lowest at the view's right edge.
+  depth = skyline_row(trek, trek.scene.spot, lens, 159)
+  expect depth >= 16
+  xterm.check_apart(screen, table, List.filled_by(depth, y => (159, 2 + y)))
 }
 
 // Whether there's a row over this summit, and room to either side for the longest name.

@@ -1,11 +1,17 @@
 // Pictures made of block characters. Each cell holds two pixels by two, so a pixel is about twice
 // as tall as it's wide.
+import colors { ColorSupport }
 import shading { Rgb }
 import extra/tui { Frame, Style }
 
 // A terminal with few colors or none gets a line drawing, of just the pixels that are inked.
 // A wash has one color to a cell. It's for behind a dialog, where dimming would speckle paint.
 pub type Medium = paint | wash | ink
+
+pub table medium_for(support: ColorSupport) -> Medium {
+  :true_color or :ansi256 => :paint
+  else                    => :ink
+}
 
 pub data Pixel { color: Rgb, is_inked: Bool = false }
 

@@ -2,8 +2,9 @@
 import random
 import shading { Rgb }
 import ./badges
-import ./cells { Cells }
+import ./cells { Cells, contrast }
 import ./hiker { at_pass, play, press }
+import ./xterm
 
 // A screen that shows the sketch, and the sheet that it should be cut from.
 data Page { screen: Frame, cells: Cells, sheet: Sheet }
@@ -91,11 +92,6 @@ fn any_size(edit rng: random.Rng) -> (Int, Int) {
   if rng.chance(0.5) { (80, 24) } else { (rng.between(80, 120), rng.between(24, 45)) }
 }
 
-fn contrast(one: tui.Color, other: tui.Color) -> Int {
-  (:rgb(r, g, b), :rgb(red, green, blue)) = (one, other) else panic("a pixel isn't painted")
-  (Int(r) - red).abs() + (Int(g) - green).abs() + (Int(b) - blue).abs()
-}
-
 test "every pixel of the skyline shows against the sky, with colors or without" (seed: Int) {
   set_time_limit(120s)
   var rng = random.stream(seed, 9)
@@ -113,6 +109,26 @@ test "every pixel of the skyline shows against the sky, with colors or without" 
     (sky_x, sky_y) = if drawn.sheet.skyline[column ^ 1] > row { (x ^ 1, y) } else { (x, y - 1) }
     expect contrast(painted.cells.color_at(x, y), painted.cells.color_at(sky_x, sky_y)) >= 15
   }
+}
+
+test "with 256 colors, a summit is solid up to its point" {
+  set_time_limit(120s)
+  (seed, pass, tenths, size) = each(
+    (39, 3, 2_448, (80, 24)),
+    (79, 5, 2_348, (80, 24)),
+    (52, 5, 2_360, (80, 24)),
+    (31, 5, 1_670, (200, 50)),
+  )
+  var app = at_pass(seed, pass)
+  page = Page(edit app, "c", xterm.medium, size)
+  middle = tenths * page.sheet.picture.width / 3_600
+  var mountain = List<(Int, Int)>(), sky = List<(Int, Int)>()
+  for x in middle - 5..=middle + 5 {
+    for y in 0..page.sheet.skyline[x] { sky.push(page.place_of(x, y)) }
+    for y in page.sheet.skyline[x]..page.sheet.scale.y_of(0) { mountain.push(page.place_of(x, y)) }
+  }
+
+  xterm.check_apart(xterm.shown(page.screen), mountain, sky)
 }
 
 test "a full circle in the sketch brings back the sketch, and then the view with its tilt" {
