@@ -115,6 +115,58 @@ test "with 256 colors, Tarn Table has an unbroken flat top, and no sky under it"
   xterm.check_apart(screen, table, List.filled_by(depth, y => (159, 2 + y)))
 }
 
+// The view's own pixels of mountain and of sky, leaving out those under a label or one of her
+// lines. Below the horizon there may be only cloud, so that's left out too.
+fn mountain_and_sky(trek: Trek, lens: Lens, screen: Cells) -> (List<(Int, Int)>, List<(Int, Int)>) {
+  var traced = Picture(lens.width / 2, lens.height / 2)
+  if trek.has_guessed { trace_guessed_skyline(edit traced, trek, lens, :paint) }
+
+  hairlines = pointers_of(trek).map(pointer => lens.x_of(pointer.bearing))
+  var mountain = List<(Int, Int)>(), sky = List<(Int, Int)>()
+  for x in 0..lens.width {
+    top = skyline_row(trek, trek.scene.spot, lens, x)
+    for y in 0..lens.height {
+      if screen.rows[y / 2][x / 2].style.reverse or lens.slope_at(y) <= 0 { continue }
+
+      if y >= top {
+        mountain.push((x, y))
+      } else if not hairlines.has(x) and not traced.at(x, y).is_inked {
+        sky.push((x, y))
+      }
+    }
+  }
+
+  (mountain, sky)
+}
+
+test "with 256 colors, no mountain has a color of the sky, on any pass, at any zoom and size" (
+  seed: Int,
+) {
+  set_time_limit(120s)
+  var rng = random.stream(seed, 9), start = Trek(hiker.quick_seed(edit rng))
+  while start.stage() is :lost {
+    // Far peaks are the likeliest to melt.
+    var trek = copy start
+    hiker.move_marker_near(edit trek, trek.scene.spot, 3, edit rng)
+    if rng.chance(0.3) { trek.mark_guess() }
+    peak = trek.range().peaks[rng.below(peak_count)].spot
+    trek.pan(angle.offset(trek.gaze.heading, trek.scene.spot.bearing_to(peak)) / degree)
+    trek.name_summit(0)
+    trek.zoom(rng.below(4))
+    trek.pan(rng.between(-8, 8))
+    trek.tilt(rng.between(-6, 6))
+
+    var frame = Frame.new((rng.between(20, 100), rng.between(6, 30)))
+    draw(edit frame, App { trek, mist: 0 }, xterm.medium)
+    (screen, lens) = (xterm.shown(frame), Lens(trek.gaze, 2 * frame.columns, 2 * (frame.rows - 1)))
+    (mountain, sky) = mountain_and_sky(trek, lens, screen)
+    xterm.check_apart(screen, mountain, sky)
+
+    start.mark_guess()
+    if start.stage() is :found { start.walk_on() }
+  }
+}
+
 // Whether there's a row over this summit, and room to either side for the longest name.
 fn is_in_picture(lens: Lens, summit: debrief.Landmark) -> Bool {
   6 <= lens.x_of(summit.bearing) < lens.width - 6 and lens.y_of(summit.slope) < lens.height + 2

@@ -131,6 +131,24 @@ test "with 256 colors, a summit is solid up to its point" {
   xterm.check_apart(xterm.shown(page.screen), mountain, sky)
 }
 
+test "with 256 colors, no mountain in the sketch has a color of the sky" (seed: Int) {
+  set_time_limit(120s)
+  var rng = random.stream(seed, 9)
+  var app = App { trek: hiker.at_a_quick_pass(edit rng) }
+  page = Page(edit app, "c", xterm.medium, any_size(edit rng))
+  var mountain = List<(Int, Int)>(), sky = List<(Int, Int)>()
+  for x, top in page.sheet.skyline {
+    for y in top..page.sheet.scale.y_of(0) { mountain.push(page.place_of(x, y)) }
+
+    // The crosshair's hairline is in the first column.
+    if x > 0 {
+      for y in 0..top { sky.push(page.place_of(x, y)) }
+    }
+  }
+
+  xterm.check_apart(xterm.shown(page.screen), mountain, sky)
+}
+
 test "a full circle in the sketch brings back the sketch, and then the view with its tilt" {
   var app = App(31)
   (view, opened) = (play(edit app, "+++ww").runs(), play(edit app, "c").runs())
