@@ -6,7 +6,7 @@ The mist lifts on a pass in invented mountains. You have a map and binoculars, b
     tmp/main             # new mountains
     tmp/main --seed 31   # the same trek each time
 
-It's a full-screen terminal game, for 80 by 24 or larger. It looks best in 24-bit color. With 16 colors or `NO_COLOR`, it's a line drawing.
+It's a full-screen terminal game, for 80 by 24 or larger. It looks best in 24-bit color. With 256 colors the mountains are grayer, to keep them apart from the sky. With 16 colors or `NO_COLOR`, it's a line drawing.
 
 | Key | In the view | In the sketch | On the map |
 |-|-|-|-|
@@ -51,6 +51,7 @@ The proofs are about what the game works out. Reading your keys and drawing the 
 - **Looking around never changes your work.** Jumping, turning in the sketch, and opening or closing it leave your sightings, the pin, the marker and the score alone. That the keys for naming, pinning and guessing do nothing in the sketch is only tested.
 - **`p` picks the widest of the gaps** that were measured between the skylines, and the first on a tie. Measuring them, and turning there, are only tested.
 - **The sketch's scale has room** for every height from the horizon to the highest that was found, and the dial's readings are in order and evenly spaced. Finding the highest is only tested.
+- **With 256 colors, the color that's chosen for a mountain is never one that can be chosen for the sky.** Telling which pixels are which, and that the terminal shows those colors, are only tested.
 - **The route is your real passes, in the order that you walked them.** It includes the one that you're on only once you've guessed, and walking on adds nothing to it. Measuring it is only tested.
 - **The route's letters move no other text.** A letter is added only where a check finds it clear of the map's other labels. It's only tested that the check is right and is given every label, that each letter finds a place, and that the dots hide no text.
 
@@ -59,6 +60,7 @@ The proofs are about what the game works out. Reading your keys and drawing the 
 - Every pass shows the top 200 m of three well spread peaks, to within 10 cm, on a walk toward each in 1 m steps.
 - No line of sight passes through a ridge, on a walk in half-meter steps.
 - Each pixel of the view shows what a separate, plain model finds first on its line of sight.
+- With 256 colors, once the mist has lifted, every pixel of mountain above the horizon stands out from all of the sky, in the view and in the sketch. That's judged by xterm's standard colors.
 - Before a guess, the same keys give the same screen on any pass and wherever north is, apart from the scenery and the hairlines over it. Neither the sun nor the view's outlines show north.
 - The line that's drawn after a guess is the outline of the view from the marked spot, at any zoom and tilt.
 - The legend and the labels count a peak as hidden just when the view would show none of its top, apart from slivers and a top that only its own shoulder covers.

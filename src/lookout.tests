@@ -167,6 +167,23 @@ test "with 256 colors, no mountain has a color of the sky, on any pass, at any z
   }
 }
 
+// How far each channel of the pixels is from its 24-bit color, on average.
+fn mean_error(screen: Cells, exact: Cells, pixels: [(Int, Int)]) -> Int {
+  pixels.sum(((x, y)) => cells.contrast(screen.color_at(x, y), exact.color_at(x, y)))
+    / (3 * pixels.size)
+}
+
+test "with 256 colors, the sky and the mountains stay within half a step of their own colors" {
+  trek = hiker.at_pass(6, each(1..=5)).trek
+  var coarse = Frame.new((40, 13)), exact = copy coarse
+  draw(edit coarse, App { trek, mist: 0 }, xterm.medium)
+  draw(edit exact, App { trek, mist: 0 }, :paint)
+  screen = xterm.shown(coarse)
+  (mountain, sky) = mountain_and_sky(trek, Lens(trek.gaze, 80, 24), screen)
+  expect mean_error(screen, Cells(exact), mountain) < 20
+    and mean_error(screen, Cells(exact), sky) < 20
+}
+
 // Whether there's a row over this summit, and room to either side for the longest name.
 fn is_in_picture(lens: Lens, summit: debrief.Landmark) -> Bool {
   6 <= lens.x_of(summit.bearing) < lens.width - 6 and lens.y_of(summit.slope) < lens.height + 2

@@ -73,7 +73,7 @@ fn draw_working_map(
 ) {
   var picture = Picture(frame.columns, frame.rows)
   match medium {
-    :paint | :wash => chart.paint(edit picture, range.ground)
+    :paint | :wash | :paint_256 | :wash_256 => chart.paint(edit picture, range.ground)
     :ink => chart.stipple(edit frame, range.ground)
   }
 

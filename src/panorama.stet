@@ -4,7 +4,8 @@ import vectors { Vec3, vec2 }
 import ./angle { Bearing }
 import ./gaze { Lens }
 import ./mountains { noise }
-import ./picture { Picture, Pixel }
+import ./palette { Palette }
+import ./picture { Motif, Picture, Pixel }
 import ./sight { Eye, Sample, Slope }
 import ./terrain { Point, Spot, Terrain, cloud_top }
 
@@ -15,6 +16,11 @@ pub table Weather | sky: Rgb       | haze: Rgb      | sunlight: Rgb  | shade: Rg
   golden          | srgb(0x4884b4) | srgb(0xf0dcb0) | srgb(0xffe4ac) | srgb(0x687490)
   glowing         | srgb(0x383878) | srgb(0xf0a884) | srgb(0xffb488) | srgb(0x605c90)
 }
+
+// Each takes in the whole of its weather's sky, so a mountain keeps its color wherever she looks.
+const palettes: List<Palette> = Weather.all.map(weather => {
+  Palette(List.filled_by(101, step => weather.sky.mix(weather.haze, F32(step) / 100.0)))
+})
 
 // The sun's bearing is drawn by lot, or the shadows would be a compass.
 pub data Scene { spot: Spot, weather: Weather, sun: Bearing }
@@ -31,6 +37,7 @@ pub fn paint_along(
   bearing_at: fn(Int) -> Bearing,
   slope_at: fn(Int) -> Slope,
 ) {
+  picture.palette = palettes[Int(scene.weather)]
   eye = Eye(ground, scene.spot)
 
   // These run from the bottom row up to one above the top, which shows whether that row is a crest.
@@ -53,13 +60,20 @@ pub fn paint_along(
 
       // A darker rim shows which ridge is in front, and keeps snow from melting into a pale sky.
       rimmed = if is_crest { color * 0.7 } else { color }
-      picture.set(x, picture.height - 1 - up, Pixel { color: rimmed, is_inked: is_crest })
+      pixel = Pixel { color: rimmed, is_inked: is_crest, motif: motif_of(surfaces[up]) }
+      picture.set(x, picture.height - 1 - up, pixel)
     }
   }
 }
 
 // What a line of sight ends at, and how far away.
 type Surface = sky | cloud(F64) | ground(F64)
+
+table motif_of(seen: Surface) -> Motif {
+  :sky       => :sky
+  :cloud(_)  => :other
+  :ground(_) => :mountain
+}
 
 fn surface(eye: Eye, line: Slope, hit: Sample?) -> Surface {
   if line < 0 {
@@ -132,10 +146,11 @@ pub fn veil(edit picture: Picture, amount: F64) {
       tatters = noise(place - vec2(amount, amount), 0.25)
       thickness = smoothstep(0.0, 0.8, F32(2.5 * amount - place.y - 0.7 * tatters))
       mist = srgb(0xb4bcc8).mix(srgb(0xe4e8f0), F32(tatters))
-      Pixel { color, is_inked } = picture.at(x, y)
+      Pixel { color, is_inked, motif } = picture.at(x, y)
       picture.set(x, y, Pixel {
         color: color.mix(mist, thickness),
         is_inked: is_inked and thickness < 0.5,
+        motif: if thickness > 0.0 { :other } else { motif },
       })
     }
   }

@@ -3,19 +3,39 @@
 import colors { ColorSupport }
 import shading { Rgb }
 import extra/tui { Frame, Style }
+import ./palette { Palette }
 
 // A terminal with few colors or none gets a line drawing, of just the pixels that are inked.
 // A wash has one color to a cell. It's for behind a dialog, where dimming would speckle paint.
-pub type Medium = paint | wash | ink
+// With only 256 colors, paint and wash have to choose among them, or mountains melt into the sky.
+pub type Medium = paint | wash | ink | paint_256 | wash_256
 
-pub table medium_for(support: ColorSupport) -> Medium {
-  :true_color or :ansi256 => :paint
-  else                    => :ink
+pub table behind_a_dialog(medium: Medium) -> Medium {
+  :paint or :wash         => :wash
+  :paint_256 or :wash_256 => :wash_256
+  :ink                    => :ink
 }
 
-pub data Pixel { color: Rgb, is_inked: Bool = false }
+pub table medium_for(support: ColorSupport) -> Medium {
+  :true_color => :paint
+  :ansi256    => :paint_256
+  else        => :ink
+}
 
-pub type Picture { pub readonly width: Size, pub readonly height: Size, pixels: List<Pixel> }
+// What a pixel shows, which matters only with 256 colors. A mark is a line that's drawn on top.
+pub type Motif = sky | mountain | mark | other
+
+pub data Pixel { color: Rgb, is_inked: Bool = false, motif: Motif = :other }
+
+const skyless = Palette([])
+
+pub type Picture {
+  pub readonly width: Size,
+  pub readonly height: Size,
+  pixels: List<Pixel>,
+  // Whoever paints a sky has to set this.
+  pub palette: Palette = skyless,
+}
 
 // A black picture that will fill this many cells.
 pub fn Picture.new(columns: Size, rows: Size) -> Picture {
@@ -36,14 +56,14 @@ pub fn Picture.set(edit self, x: Int, y: Int, pixel: Pixel) {
 
 // Sets a pixel that has to show in either medium.
 pub fn Picture.ink(edit self, x: Int, y: Int, color: Rgb) {
-  @set(x, y, Pixel { color, is_inked: true })
+  @set(x, y, Pixel { color, is_inked: true, motif: :mark })
 }
 
 // The part that fills these columns of cells.
 pub fn Picture.part(self, first: Size, columns: Size) -> Picture {
   width = 2 * columns
   pixels = List.filled_by(width * @height, index => @at(2 * first + index % width, index / width))
-  Picture { width, height: @height, pixels }
+  Picture { width, height: @height, pixels, palette: @palette }
 }
 
 // The pixels of one cell, in reading order.
@@ -83,6 +103,8 @@ pub fn Picture.draw(self, edit frame: Frame, medium: Medium) {
           :paint => in_two_colors(cell)
           :wash => (0, Style { background: average(cell, full_block) })
           :ink => (block_where(cell, pixel => pixel.is_inked), Style {})
+          :paint_256 => in_two_of_256(cell, @palette)
+          :wash_256 => (0, Style { background: one_of_256(cell, full_block, @palette) })
         }
       }
 
@@ -108,8 +130,17 @@ fn block_where(cell: [Pixel; 4], is_filled: fn(Pixel) -> Bool) -> Int {
   block
 }
 
-// A cell can only have two colors, so its pixels take sides with the two that differ most.
+fn block_of(cell: [Pixel; 4], motif: Motif) -> Int {
+  block_where(cell, pixel => pixel.motif == motif)
+}
+
 fn in_two_colors(cell: [Pixel; 4]) -> (Int, Style) {
+  block = front_block(cell)
+  (block, Style { color: average(cell, block), background: average(cell, full_block - block) })
+}
+
+// A cell can only have two colors, so its pixels take sides with the two that differ most.
+fn front_block(cell: [Pixel; 4]) -> Int {
   var front = cell[0].color, back = front
   for a in cell {
     for b in cell {
@@ -119,8 +150,32 @@ fn in_two_colors(cell: [Pixel; 4]) -> (Int, Style) {
     }
   }
 
-  block = block_where(cell, pixel => difference(pixel.color, front) < difference(pixel.color, back))
-  (block, Style { color: average(cell, block), background: average(cell, full_block - block) })
+  block_where(cell, pixel => difference(pixel.color, front) < difference(pixel.color, back))
+}
+
+fn in_two_of_256(cell: [Pixel; 4], palette: Palette) -> (Int, Style) {
+  sky = block_of(cell, :sky)
+  if sky == 0 or sky == full_block {
+    block = front_block(cell)
+    background = one_of_256(cell, full_block - block, palette)
+    return (block, Style { color: one_of_256(cell, block, palette), background })
+  }
+
+  // At its edge, the sky keeps one of the two colors to itself. A mark has first call on the other.
+  (block, marks) = (full_block - sky, block_of(cell, :mark))
+  color = one_of_256(cell, if marks != 0 { marks } else { block }, palette)
+  (block, Style { color, background: one_of_256(cell, sky, palette) })
+}
+
+// What's neither sky nor mountain is left to get the nearest color that the terminal has.
+fn one_of_256(cell: [Pixel; 4], block: Int, palette: Palette) -> tui.Color {
+  if (block & block_of(cell, :mountain)) != 0 {
+    :numbered(palette.for_mountain(blend(cell, block)).number)
+  } else if block != 0 and (block & block_of(cell, :sky)) == block {
+    :numbered(palette.for_sky(blend(cell, block)).number)
+  } else {
+    average(cell, block)
+  }
 }
 
 pub fn difference(a: Rgb, b: Rgb) -> F32 {
@@ -128,12 +183,16 @@ pub fn difference(a: Rgb, b: Rgb) -> F32 {
 }
 
 fn average(cell: [Pixel; 4], block: Int) -> tui.Color {
+  if block == 0 { :usual } else { terminal_color(blend(cell, block)) }
+}
+
+fn blend(cell: [Pixel; 4], block: Int) -> Rgb {
   var total = shading.black, count: F32 = 0.0
   for quarter, pixel in cell {
     if ((block >> quarter) & 1) == 1 { (total, count) = (total + pixel.color, count + 1.0) }
   }
 
-  if block == 0 { :usual } else { terminal_color(total * (1.0 / count)) }
+  total * (1.0 / count)
 }
 
 pub fn terminal_color(color: Rgb) -> tui.Color {

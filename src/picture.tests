@@ -1,3 +1,5 @@
+import ./xterm
+
 const red = shading.srgb(0xff0000)
 
 fn drawn(dots: [(Int, Int)], medium: Medium) -> Frame {
@@ -25,6 +27,39 @@ test "a dot outside the picture doesn't wrap round to another row" {
 test "a wash is all background, which dimming leaves alone" {
   frame = drawn([(0, 0), (1, 0), (0, 1), (1, 1), (2, 0)], :wash)
   expect frame.text().is_blank() and frame.runs()[0][0].style.background == :rgb(255, 0, 0)
+}
+
+const dusk = shading.srgb(0x5f5f87)
+
+// One cell with the sky over a mountain of just the same color.
+fn melting_cell() -> Picture {
+  var picture = Picture(1, 1)
+  picture.palette = Palette([dusk])
+  for x in 0..2 {
+    picture.set(x, 0, Pixel { color: dusk, motif: :sky })
+    picture.set(x, 1, Pixel { color: dusk, motif: :mountain })
+  }
+
+  picture
+}
+
+fn in_256_colors(picture: Picture, medium: Medium) -> List<tui.Color> {
+  var frame = Frame.new((1, 1))
+  picture.draw(edit frame, medium)
+  List.filled_by(4, quarter => xterm.shown(frame).color_at(quarter % 2, quarter / 2))
+}
+
+test "with 256 colors, a mountain that's the sky's color turns gray, even behind a dialog" {
+  (sky, gray) = (terminal_color(dusk), tui.Color.rgb(108, 108, 108))
+  expect in_256_colors(melting_cell(), :paint_256) == [sky, sky, gray, gray]
+  expect in_256_colors(melting_cell(), behind_a_dialog(:paint_256)) == [gray, gray, gray, gray]
+}
+
+test "with 256 colors, a mark keeps its own color between the sky and a mountain" {
+  var picture = melting_cell()
+  picture.ink(0, 1, red)
+  expect in_256_colors(picture, :paint_256)
+    == [dusk, dusk, red, red].map(color => terminal_color(color))
 }
 
 // From 0 for black to 1 for white.

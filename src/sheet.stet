@@ -130,7 +130,9 @@ fn column_bearings(ground: Terrain, subject: Subject, from: Spot) -> List<Bearin
 fn ink_cliffs(edit picture: Picture, skyline: [Int]) {
   for x, top in skyline {
     (left, right) = (skyline[(x - 1).floor_mod(skyline.size)], skyline[(x + 1) % skyline.size])
-    for y in top..max(left, right) { picture.ink(x, y, picture.at(x, y).color) }
+    for y in top..max(left, right) {
+      picture.set(x, y, Pixel { ..picture.at(x, y), is_inked: true })
+    }
   }
 }
 
@@ -164,7 +166,12 @@ fn sharpen(edit picture: Picture, skyline: [Int]) {
 fn set_off(edit picture: Picture, rim: [(Int, Int)], sky: Rgb) {
   color = blend(picture, rim)
   is_faint = difference(color, sky) < 0.25 * difference(shading.black, sky)
-  recolor(edit picture, rim, if is_faint { color * 0.6 } else { color })
+  shade = if is_faint { color * 0.6 } else { color }
+
+  // The rim may take in a bit of the horizon, which then has to look like mountain in any colors.
+  for (x, y) in rim {
+    picture.set(x, y, Pixel { ..picture.at(x, y), color: shade, motif: :mountain })
+  }
 }
 
 fn blend(picture: Picture, pixels: [(Int, Int)]) -> Rgb {

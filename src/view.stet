@@ -16,7 +16,7 @@ import ./trek { Trek }
 // from keeping the sketch's sheet.
 pub fn show(edit app: App, medium: Medium) {
   title_bar(app.trek)
-  backdrop: Medium = if app.card is not none and medium is :paint { :wash } else { medium }
+  backdrop = if app.card is none { medium } else { picture.behind_a_dialog(medium) }
   if app.focus is :sketch(_) {
     ui.canvas((edit frame) => sketch.draw(edit frame, edit app, backdrop))
   } else {
