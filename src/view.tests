@@ -359,6 +359,27 @@ test "a wide table can be named anywhere along its top, but not beside it" {
   expect play(edit app, "{key}\t\r").text().contains(verdict)
 }
 
+test "two names that are swapped are each put down to the other peak" {
+  var app = App(5)
+  face(edit app, 106)
+  press(edit app, "5")
+  face(edit app, 111)
+  screen = play(edit app, "2\t\r").text()
+  expect screen.contains("5? was 2 Lumo Table") and screen.contains("2? was 5 Brenn Dome")
+}
+
+test "beside another summit, a name is right if it's the nearest, on its top, or within 2°" {
+  (seed, pass, degrees, key, verdict) = each(
+    (5, 1, 100, "2", "2? was right, 5.6° off"),
+    (5, 1, 116, "5", "5? was right, 4.9° off"),
+    (5, 1, 109, "2", "2? was right, 3.4° off"),
+    (103, 5, 152, "7", "7? was right, 0.6° off"),
+  )
+  var app = at_pass(seed, pass)
+  face(edit app, degrees)
+  expect play(edit app, "{key}\t\r").text().contains(verdict)
+}
+
 // What she should be told if she gives this name to what's under the crosshair.
 fn due_verdict(trek: Trek, named: peaks.PeakId) -> Text {
   (range, from, aim) = (trek.range(), trek.scene.spot, trek.gaze.heading)
