@@ -76,12 +76,21 @@ pub fn verdict(in_sight: [Landmark], tops: [Landmark], named: PeakId, aim: Beari
   claim if tops.any(top => top.peak == named) { result is :right(_) }
   claim if not tops.is_empty() { result is not :unmapped }
 
-  // Nor is a name right unless its top is there, or its summit is in sight within 6°.
+  // Nor is a name right unless its top is there, or its summit is in sight and close enough.
   claim (result is :right(_))
     == (tops.any(top => top.peak == named)
-      or in_sight.any(
-        seen => seen.peak == named and angle.offset(aim, seen.bearing).abs() <= 6 * degree
-      ))
+      or any seen in in_sight { seen.peak == named and is_close_enough(seen, in_sight, aim) })
+
+  // If she aims at one summit, she's never told that she was right to name a peak that's more than
+  // 2° away, with none of its top under the crosshair.
+  claim if in_sight.any(seen => seen.bearing == aim)
+      and tops.all(top => top.peak != named)
+      and in_sight.all(seen => seen.peak != named or are_over_two_degrees_apart(aim, seen.bearing)) {
+    result is not :right(_)
+  }
+
+  // A wrong name is never put down to the peak that she named.
+  claim result != :mistaken(named)
 
   near_aim = in_sight.filter(landmark => landmark.angle_from(aim) <= widest_aim)
   if (tops + near_aim).first_where(landmark => landmark.peak == named) is some(meant) {
@@ -92,6 +101,17 @@ pub fn verdict(in_sight: [Landmark], tops: [Landmark], named: PeakId, aim: Beari
 
   nearest = near_aim.min_by(landmark => landmark.angle_from(aim)) else return :unmapped
   :mistaken(nearest.peak)
+}
+
+// It's within 2°, or within 6° with no summit in sight that's nearer.
+spec fn is_close_enough(summit: Landmark, in_sight: [Landmark], aim: Bearing) -> Bool {
+  off = angle.offset(aim, summit.bearing).abs()
+  off <= 2 * degree
+    or (off <= 6 * degree and every other in in_sight { angle.offset(aim, other.bearing).abs() >= off })
+}
+
+spec fn are_over_two_degrees_apart(a: Bearing, b: Bearing) -> Bool {
+  2 * degree < (a - b).abs() < 358 * degree
 }
 
 fn Landmark.angle_from(self, aim: Bearing) -> Int { angle.offset(aim, @bearing).abs() }

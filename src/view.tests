@@ -386,7 +386,10 @@ fn due_verdict(trek: Trek, named: peaks.PeakId) -> Text {
   offs = range.peaks.map(peak => angle.offset(aim, from.bearing_to(peak.spot)).abs())
   tops = survey.painted_tops(range, from, aim)
   near = debrief.landmarks(range, from).map(seen => seen.peak).filter(id => offs[id] <= 6 * degree)
-  if tops.has(named) or near.has(named) { return "right, {angle.in_degrees(offs[named])} off" }
+  is_nearest = near.all(id => offs[id] >= offs[named])
+  if tops.has(named) or (near.has(named) and (offs[named] <= 2 * degree or is_nearest)) {
+    return "right, {angle.in_degrees(offs[named])} off"
+  }
 
   other = tops.last() else near.min_by(id => offs[id]) else return "no mapped summit"
   "{other + 1} {range.peaks[other].title()}"
@@ -419,6 +422,16 @@ test "wherever she aims, a sighting is judged by the tops under the crosshair" (
 
     trek.mark_guess()
     if trek.stage() is :found { trek.walk_on() }
+  }
+}
+
+test "between two close summits, each name is judged as the plain model judges it" {
+  set_time_limit(120s)
+  (seed, pass, first, names) = each((5, 1, 99, [1, 4]), (103, 5, 145, [4, 6]), (20, 1, 328, [5, 6]))
+  var trek = at_pass(seed, pass).trek
+  for degrees in first..first + 20 {
+    trek.pan(degrees - trek.reading() / degree)
+    for named in names { check_verdict(trek, named) }
   }
 }
 
