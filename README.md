@@ -26,6 +26,8 @@ It's a full-screen terminal game, for 80 by 24 or larger. It looks best in 24-bi
 
 The mapped peaks are horns, domes, tables and needles. One shape has only one peak, so look for that first. The summits that you name become the arms of a protractor on the map. Move it until each arm meets its peak. If they won't all meet, or the legend says that a peak you can see is hidden from there, you may have misnamed one.
 
+After a guess, you're told whether each name was right. It was if that peak's top was under the crosshair, or if the peak is in sight and its summit was within 2°, or within 6° with no other mapped summit in sight nearer. So a swap of two very close summits can go unnoticed.
+
 The sketch shows the whole circle at once, in strips, from the dial's 0. After a guess it adds your line, up to 30° high, and numbers the peaks in sight. Before a guess, a jump stops at your sightings and the pin. Afterwards it stops at each summit in sight, and says how that would have looked from your guess.
 
 The open map shows your route: the passes where you really stood, lettered from A and joined by dots, and how far you've walked. The pass that you're on joins the route when you guess, as the `@`.
@@ -45,7 +47,7 @@ The proofs are about what the game works out. Reading your keys and drawing the 
 - **A guess and its sightings are final** until you walk on.
 - **A closer guess never scores less.** The miss is the straight line from your guess to the pass, and it gets the full 1,000 points just when it's 150 m or less. Adding up the trek's score is only tested.
 - **A sighting records exactly where the crosshair pointed,** and no peak is ever named in two directions.
-- **A name is right** just when that peak's top is found under the crosshair, or the peak is found in sight with its summit within 6°. Where any top is found, you're never told "no mapped summit". Finding those peaks, and the rest of the verdict, are only tested.
+- **A name is right** just when that peak's top is found under the crosshair, or the peak is found in sight with its summit within 2°, or within 6° with no summit nearer among those found in sight. So if you aim right at one of those summits, no peak over 2° away is right unless its top is found there. Where any top is found, you're never told "no mapped summit". Finding those peaks, and the rest of the verdict, are only tested.
 - **A jump skips no stop.** From its list of stops, it picks the first on that side, apart from one that's exactly under the crosshair. Making that list, and turning to the stop, are only tested.
 - **Before a guess, where a jump turns you gives nothing away.** It depends only on where the crosshair, your sightings and the pin are on the dial. There's no line of text, and `p` changes nothing. How a jump tilts the view is only tested.
 - **Looking around never changes your work.** Jumping, turning in the sketch, and opening or closing it leave your sightings, the pin, the marker and the score alone. That the keys for naming, pinning and guessing do nothing in the sketch is only tested.

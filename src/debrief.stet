@@ -68,6 +68,9 @@ pub fn tops_at(range: Mountains, from: Spot, aim: Bearing) -> List<Landmark> {
 pub type Verdict = right(Int) | mistaken(PeakId) | unmapped
 
 // She may miss a peak's top, so long as she aims this close to its summit.
+const close_aim = 2 * degree
+
+// Or even this close, if no other summit is closer.
 const widest_aim = 6 * degree
 
 // `tops` are the peaks whose tops show under the crosshair, from the highest down.
@@ -85,7 +88,9 @@ pub fn verdict(in_sight: [Landmark], tops: [Landmark], named: PeakId, aim: Beari
   // 2° away, with none of its top under the crosshair.
   claim if in_sight.any(seen => seen.bearing == aim)
       and tops.all(top => top.peak != named)
-      and in_sight.all(seen => seen.peak != named or are_over_two_degrees_apart(aim, seen.bearing)) {
+      and in_sight.all(
+        seen => seen.peak != named or are_over_two_degrees_apart(aim, seen.bearing)
+      ) {
     result is not :right(_)
   }
 
@@ -93,21 +98,24 @@ pub fn verdict(in_sight: [Landmark], tops: [Landmark], named: PeakId, aim: Beari
   claim result != :mistaken(named)
 
   near_aim = in_sight.filter(landmark => landmark.angle_from(aim) <= widest_aim)
-  if (tops + near_aim).first_where(landmark => landmark.peak == named) is some(meant) {
+  nearest = near_aim.min_by(landmark => landmark.angle_from(aim))
+  leeway = max(nearest?.angle_from(aim) else 0, close_aim)
+  aimed_at = near_aim.filter(landmark => landmark.angle_from(aim) <= leeway)
+  if (tops + aimed_at).first_where(landmark => landmark.peak == named) is some(meant) {
     return :right(meant.angle_from(aim))
   }
 
   if tops.first() is some(highest) { return :mistaken(highest.peak) }
 
-  nearest = near_aim.min_by(landmark => landmark.angle_from(aim)) else return :unmapped
-  :mistaken(nearest.peak)
+  if nearest is some(other) { :mistaken(other.peak) } else { :unmapped }
 }
 
 // It's within 2°, or within 6° with no summit in sight that's nearer.
 spec fn is_close_enough(summit: Landmark, in_sight: [Landmark], aim: Bearing) -> Bool {
   off = angle.offset(aim, summit.bearing).abs()
   off <= 2 * degree
-    or (off <= 6 * degree and every other in in_sight { angle.offset(aim, other.bearing).abs() >= off })
+    or (off <= 6 * degree
+      and every other in in_sight { angle.offset(aim, other.bearing).abs() >= off })
 }
 
 spec fn are_over_two_degrees_apart(a: Bearing, b: Bearing) -> Bool {

@@ -15,10 +15,26 @@ test "a sighting is right, or of another peak, or of none that's mapped" {
     Landmark { peak: 4, bearing: 3 * degree, slope: 0 },
   ]
   expect verdict(in_sight, [], 2, 0) == :right(degree)
-  expect verdict(in_sight, [], 4, 0) == :right(3 * degree)
+  expect verdict(in_sight, [], 4, 0) == :mistaken(2)
   expect verdict(in_sight, [], 6, 2 * degree) == :mistaken(4)
   expect verdict(in_sight, [], 4, 10 * degree) == :unmapped
   expect verdict([], [], 4, 0) == :unmapped
+}
+
+test "a name is right within 2°, and within 6° unless another summit is nearer" {
+  in_sight = [
+    Landmark { peak: 2, bearing: 359 * degree, slope: 0 },
+    Landmark { peak: 4, bearing: 2 * degree, slope: 0 },
+    Landmark { peak: 5, bearing: 12 * degree, slope: 0 },
+  ]
+  expect verdict(in_sight, [], 4, 0) == :right(2 * degree)
+  expect verdict(in_sight, [], 4, 360 * degree - 1) == :mistaken(2)
+  expect verdict(in_sight, [], 5, 18 * degree) == :right(6 * degree)
+  expect verdict(in_sight, [], 5, 18 * degree + 1) == :unmapped
+
+  // Halfway between two summits, neither is the nearer.
+  expect verdict(in_sight, [], each(4, 5), 7 * degree) == :right(5 * degree)
+  expect verdict(in_sight, [], 4, 7 * degree + 1) == :mistaken(5)
 }
 
 test "either of two tops under the crosshair is right, and a wrong name goes to the higher" {
