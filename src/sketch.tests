@@ -259,6 +259,16 @@ test "after a guess, the sketch numbers just the peaks in sight from the pass" {
   }
 }
 
+test "the sketch brackets the number of a summit that's behind another peak" {
+  var app = at_pass(103, 5)
+  page = Page(edit app, "\t\rc", each(Medium.paint, Medium.ink))
+  expect badges.texts(page.screen, theme.truth_color)[1..].sorted()
+    == ["(1)", "(5)", "2", "3", "4", "6", "7"]
+  for (label, tenths) in [("7", 1_514), ("(5)", 1_516), ("(1)", 2_114)] {
+    expect page.has_label(label, theme.truth_color, tenths * degree / 10)
+  }
+}
+
 test "a line over 30° high is dashed along the top, and n leaves nothing of it behind" {
   var app = hiker.guessed_at(0, 0)
   (page, drawn) = (Page(edit app, "c]", :paint), Page(edit app, ""))

@@ -435,6 +435,19 @@ test "between two close summits, each name is judged as the plain model judges i
   }
 }
 
+test "a label says so when its summit is behind another peak" {
+  (seed, pass, degrees, reading, front, behind) = each(
+    (103, 5, 152, "151.6°", "7 Tarn", "5 Hauk (behind)"),
+    (5, 1, 106, "105.6°", "2 Lumo", "5 Brenn (behind)"),
+  )
+  var app = at_pass(seed, pass)
+  face(edit app, degrees)
+  screen = play(edit app, "\t\r[")
+  expect hiker.readout(screen) == reading
+  expect badges.find(screen, front, theme.truth_color) is not none
+  expect badges.find(screen, behind, theme.truth_color) is not none
+}
+
 test "a guess's numbers stand over the real names, where its summits are the higher" {
   (number, name) = each(("1", "1 Isk"), ("3", "3 Varg"))
   var app = at_pass(7, 1)
