@@ -2,6 +2,7 @@ import random
 import ./badges
 import ./cells { Cells }
 import ./hiker
+import ./peaks
 import ./survey
 import ./terrain { Spot }
 import ./xterm
@@ -184,9 +185,35 @@ test "with 256 colors, the sky and the mountains stay within half a step of thei
     and mean_error(screen, Cells(exact), sky) < 20
 }
 
-// Whether there's a row over this summit, and room to either side for the longest name.
-fn is_in_picture(lens: Lens, summit: debrief.Landmark) -> Bool {
-  6 <= lens.x_of(summit.bearing) < lens.width - 6 and lens.y_of(summit.slope) < lens.height + 2
+// Whether there's a row over this summit, and room to either side for its label.
+fn is_in_picture(lens: Lens, summit: debrief.Landmark, label: Str) -> Bool {
+  (left, right) = ((label.size - 1) / 2, label.size / 2)
+  left <= lens.x_of(summit.bearing).floor_div(2) < lens.width / 2 - right
+    and lens.y_of(summit.slope) < lens.height + 2
+}
+
+fn due_label(trek: Trek, id: peaks.PeakId) -> Text {
+  name = "{id + 1} {trek.range().peaks[id].name}"
+  is_open = survey.is_summit_over_the_ridges(trek.range(), trek.scene.spot, id)
+  if is_open { name } else { "{name} (behind)" }
+}
+
+test "on any pass, a name stands over its summit, and says just when that's behind something" (
+  seed: Int,
+) {
+  set_time_limit(120s)
+  var rng = random.stream(seed, 9), trek = Trek(hiker.quick_seed(edit rng))
+  while trek.stage() is :lost {
+    trek.mark_guess()
+    for summit in debrief.landmarks(trek.range(), trek.scene.spot) {
+      trek.pan(angle.offset(trek.gaze.heading, summit.bearing) / degree)
+      (lens, due) = (Lens(trek.gaze, 160, 24), due_label(trek, summit.peak))
+      label = lettering(trek, lens).first_where(label => label.text == due)
+      expect label?.column == lens.x_of(summit.bearing) / 2 - (due.size - 1) / 2
+    }
+
+    if trek.stage() is :found { trek.walk_on() }
+  }
 }
 
 fn check_labels(trek: Trek, columns: Size, rows: Size) {
@@ -196,9 +223,11 @@ fn check_labels(trek: Trek, columns: Size, rows: Size) {
   from_guess = debrief.landmarks(trek.range(), trek.guess)
   for real in debrief.landmarks(trek.range(), trek.scene.spot) {
     guessed = from_guess.first_where(other => other.peak == real.peak) else continue
-    if not (is_in_picture(lens, real) and is_in_picture(lens, guessed)) { continue }
+    text = due_label(trek, real.peak)
+    if not (is_in_picture(lens, real, text) and is_in_picture(lens, guessed, text[..1])) {
+      continue
+    }
 
-    text = "{real.peak + 1} {trek.range().peaks[real.peak].name}"
     name = badges.find(frame, text, theme.truth_color) else panic("a name can't be read")
     number = badges.find(frame, text[..1], theme.guess_color) else panic("a number can't be read")
     if name.row != number.row {

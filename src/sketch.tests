@@ -4,6 +4,7 @@ import shading { Rgb }
 import ./badges
 import ./cells { Cells, contrast }
 import ./hiker { at_pass, play, press }
+import ./survey
 import ./xterm
 
 // A screen that shows the sketch, and the sheet that it should be cut from.
@@ -244,8 +245,15 @@ test "however they're crowded, all labels can be read, and none covers the skyli
   page = Page(edit app, "", :ink, any_size(edit rng))
   page.check_labels(app.trek)
   expect hiker.finding_on(page.screen) == app.trek.finding?.sentence(app.trek.range().peaks)
-  expect badges.texts(page.screen, theme.truth_color)[1..].sorted()
-    == debrief.landmarks(app.trek.range(), app.trek.scene.spot).map(summit => "{summit.peak + 1}")
+
+  // A number is in brackets just when something else is in front of its summit.
+  (range, pass) = (app.trek.range(), app.trek.scene.spot)
+  due = debrief.landmarks(range, pass).map(summit => {
+    number = "{summit.peak + 1}"
+    if survey.is_summit_over_the_ridges(range, pass, summit.peak) { number } else { "({number})" }
+  })
+
+  expect badges.texts(page.screen, theme.truth_color)[1..].sorted() == due.sorted()
 }
 
 test "after a guess, the sketch numbers just the peaks in sight from the pass" {

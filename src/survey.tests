@@ -153,7 +153,7 @@ pub fn is_in_sight(range: Mountains, from: Spot, id: PeakId) -> Bool? {
 }
 
 // Ground within 750 m of the summit doesn't count as a ridge.
-fn is_summit_over_the_ridges(range: Mountains, from: Spot, id: PeakId) -> Bool {
+pub fn is_summit_over_the_ridges(range: Mountains, from: Spot, id: PeakId) -> Bool {
   peak = range.peaks[id]
   distance = F64(from.distance_to(peak.spot))
   rise = F64(peak.height) - eye_level(range.ground, from)
