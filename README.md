@@ -32,7 +32,7 @@ The sketch shows the whole circle at once, in strips, from the dial's 0. After a
 
 The open map shows your route: the passes where you really stood, lettered from A and joined by dots, and how far you've walked. The pass that you're on joins the route when you guess, as the `@`.
 
-A peak's top is its highest 60 m, and the peak is hidden only when none of its top shows. A sliver under half a degree wide may go either way.
+A peak's top is its highest 60 m, and the peak is hidden only when none of its top shows. A sliver under half a degree wide may go either way. If some of the top shows but something else is in front of the summit, its label reads "5 Hauk (behind)" in the view, and "(5)" in the sketch.
 
 ## What's proved
 The proofs are about what the game works out. Reading your keys and drawing the answers on the screen are only tested, for every rule here.
@@ -67,6 +67,7 @@ The proofs are about what the game works out. Reading your keys and drawing the 
 - The line that's drawn after a guess is the outline of the view from the marked spot, at any zoom and tilt.
 - The legend and the labels count a peak as hidden just when the view would show none of its top, apart from slivers and a top that only its own shoulder covers.
 - After a guess, both of a peak's labels can be read, with the higher summit's on top.
+- A real label says that its summit is behind something just when the plain model finds a ridge or another peak in front of it.
 - Each column of the sketch shows the view's skyline on a reading within that column, and reaches every mapped summit's height to within a pixel, with colors or without. Its line is the skyline from the marked spot.
 - Before a guess, the sketch has the same words on any pass, and its skyline doesn't show north. It's painted without the list of peaks, and draws a nameless top as fully as a mapped one.
 - The sketch's labels can all be read, and none covers the real skyline. The picture that's kept between keys is never out of date.

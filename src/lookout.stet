@@ -77,7 +77,9 @@ fn label_summits(edit written: List<Label>, trek: Trek, lens: Lens) {
   range = trek.range()
   real = debrief.landmarks(range, trek.scene.spot)
   var wanted = real.map(summit => {
-    name = "{summit.peak + 1} {range.peaks[summit.peak].name}"
+    peak = range.peaks[summit.peak]
+    var name = "{summit.peak + 1} {peak.name}"
+    if sight.is_summit_covered(range.ground, trek.scene.spot, peak) { name.add(" (behind)") }
     (summit, label_at(lens, summit.bearing, name_row(lens, summit), name, theme.truth_color))
   })
 

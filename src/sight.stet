@@ -198,12 +198,16 @@ fn clears_every_crest(ground: Terrain, from: Spot, peak: Peak) -> Bool {
   ground.clearance(eye, at_crown) > 0.0
 }
 
-pub fn is_hidden(ground: Terrain, from: Spot, peak: Peak) -> Bool {
+// Only a ridge or another peak can cover a summit, and not the peak's own shoulder.
+pub fn is_summit_covered(ground: Terrain, from: Spot, peak: Peak) -> Bool {
   if is_on_crown(from.point(), peak) { return false }
 
-  // Only a ridge can hide a summit, and not the peak's own shoulder.
   ahead = profile(ground, Eye(ground, from), from.bearing_to(peak.spot))
-  if rises_over(ahead, ground, from, peak, 0) { return false }
+  not rises_over(ahead, ground, from, peak, 0)
+}
+
+pub fn is_hidden(ground: Terrain, from: Spot, peak: Peak) -> Bool {
+  if not is_summit_covered(ground, from, peak) { return false }
 
   half_width = angle.from_radians((crown_radius / F64(from.distance_to(peak.spot))).asin())
   steps = half_width / sliver

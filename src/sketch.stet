@@ -7,8 +7,10 @@ import ./labels { Area, Label }
 import ./notebook { Reading }
 import ./overlay { Pointer, pointers_of }
 import ./panorama
+import ./peaks { PeakId }
 import ./picture { Medium }
 import ./sheet { Sheet, Subject, min_rows }
+import ./sight
 import ./theme
 import ./trek { Trek }
 
@@ -49,13 +51,19 @@ fn labeled_pointers(sheet: Sheet, trek: Trek) -> List<Pointer> {
     pointers += debrief.landmarks(trek.range(), trek.scene.spot).map(summit => Pointer {
       bearing: summit.bearing,
       color: theme.truth_color,
-      label: "{summit.peak + 1}",
+      label: number_of(trek, summit.peak),
       row: min(sheet.scale.y_of(summit.slope) / 2 - 1, foreground),
     })
   }
 
   if not crosshair.label.is_empty() { pointers.push(Pointer { ..crosshair, row: foreground }) }
   pointers
+}
+
+fn number_of(trek: Trek, id: PeakId) -> Text {
+  range = trek.range()
+  is_behind = sight.is_summit_covered(range.ground, trek.scene.spot, range.peaks[id])
+  if is_behind { "({id + 1})" } else { "{id + 1}" }
 }
 
 const caption_rows = 2

@@ -302,7 +302,7 @@ test "a table with half of its top against the sky is in sight" {
   face(edit app, 79)
   screen = play(edit app, "{key}\t\r")
   expect screen.text().contains(verdict)
-  expect screen.runs().any(row => row.any(run => run.text == "2 Sella"))
+  expect screen.runs().any(row => row.any(run => run.text == "2 Sella (behind)"))
 }
 
 test "a table with only its rim over a ridge is in sight" {
