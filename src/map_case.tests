@@ -229,11 +229,7 @@ fn Maps.new(edit rng: Rng, medium: Medium) -> Maps {
   if rng.chance(0.5) { trek.mark_guess() } else { _ = visited.pop() }
 
   rows = rng.between(21, 40)
-
-  // A pass on the line between two cells is in the western or the northern one.
-  stops = visited.map(
-    spot => ((spot.east * 2 * rows - 1) / 20_000, ((20_000 - spot.north) * rows - 1) / 20_000)
-  )
+  stops = visited.map(spot => cell_of(spot, rows))
   Maps {
     open: drawn_map(trek, rows, is_open: true, medium: medium),
     bare: drawn_map(trek, rows, is_open: false, medium: medium),
@@ -241,6 +237,11 @@ fn Maps.new(edit rng: Rng, medium: Medium) -> Maps {
     stops,
     has_guessed: trek.has_guessed,
   }
+}
+
+// A spot on the line between two cells is in the western or the northern one.
+fn cell_of(spot: Spot, rows: Size) -> (Int, Int) {
+  ((spot.east * 2 * rows - 1) / 20_000, ((20_000 - spot.north) * rows - 1) / 20_000)
 }
 
 fn drawn_map(trek: Trek, rows: Size, is_open: Bool, medium: Medium) -> Cells {
@@ -251,8 +252,11 @@ fn drawn_map(trek: Trek, rows: Size, is_open: Bool, medium: Medium) -> Cells {
 
 fn Cell.is_letter(self) -> Bool { @style == theme.badge(theme.truth_color) and @char != '@' }
 
-// Text is a badge, or a peak's lettering on its patch of paper.
-fn Cell.is_text(self) -> Bool { @style.reverse or @style.background == :rgb(248, 240, 220) }
+// A peak's lettering is on a patch of paper.
+fn Cell.is_lettering(self) -> Bool { @style.background == :rgb(248, 240, 220) }
+
+// Any other text is a badge.
+fn Cell.is_text(self) -> Bool { @style.reverse or @is_lettering() }
 
 fn Cells.has_text_by(self, column: Int, row: Int) -> Bool {
   [column - 1, column, column + 1].any(at => @rows[row].get(at) is some(cell) and cell.is_text())
@@ -430,4 +434,51 @@ test "a screen with little or no room for the route doesn't crash" {
       expect play(edit app, "", (columns, rows)).columns == columns
     }
   }
+}
+
+// Each place where all of this text begins, in a peak's lettering.
+fn Cells.places_of(self, text: Str) -> List<(Int, Int)> {
+  chars = text.char_list()
+  var found = List<(Int, Int)>()
+  for row, line in @rows {
+    for column in 0..=line.size - chars.size {
+      if line[column].char != chars[0] { continue }
+
+      word = line[column..column + chars.size]
+      if word.map(cell => cell.char) == chars and word.all(cell => cell.is_lettering()) {
+        found.push((column, row))
+      }
+    }
+  }
+
+  found
+}
+
+test "the + hides no number at the start, and the + and each ▲ stay where they are" {
+  (seed, typed, top, rows) =
+    each((2, "", 14, 9), (20, "", 14, 9), (26, "", 14, 9), (66, "", 14, 9), (98, "\t", 1, 21))
+  var app = App(seed)
+  screen = play(edit app, typed, medium: each(Medium.paint, :ink))
+  cells = Cells(screen)
+  expect screen.text().contains("▲+") and cells.rows[top + rows / 2][rows - 1].char == '+'
+  for id, peak in app.trek.range().peaks {
+    (column, row) = cell_of(peak.spot, rows)
+    expect cells.rows[top + row][column].char == '▲' and cells.places_of("{id + 1}").size == 1
+  }
+}
+
+test "a number goes back when the + has gone" {
+  var app = App(98)
+  expect not play(edit app, "\t").text().contains("▲2")
+
+  moved = play(edit app, "dddd")
+  expect moved.text().contains("▲2") and Cells(moved).places_of("2").size == 1
+}
+
+test "the @ hides no part of a name" {
+  var app = App(50)
+  screen = play(edit app, guess_and_look)
+  [(column, row)] = Cells(screen).places_of("▲2") else panic("peak 2 isn't on the map")
+  expect place_of(screen, "@") == (column + 2, row + 1)
+  expect Cells(screen).places_of("Zirn") == [(column - 1, row + 2)]
 }
