@@ -6,6 +6,8 @@ import ./cells { Cell, Cells }
 import ./gaze { Lens }
 import ./hiker { at_pass, play }
 import ./lookout
+import ./mountains
+import ./notebook { Sighting }
 import ./survey { Mark }
 import ./terrain { Point, Terrain }
 
@@ -481,4 +483,75 @@ test "the @ hides no part of a name" {
   [(column, row)] = Cells(screen).places_of("▲2") else panic("peak 2 isn't on the map")
   expect place_of(screen, "@") == (column + 2, row + 1)
   expect Cells(screen).places_of("Zirn") == [(column - 1, row + 2)]
+}
+
+// The square of the distance between two cells, which are twice as tall as they're wide.
+fn separation(a: (Int, Int), b: (Int, Int)) -> Int { (a.0 - b.0).pow(2) + 4 * (a.1 - b.1).pow(2) }
+
+// A number or a name is whole. It's at home unless a mark is on that, and then it's in the nearest
+// place that has no other text in it or beside it.
+fn Cells.check_lettering(self, text: Str, home: (Int, Int), marks: [(Int, Int)]) {
+  [place] = @places_of(text) else panic("{text} can't be read")
+  if not marks.any(((column, row)) => row == home.1 and home.0 <= column < home.0 + text.size) {
+    expect place == home
+    return
+  }
+
+  var others = copy self
+  for column in place.0..place.0 + text.size { others.rows[place.1][column].style = Style {} }
+  for row, line in others.rows {
+    for column in 0..=line.size - text.size {
+      if separation((column, row), home) > separation(place, home) { continue }
+
+      is_free =
+        List.filled_by(text.size, at => column + at).all(at => not others.has_text_by(at, row))
+      if (column, row) == place { expect is_free }
+      if separation((column, row), home) < separation(place, home) { expect not is_free }
+    }
+  }
+}
+
+// Somewhere on or about a peak's lettering, on a map of this many rows. Like any guess or pass,
+// it's a whole number of 100 m steps from the map's corner.
+fn spot_by(peak: Spot, rows: Size, edit rng: Rng) -> Spot {
+  Spot {
+    east: (peak.east + 100 * (rng.between(-200, 300) / rows)).clamp(0, 20_000),
+    north: (peak.north + 100 * (rng.between(-400, 200) / rows)).clamp(0, 20_000),
+  }
+}
+
+test "wherever the + and the @ are, every number and name can be read, as near home as it can be" (
+  seed: Int,
+) {
+  set_time_limit(120s)
+  var rng = random.new(seed), notebook = Notebook()
+  range = mountains.invent(edit rng)
+  for peak in 0..rng.between(0, peak_count) {
+    notebook.record(Sighting { peak, reading: rng.below(angle.full_circle) })
+  }
+
+  for round in 0..40 {
+    // Most small maps have nine rows, and the open ones 21 or more.
+    rows = if round % 2 == 0 { 9 } else { rng.between(9, 32) }
+    near = range.peaks[rng.below(peak_count)].spot
+    marker = spot_by(near, rows, edit rng)
+    truth = spot_by(if rng.chance(0.6) { near } else { range.peaks[0].spot }, rows, edit rng)
+    var frame = Frame.new((2 * rows, rows))
+    draw_working_map(edit frame, range, notebook, marker, [], truth, :ink)
+
+    (map, plus, at) = (Cells(frame), cell_of(marker, rows), cell_of(truth, rows))
+    expect map.rows[at.1][at.0].char == '@' and (plus == at or map.rows[plus.1][plus.0].char == '+')
+    for id, peak in range.peaks {
+      (column, row) = cell_of(peak.spot, rows)
+      expect map.rows[row][column].char == '▲' or [plus, at].has((column, row))
+      map.check_lettering("{id + 1}", (column + 1, row), [plus, at])
+      if rows >= 15 {
+        name = if rows >= 28 { peak.title() } else { peak.name }
+        map.check_lettering(name, (column + 1 - (name.size + 1) / 2, row + 1), [plus, at])
+      }
+    }
+
+    arm_numbers = badges.texts(frame, theme.guess_color)
+    for sighting in notebook.sightings { expect arm_numbers.has("{sighting.peak + 1}") }
+  }
 }
