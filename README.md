@@ -55,6 +55,7 @@ The proofs are about what the game works out. Reading your keys and drawing the 
 - **The sketch's scale has room** for every height from the horizon to the highest that was found, and the dial's readings are in order and evenly spaced. Finding the highest is only tested.
 - **With 256 colors, the color that's chosen for a mountain is never one that can be chosen for the sky.** Telling which pixels are which, and that the terminal shows those colors, are only tested.
 - **The route is your real passes, in the order that you walked them.** It includes the one that you're on only once you've guessed, and walking on adds nothing to it. Measuring it is only tested.
+- **On the map, no number or name is left under a fixed mark.** It's only tested that the `▲`, the `+` and the `@` are those marks, that nothing else moves for them, and that what does move finds the nearest free place and isn't dropped.
 - **The route's letters move no other text.** A letter is added only where a check finds it clear of the map's other labels. It's only tested that the check is right and is given every label, that each letter finds a place, and that the dots hide no text.
 
 ## What's only tested
@@ -75,6 +76,7 @@ The proofs are about what the game works out. Reading your keys and drawing the 
 - No angle prints as "-0.0°".
 - A player who names the summits rightly and fits the angles gets full marks, on two whole treks.
 - The labels of sightings, the pin and the map's arms can all be read, however close they are.
+- On either map, every peak's number and name can be read, wherever the `+` and the `@` are.
 - The route's dots follow each leg with no gap but for the arms and the text, and break or hide neither. They stand out from the ground, and the small map has no route.
 - "Walked" is the length of the route's legs, rounded once, and the summary agrees.
 - From 80 by 24 up, the legend, the angles, the verdicts, the distance, the hints and the cards are never cut short.

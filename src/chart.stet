@@ -99,8 +99,15 @@ const lettering = Style { color: :rgb(40, 28, 20), background: :rgb(248, 240, 22
 pub fn peak_labels(frame: Frame, peaks: [Peak]) -> List<Label> {
   var written = List<Label>()
   for id, peak in peaks {
-    summit = label_at(frame, peak.spot.point(), "▲{id + 1}", Style { ..lettering, bold: true })
-    written.push(summit)
+    summit = mark_at(frame, peak.spot, "▲", Style { ..lettering, bold: true })
+    number = Label {
+      text: "{id + 1}",
+      style: summit.style,
+      column: summit.column + 1,
+      row: summit.row,
+    }
+
+    written += [summit, number]
     if frame.columns >= 30 {
       name = if frame.columns >= 56 { peak.title() } else { peak.name }
       column = summit.column + 1 - name.size.ceil_div(2)
@@ -118,7 +125,11 @@ pub fn pass_labels(frame: Frame, passes: [Spot], style: Style) -> List<Label> {
   })
 }
 
-pub fn label_at(frame: Frame, point: Point, text: Str, style: Style) -> Label {
+pub fn mark_at(frame: Frame, spot: Spot, symbol: Str, style: Style) -> Label {
+  Label { ..label_at(frame, spot.point(), symbol, style), is_fixed: true }
+}
+
+fn label_at(frame: Frame, point: Point, text: Str, style: Style) -> Label {
   (column, row) = position_of(point, frame.columns, frame.rows)
   Label { text, style, column, row }
 }

@@ -1,8 +1,9 @@
 // Text that's written over the view or the map, and how it keeps out of other text's way.
 import extra/tui { Frame, Style }
 
-// `column` is where the text begins, which may be outside the picture.
-pub data Label { text: Text, style: Style, column: Int, row: Int }
+// `column` is where the text begins, which may be outside the picture. A fixed label marks a place,
+// so it can't move aside.
+pub data Label { text: Text, style: Style, column: Int, row: Int, is_fixed: Bool = false }
 
 fn Label.end(self) -> Int { @column + @text.char_count() }
 
@@ -53,6 +54,58 @@ pub fn fit_all_in(edit written: List<Label>, wanted: [Label], area: Area) {
 
   in_order = wanted.sorted_by(label => written.any(other => label.touches(other)))
   for label in in_order { fit_in(edit written, label, area) }
+}
+
+// Each label that a fixed one would cover goes to the nearest clear place, if there's room.
+pub fn uncovered(written: [Label], area: Area) -> List<Label> {
+  claim every label in written { label.is_covered(written) or result.has(label) }
+
+  // No mark is in any cell of a label that could have moved.
+  claim every label in result {
+    every mark in written {
+      if mark.is_fixed and not label.is_fixed and mark.row == label.row {
+        mark.end() <= label.column or label.end() <= mark.column
+      }
+    }
+  }
+
+  var shown = written.filter(label => not label.is_covered(written))
+  for label in written.filter(label => label.is_covered(written)) {
+    if label.moved_aside(area, shown) is some(moved) { shown.push(moved) }
+  }
+
+  shown
+}
+
+fn Label.is_covered(self, written: [Label]) -> Bool {
+  not @is_fixed and written.any(other => {
+    other.is_fixed and @row == other.row and @column < other.end() and other.column < @end()
+  })
+}
+
+// Unlike `placed`, this goes sideways if that's nearer. A row is as tall as two columns are wide.
+fn Label.moved_aside(self, area: Area, taken: [Label]) -> Label? {
+  claim if result is some(label) {
+    every other in taken { not label.touches(other) }
+  }
+
+  var nearest: Label? = none, least = Int.max_value()
+  for across in 0..2 * area.columns {
+    for down in 0..2 * area.rows {
+      (x, y) = (outward(across), outward(down))
+      distance = x * x + 4 * y * y
+      if distance >= least { break }
+
+      label = Label { ..self, column: @column + x, row: @row + y }
+      is_inside =
+        area.top <= label.row < area.rows and 0 <= label.column and label.end() <= area.columns
+      if is_inside and not taken.any(other => label.touches(other)) {
+        (nearest, least) = (label, distance)
+      }
+    }
+  }
+
+  nearest
 }
 
 pub fn draw(edit frame: Frame, written: [Label]) {

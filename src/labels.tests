@@ -26,3 +26,20 @@ test "a label that has to move doesn't take the place of one that needn't" {
   fit_all_in(edit written, [word_at(0, 2), word_at(0, 1)], Area { columns: 10, top: 1, rows: 4 })
   expect written == [word_at(0, 2), word_at(0, 1), word_at(0, 3)]
 }
+
+// Where a word goes from column 3 of row 2, among marks that are fixed.
+fn place_among(marks: [(Int, Int)]) -> (Int, Int)? {
+  fixed = marks.map(((column, row)) => Label { ..word_at(column, row), text: "+", is_fixed: true })
+  shown = uncovered([word_at(3, 2)] + fixed, Area { columns: 10, top: 1, rows: 5 })
+  expect shown.filter(label => label.is_fixed) == fixed
+  shown.first_where(label => not label.is_fixed).map(label => (label.column, label.row))
+}
+
+test "a label moves only from under a mark, and then to the nearest clear place, any way round" {
+  expect place_among([(2, 2), (7, 2)]) == (3, 2)
+  expect place_among([(6, 2)]) == (3, 1)
+  expect place_among([(6, 2), (4, 1)]) == (3, 3)
+  expect place_among([(6, 2), (4, 1), (4, 3)]) == (1, 2)
+  expect place_among([(4, 1), (4, 2), (4, 3), (4, 4)]) == (6, 2)
+  expect place_among([(3, 1), (3, 2), (3, 3), (3, 4), (8, 1), (8, 2), (8, 3), (8, 4)]) is none
+}

@@ -90,7 +90,7 @@ fn draw_working_map(
   area = Area { columns: frame.columns, top: 0, rows: frame.rows }
   badge = theme.badge(theme.guess_color)
   var written = chart.peak_labels(frame, range.peaks)
-  written.push(chart.label_at(frame, marker.point(), theme.guess_symbol, badge))
+  written.push(chart.mark_at(frame, marker, theme.guess_symbol, badge))
   for index, sighting in notebook.sightings {
     number = chart.ray_label(frame, marker, arms[index], "{sighting.peak + 1}", badge)
     labels.fit_in(edit written, number, area)
@@ -98,9 +98,10 @@ fn draw_working_map(
 
   real = theme.badge(theme.truth_color)
   if truth is some(spot) {
-    written.push(chart.label_at(frame, spot.point(), theme.truth_symbol, real))
+    written.push(chart.mark_at(frame, spot, theme.truth_symbol, real))
   }
 
+  written = labels.uncovered(written, area)
   letters = chart.pass_labels(frame, passes.filter(pass => truth != pass), real)
   labels.fit_all_in(edit written, letters, area)
   labels.draw(edit frame, written)

@@ -109,12 +109,17 @@ test "however close the arms are, each has its number, and no peak's lettering i
       expect badges.find(frame, "{sighting.peak + 1}", theme.guess_color) is not none
     }
 
-    labels.draw(edit bare, chart.peak_labels(bare, trek.range().peaks))
+    // What's under the + may have moved, and has a test of its own.
+    plus = chart.mark_at(bare, trek.guess, "+", Style {})
+    labels.draw(edit bare, chart.peak_labels(bare, trek.range().peaks).filter(label => {
+      label.row != plus.row or not (0 <= plus.column - label.column < label.text.char_count())
+    }))
+
     map = Cells(frame)
     for row, line in Cells(bare).rows {
       for column, cell in line {
         shown = map.rows[row][column]
-        expect cell.style == Style {} or shown == cell or shown.char == '+'
+        expect cell.style == Style {} or shown == cell
       }
     }
   }
