@@ -285,6 +285,29 @@ test "Esc puts the summary away, and leaves the last guess to look at" {
   expect play(edit app, "\x1b").runs() == last
 }
 
+// The trek that Enter starts from this one's summary.
+fn next_trek(finished: App) -> Trek {
+  var app = App { ..finished, card: :summary }
+  press(edit app, "\r")
+  expect app.card is none
+  app.trek
+}
+
+test "new mountains aren't always the same, and their summary's seed walks them again" {
+  set_time_limit(120s)
+  var finished = at_pass(31, 5)
+  press(edit finished, "\t\r")
+  treks = List.filled_by(3, _ => next_trek(finished))
+  seeds = Set.of(treks.map(trek => trek.seed))
+  expect seeds.size > 1 and not seeds.has(31)
+  for trek in treks {
+    var app = App { trek }
+    summary = play(edit app, "\t\rn".repeat(5)).text()
+    seed = summary.cut_text("--seed ").1?.words().first()?.to_int() else panic("there's no seed")
+    expect Trek(seed) == trek
+  }
+}
+
 fn called_hidden(edit app: App) -> List<Text> {
   screen = play(edit app, "").text()
   titles = app.trek.range().peaks.map(peak => peak.title())
