@@ -76,6 +76,10 @@ pub fn App.go_on(edit self) {
 }
 
 pub fn App.start_another_trek(edit self) {
+  // The new seed is drawn by lot, and is never the one that she has just walked.
+  claim @trek.seed != old @trek.seed and 0 <= @trek.seed < seed_limit
+  claim any Random.below(limit) returned drawn { limit == seed_limit and drawn == @trek.seed }
+
   var rng = random.new(@trek.seed)
   self = App(rng.below(seed_limit))
 }

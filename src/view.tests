@@ -308,6 +308,12 @@ test "new mountains aren't always the same, and their summary's seed walks them 
   }
 }
 
+test "Enter takes the seed that's drawn, and draws again if that's the one she has just walked" {
+  for _ in 0..each(0, 1, 3) { Random.below.answer_next(6) }
+  Random.below.answer_next(17)
+  expect next_trek(App(6)) == Trek(17)
+}
+
 fn called_hidden(edit app: App) -> List<Text> {
   screen = play(edit app, "").text()
   titles = app.trek.range().peaks.map(peak => peak.title())
