@@ -22,7 +22,7 @@ It's a full-screen terminal game, for 80 by 24 or larger. It looks best in 24-bi
 | Tab or `m` | Open the map | Open the map | Go back to the view |
 | Enter | | | Mark your guess |
 
-`n` walks on after a guess, `?` shows the instructions, and `q` quits.
+`n` walks on after a guess, Enter on the summary starts new mountains, `?` shows the instructions, and `q` quits.
 
 The mapped peaks are horns, domes, tables and needles. One shape has only one peak, so look for that first. The summits that you name become the arms of a protractor on the map. Move it until each arm meets its peak. If they won't all meet, or the legend says that a peak you can see is hidden from there, you may have misnamed one.
 
@@ -42,6 +42,7 @@ The proofs are about what the game works out. Reading your keys and drawing the 
 - **A full circle comes back.** In the view, any mix of left and right pans that adds up to whole circles at one zoom leaves the game as it was, except that a jump's line of text has gone. A full circle in the sketch is only tested.
 - **Every start is checked** as the trek is made, and you never stand on a pass that failed. The check has to find three mapped peaks in clear sight, each 60° to 170° round from the one before. That it judges sight and directions rightly is only tested.
 - **A trek's passes are at least 1.5 km apart.**
+- **The next trek's seed is drawn by lot,** and is never the one that you've just walked.
 - **The search for mountains ends,** after at most 100 ranges and a spare one. That it ends with five passes, and not by giving up, is only tested.
 - **Before a guess, the map itself gives nothing away.** It depends only on the mountains, your marker, your sightings and, when it's open, the passes that you've already guessed. At every pass, the dial starts at 0 and the marker at the center. It's only tested that the dial's 0 is no clue to north, and that the legend, the angles, "Walked" and the rest of the screen keep the secret.
 - **A guess and its sightings are final** until you walk on.

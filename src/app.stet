@@ -1,5 +1,4 @@
 // A trek, and the state of the interface around it.
-import random
 import ./gaze { Gaze }
 import ./sheet { Sheet, Subject }
 import ./trek { Trek }
@@ -12,7 +11,9 @@ pub type Focus = skyline | map | sketch(Gaze)
 pub type Card = help | leaving | summary
 
 // The seeds that the game chooses are below this, so that they're easy to pass on.
-pub const seed_limit = 1_000_000
+const seed_limit = 1_000_000
+
+pub fn fresh_seed() -> Int { Random.below(seed_limit) }
 
 // How many more beats of the clock the mist takes to lift.
 pub type Mist = Int where 0 <= it <= full_mist
@@ -80,6 +81,7 @@ pub fn App.start_another_trek(edit self) {
   claim @trek.seed != old @trek.seed and 0 <= @trek.seed < seed_limit
   claim any Random.below(limit) returned drawn { limit == seed_limit and drawn == @trek.seed }
 
-  var rng = random.new(@trek.seed)
-  self = App(rng.below(seed_limit))
+  var seed = fresh_seed()
+  while seed == @trek.seed { seed = fresh_seed() }
+  self = App(seed)
 }

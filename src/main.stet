@@ -4,7 +4,7 @@ import io
 import screen_io { ScreenIo }
 import terminal
 import extra/term_ui as ui
-import ./app { App, seed_limit }
+import ./app { App, fresh_seed }
 import ./picture
 import ./view
 
@@ -35,7 +35,7 @@ fn run_on_screen(edit app: App) -> ui.Ending {
 
 fn main() -> u8 {
   options = cli.read<Options>("lost") catch e { return cli.report(e) }
-  var app = App(options.seed else Random.below(seed_limit))
+  var app = App(options.seed else fresh_seed())
   app.card = :help
   ending = run_on_screen(edit app) catch e {
     return io.report(1, "lost: can't use the terminal: {e}")
