@@ -367,7 +367,7 @@ fn Cell.is_arm(self) -> Bool { @style == Style {} and @char != ' ' }
 test "dots join her real passes in order, and give way only to the arms and to text" (seed: Int) {
   set_time_limit(120s)
   var rng = random.stream(seed, 9)
-  maps = Maps(edit rng, Medium.all[rng.below(3)])
+  maps = Maps(edit rng, Medium.all[rng.below(Medium.all.size)])
   legs = List.filled_by(max(maps.stops.size - 1, 0), day => (maps.stops[day], maps.stops[day + 1]))
   var covered = List<(Int, Int)>()
   for row, line in maps.open.rows {
