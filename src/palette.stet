@@ -1,6 +1,5 @@
 // Shares out a terminal's 256 colors between the sky and the mountains. There are so few that the
 // nearest to a mountain's color is often the nearest to the sky's too.
-import arrays
 import shading { Rgb }
 
 type Channels = [u8; 3]
@@ -16,11 +15,12 @@ pub data Swatch { number: u8, shown: Channels }
 
 const levels: List<u8> = [0, 95, 135, 175, 215, 255]
 
-fn nearest_in_cube(wanted: Channels) -> Swatch {
-  [r, g, b] = arrays.map(wanted, value => {
-    levels.find_min_by(level => (Int(level) - value).abs()) else panic("there are no levels")
-  })
+fn nearest_level(value: u8) -> Size {
+  levels.find_min_by(level => (Int(level) - value).abs()) else panic("there are no levels")
+}
 
+fn nearest_in_cube(wanted: Channels) -> Swatch {
+  (r, g, b) = (nearest_level(wanted[0]), nearest_level(wanted[1]), nearest_level(wanted[2]))
   Swatch { number: u8(16 + 36 * r + 6 * g + b), shown: [levels[r], levels[g], levels[b]] }
 }
 
