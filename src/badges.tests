@@ -3,15 +3,15 @@ import shading { Rgb }
 import extra/tui { Frame }
 import ./theme
 
-pub data Cell { column: Int, row: Int }
+pub data Place { column: Int, row: Int }
 
 // Where the first badge with just this text begins. One that's partly covered, or that runs into
 // another of its color, isn't found.
-pub fn find(frame: Frame, text: Str, color: Rgb) -> Cell? {
+pub fn find(frame: Frame, text: Str, color: Rgb) -> Place? {
   for row, runs in frame.runs() {
     var column = 0
     for run in runs {
-      if run.text == text and run.style == theme.badge(color) { return Cell { column, row } }
+      if run.text == text and run.style == theme.badge(color) { return Place { column, row } }
       column += run.text.char_count()
     }
   }

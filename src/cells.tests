@@ -1,5 +1,6 @@
 // Reads a screen back cell by cell, for other tests.
 import extra/tui { Frame, Style }
+import ./terrain { Spot }
 
 pub data Cell { char: Char, style: Style }
 
@@ -48,4 +49,10 @@ pub fn Cells.writing(self) -> List<Text> {
       .map(cell => if blocks.contains("{cell.char}") { " " } else { "{cell.char}" })
       .join("")
   )
+}
+
+// The column and row of a spot, on a square map of this many rows. One that's on the line between
+// two cells is in the western or the northern one.
+pub fn place_on_map(spot: Spot, rows: Size) -> (Int, Int) {
+  ((spot.east * 2 * rows - 1) / 20_000, ((20_000 - spot.north) * rows - 1) / 20_000)
 }

@@ -1,5 +1,5 @@
 import random
-import ./cells { Cells }
+import ./cells { Cells, place_on_map }
 import ./mountains
 
 fn mark(edit frame: Frame, spot: Spot, symbol: Str, style: Style) {
@@ -63,9 +63,7 @@ test "at any size, the peaks and the clouds are drawn over the ground that they'
   labels.draw(edit frame, peak_labels(frame, range.peaks))
   map = Cells(frame)
   for peak in range.peaks {
-    // A summit on the line between two cells is in the western or the northern one.
-    column = (peak.spot.east * 2 * rows - 1) / 20_000
-    row = ((20_000 - peak.spot.north) * rows - 1) / 20_000
+    (column, row) = place_on_map(peak.spot, rows)
     expect map.rows[row][column].char == '▲'
   }
 

@@ -1,4 +1,3 @@
-import random
 import ./angle { degree }
 import ./app { App }
 import ./hiker { finding_on, guessed_at, play, press, readout }
@@ -77,7 +76,7 @@ fn figure(line: Str, positive: Str, negative: Str) -> F64 {
 
 test "after any guess, the jumps visit each summit in sight, and tell the truth of it" (seed: Int) {
   set_time_limit(120s)
-  var rng = random.stream(seed, 9), trek = hiker.at_a_quick_pass(edit rng)
+  var rng = hiker.dice(seed), trek = hiker.at_a_quick_pass(edit rng)
   hiker.move_marker_near(edit trek, trek.scene.spot, if rng.chance(0.5) { 5 } else { 60 }, edit rng)
   trek.mark_guess()
 
@@ -126,13 +125,13 @@ test "p keeps her tilt if it doesn't turn her" {
 }
 
 fn skyline_degrees(trek: Trek, from: Spot, reading: Bearing) -> F64 {
-  highest = survey.uncovered(trek.range().ground, from, trek.bearing_of(reading)).last()?.slope
-  (F64(max(highest else 0, 0)) / 1e6).atan().to_degrees()
+  highest = survey.skyline(trek.range().ground, from, trek.bearing_of(reading))
+  (F64(highest) / 1e6).atan().to_degrees()
 }
 
 test "after any guess, p tells of the widest gap between the skylines" (seed: Int) {
   set_time_limit(120s)
-  var rng = random.stream(seed, 9), trek = hiker.at_a_quick_pass(edit rng)
+  var rng = hiker.dice(seed), trek = hiker.at_a_quick_pass(edit rng)
   hiker.move_marker_near(
     edit trek,
     trek.scene.spot,

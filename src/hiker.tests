@@ -3,7 +3,7 @@ import random { Rng }
 import extra/term_ui as ui
 import extra/tui { Frame }
 import ./angle { degree }
-import ./app { App }
+import ./app { App, Mist }
 import ./badges
 import ./peaks { peak_count }
 import ./picture { Medium }
@@ -17,21 +17,22 @@ pub fn render(edit session: ui.Session, edit app: App, medium: Medium = :paint) 
   session.render((edit provider) => with ui.View = edit provider { view.show(edit app, medium) })
 }
 
-// Types once the mist has lifted, and returns the screen.
+// Types, and returns the screen. The mist has lifted, unless the test asks for some.
 pub fn play(
   edit app: App,
   typed: Str,
   size: (Int, Int) = (80, 24),
   medium: Medium = :paint,
+  mist: Mist = 0,
 ) -> Frame {
   var session = ui.Session.new(size)
-  app.mist = 0
+  app.mist = mist
   session.send_keys(typed)
   render(edit session, edit app, medium)
 }
 
-// Each key redraws the screen, so this is quicker than `play`.
-pub fn press(edit app: App, typed: Str) { _ = play(edit app, typed, (8, 8)) }
+// Each key redraws the screen, so this is quicker than `play`. It leaves the mist as it is.
+pub fn press(edit app: App, typed: Str) { _ = play(edit app, typed, (8, 8), mist: app.mist) }
 
 pub fn at_pass(seed: Int, pass: Int) -> App {
   var app = App(seed)
@@ -88,6 +89,13 @@ pub fn readout(screen: Frame) -> Text {
   text.trim()
 }
 
+// A trek draws its mountains, suns and dials from streams 0 to 4 of its seed. A test's own choices
+// come from another, or they'd repeat those numbers. Any other would do, but a test that pins a
+// seed relies on the choices that this one gives.
+const spare_stream = 9
+
+pub fn dice(seed: Int) -> Rng { random.stream(seed, spare_stream) }
+
 // These seeds find their passes in the first range that they try, where most try about seven.
 const quick_seeds: List<Int> = [
   0, 6, 17, 30, 36, 38, 49, 58, 59, 65, 68, 70, 76, 77, 84, 96, 106, 108, 112, 116, 117, 120, 126,
@@ -101,14 +109,18 @@ pub fn at_a_quick_pass(edit rng: Rng) -> Trek {
   at_any_pass(seed, edit rng)
 }
 
-pub fn at_any_pass(seed: Int, edit rng: Rng) -> Trek {
-  var trek = Trek(seed)
-  for _ in 0..rng.below(pass_count) {
+pub fn at_any_pass(seed: Int, edit rng: Rng) -> Trek { at_every_pass(seed)[rng.below(pass_count)] }
+
+// The trek as she arrives at each of its passes.
+pub fn at_every_pass(seed: Int) -> List<Trek> {
+  var trek = Trek(seed), arrivals: List<Trek> = [trek]
+  for _ in 1..pass_count {
     trek.mark_guess()
     trek.walk_on()
+    arrivals.push(trek)
   }
 
-  trek
+  arrivals
 }
 
 // She may name summits and drop the pin, and ends at any heading and zoom, and some tilt.

@@ -42,9 +42,9 @@ test "the traced line is the outline of the view from the guess, all the way rou
 
 // The highest row that isn't sky, or the row just outside the picture if the skyline is beyond it.
 fn skyline_row(trek: Trek, from: Spot, lens: Lens, x: Int) -> Int {
-  highest = survey.uncovered(trek.range().ground, from, lens.bearing_at(x)).last()?.slope else 0
+  highest = survey.skyline(trek.range().ground, from, lens.bearing_at(x))
   var y = -1
-  while y < lens.height and lens.slope_at(y) > max(highest, 0) { y += 1 }
+  while y < lens.height and lens.slope_at(y) > highest { y += 1 }
   y
 }
 
@@ -74,7 +74,7 @@ test "after any guess, at any zoom and tilt, the line is the skyline from the ma
   seed: Int,
 ) {
   set_time_limit(120s)
-  var rng = random.stream(seed, 9)
+  var rng = hiker.dice(seed)
   start = hiker.at_any_pass(seed, edit rng)
   for steps_off in [0, 3, 30, 150] {
     var trek = copy start
@@ -144,8 +144,8 @@ test "with 256 colors, no mountain has a color of the sky, on any pass, at any z
   seed: Int,
 ) {
   set_time_limit(120s)
-  var rng = random.stream(seed, 9), start = Trek(hiker.quick_seed(edit rng))
-  while start.stage() is :lost {
+  var rng = hiker.dice(seed)
+  for start in hiker.at_every_pass(hiker.quick_seed(edit rng)) {
     // Far peaks are the likeliest to melt.
     var trek = copy start
     hiker.move_marker_near(edit trek, trek.scene.spot, 3, edit rng)
@@ -162,9 +162,6 @@ test "with 256 colors, no mountain has a color of the sky, on any pass, at any z
     (screen, lens) = (xterm.shown(frame), Lens(trek.gaze, 2 * frame.columns, 2 * (frame.rows - 1)))
     (mountain, sky) = mountain_and_sky(trek, lens, screen)
     xterm.check_apart(screen, mountain, sky)
-
-    start.mark_guess()
-    if start.stage() is :found { start.walk_on() }
   }
 }
 
@@ -202,8 +199,9 @@ test "on any pass, a name stands over its summit, and says just when that's behi
   seed: Int,
 ) {
   set_time_limit(120s)
-  var rng = random.stream(seed, 9), trek = Trek(hiker.quick_seed(edit rng))
-  while trek.stage() is :lost {
+  var rng = hiker.dice(seed)
+  for start in hiker.at_every_pass(hiker.quick_seed(edit rng)) {
+    var trek = copy start
     trek.mark_guess()
     for summit in debrief.landmarks(trek.range(), trek.scene.spot) {
       trek.pan(angle.offset(trek.gaze.heading, summit.bearing) / degree)
@@ -211,8 +209,6 @@ test "on any pass, a name stands over its summit, and says just when that's behi
       label = lettering(trek, lens).first_where(label => label.text == due)
       expect label?.column == lens.x_of(summit.bearing) / 2 - (due.size - 1) / 2
     }
-
-    if trek.stage() is :found { trek.walk_on() }
   }
 }
 
@@ -240,7 +236,7 @@ test "after any guess, both of a peak's labels can be read, with the higher summ
   seed: Int,
 ) {
   set_time_limit(120s)
-  var rng = random.stream(seed, 9)
+  var rng = hiker.dice(seed)
   start = Trek(seed)
   pass = start.scene.spot
   for steps_off in [0, 2, 6, 40] {
@@ -330,13 +326,13 @@ fn check_findings(take trek: Trek, edit rng: random.Rng) {
 
 test "a finding hides no label, at any zoom and tilt" (seed: Int) {
   set_time_limit(120s)
-  var rng = random.stream(seed, 9)
+  var rng = hiker.dice(seed)
   trek = hiker.at_a_quick_pass(edit rng)
   check_findings(trek, edit rng)
 }
 
 test "a finding hides no label among five names, one of them cut by the edge" {
-  var rng = random.stream(112, 9)
+  var rng = hiker.dice(112)
   trek = hiker.at_any_pass(112, edit rng)
   check_findings(trek, edit rng)
 }

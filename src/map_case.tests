@@ -2,7 +2,7 @@
 import random { Rng }
 import vectors { vec2 }
 import ./badges
-import ./cells { Cell, Cells }
+import ./cells { Cell, Cells, place_on_map }
 import ./gaze { Lens }
 import ./hiker { at_pass, play }
 import ./lookout
@@ -55,7 +55,7 @@ fn crest_on(ground: Terrain, from: Spot, bearing: angle.Bearing, summit: Point) 
 
 test "a peak's summit and name are drawn in the view where the drawn map puts them" (seed: Int) {
   set_time_limit(120s)
-  var rng = random.stream(seed, 9)
+  var rng = hiker.dice(seed)
   lost = hiker.at_any_pass(seed, edit rng)
   found = after_a_guess(lost)
   ground = lost.range().ground
@@ -95,7 +95,7 @@ test "however close the arms are, each has its number, and no peak's lettering i
   seed: Int,
 ) {
   set_time_limit(120s)
-  var rng = random.stream(seed, 9), trek = Trek(seed)
+  var rng = hiker.dice(seed), trek = Trek(seed)
   for peak in 0..peak_count {
     trek.pan(if rng.chance(0.5) { rng.between(1, 5) } else { rng.below(360) })
     trek.name_summit(peak)
@@ -171,7 +171,7 @@ test "the summary gives the same distance, and new mountains start a new route" 
 
 // The column and row of the screen where a letter or the @ is.
 fn place_of(screen: Frame, symbol: Str) -> (Int, Int)? {
-  badges.find(screen, symbol, theme.truth_color).map(cell => (cell.column, cell.row))
+  badges.find(screen, symbol, theme.truth_color).map(place => (place.column, place.row))
 }
 
 fn letters_on(screen: Frame) -> List<Text> {
@@ -197,7 +197,7 @@ test "a letter steps aside for the +" {
   hiker.move_marker(edit app, 1_500, -1_300)
   screen = play(edit app, "\r\t")
   expect screen.text().contains("438 points") and walked_on(screen) == "1.5 km"
-  expect badges.find(screen, "+", theme.guess_color) == badges.Cell { column: 24, row: 12 }
+  expect badges.find(screen, "+", theme.guess_color) == badges.Place { column: 24, row: 12 }
   expect place_of(screen, "A") == (24, 11)
 }
 
@@ -223,20 +223,16 @@ data Maps { open: Cells, bare: Cells, inked: Cells, stops: List<(Int, Int)>, has
 
 // She stops on any pass, before or after her guess, and the marker is often on her route.
 fn Maps.new(edit rng: Rng, medium: Medium) -> Maps {
-  var trek = Trek(hiker.quick_seed(edit rng)), visited: List<Spot> = [trek.scene.spot]
-  for _ in 0..rng.below(route.pass_count) {
-    trek.mark_guess()
-    trek.walk_on()
-    visited.push(trek.scene.spot)
-  }
-
+  arrivals = hiker.at_every_pass(hiker.quick_seed(edit rng))
+  day = rng.below(route.pass_count)
+  var trek = copy arrivals[day], visited = arrivals[..day + 1].map(arrival => arrival.scene.spot)
   hiker.look_about(edit trek, edit rng)
   near = visited[rng.below(visited.size)]
   hiker.move_marker_near(edit trek, near, if rng.chance(0.5) { 5 } else { 100 }, edit rng)
   if rng.chance(0.5) { trek.mark_guess() } else { _ = visited.pop() }
 
   rows = rng.between(21, 40)
-  stops = visited.map(spot => cell_of(spot, rows))
+  stops = visited.map(spot => place_on_map(spot, rows))
   Maps {
     open: drawn_map(trek, rows, is_open: true, medium: medium),
     bare: drawn_map(trek, rows, is_open: false, medium: medium),
@@ -244,11 +240,6 @@ fn Maps.new(edit rng: Rng, medium: Medium) -> Maps {
     stops,
     has_guessed: trek.has_guessed,
   }
-}
-
-// A spot on the line between two cells is in the western or the northern one.
-fn cell_of(spot: Spot, rows: Size) -> (Int, Int) {
-  ((spot.east * 2 * rows - 1) / 20_000, ((20_000 - spot.north) * rows - 1) / 20_000)
 }
 
 fn drawn_map(trek: Trek, rows: Size, is_open: Bool, medium: Medium) -> Cells {
@@ -271,7 +262,7 @@ fn Cells.has_text_by(self, column: Int, row: Int) -> Bool {
 
 test "a letter is on its pass or the nearest free row, and hides and moves no text" (seed: Int) {
   set_time_limit(120s)
-  var rng = random.stream(seed, 9)
+  var rng = hiker.dice(seed)
   maps = Maps(edit rng, if rng.chance(0.5) { :paint } else { :ink })
   var found = Map<Char, (Int, Int)>()
   for row, line in maps.open.rows {
@@ -366,7 +357,7 @@ fn Cell.is_arm(self) -> Bool { @style == Style {} and @char != ' ' }
 
 test "dots join her real passes in order, and give way only to the arms and to text" (seed: Int) {
   set_time_limit(120s)
-  var rng = random.stream(seed, 9)
+  var rng = hiker.dice(seed)
   maps = Maps(edit rng, Medium.all[rng.below(Medium.all.size)])
   legs = List.filled_by(max(maps.stops.size - 1, 0), day => (maps.stops[day], maps.stops[day + 1]))
   var covered = List<(Int, Int)>()
@@ -469,7 +460,7 @@ test "the + hides no number at the start, and the + and each ▲ stay where they
   cells = Cells(screen)
   expect screen.text().contains("▲+") and cells.rows[top + rows / 2][rows - 1].char == '+'
   for id, peak in app.trek.range().peaks {
-    (column, row) = cell_of(peak.spot, rows)
+    (column, row) = place_on_map(peak.spot, rows)
     expect cells.rows[top + row][column].char == '▲' and cells.places_of("{id + 1}").size == 1
   }
 }
@@ -544,10 +535,10 @@ test "wherever the + and the @ are, every number and name can be read, as near h
     var frame = Frame.new((2 * rows, rows))
     draw_working_map(edit frame, range, notebook, marker, [], truth, :ink)
 
-    (map, plus, at) = (Cells(frame), cell_of(marker, rows), cell_of(truth, rows))
+    (map, plus, at) = (Cells(frame), place_on_map(marker, rows), place_on_map(truth, rows))
     expect map.rows[at.1][at.0].char == '@' and (plus == at or map.rows[plus.1][plus.0].char == '+')
     for id, peak in range.peaks {
-      (column, row) = cell_of(peak.spot, rows)
+      (column, row) = place_on_map(peak.spot, rows)
       expect map.rows[row][column].char == '▲' or [plus, at].has((column, row))
       map.check_lettering("{id + 1}", (column + 1, row), [plus, at])
       if rows >= 15 {

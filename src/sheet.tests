@@ -17,14 +17,14 @@ fn any_subject(trek: Trek, edit rng: random.Rng) -> Subject {
 
 test "each column shows the view's skyline, on a reading of its own" (seed: Int) {
   set_time_limit(120s)
-  var rng = random.stream(seed, 9)
+  var rng = hiker.dice(seed)
   trek = hiker.at_a_quick_pass(edit rng)
   (ground, subject) = (trek.range().ground, any_subject(trek, edit rng))
   Sheet { scale, picture, skyline, .. } = Sheet(ground, subject)
   for x, bearing in column_bearings(ground, subject, trek.scene.spot) {
     expect trek.reading_of(bearing) * picture.width / (360 * degree) == x
 
-    slope = max(survey.uncovered(ground, trek.scene.spot, bearing).last()?.slope else 0, 0)
+    slope = survey.skyline(ground, trek.scene.spot, bearing)
     expect scale.slope_at(skyline[x]) <= slope < scale.slope_at(skyline[x] - 1)
     expect slope == 0 or picture.at(x, skyline[x]).is_inked
     for y in 0..skyline[x] { expect not picture.at(x, y).is_inked }
@@ -33,7 +33,7 @@ test "each column shows the view's skyline, on a reading of its own" (seed: Int)
 
 test "the skyline reaches the height of every mapped summit, to within a pixel" (seed: Int) {
   set_time_limit(120s)
-  var rng = random.stream(seed, 9)
+  var rng = hiker.dice(seed)
   trek = hiker.at_any_pass(seed, edit rng)
   (range, pass) = (trek.range(), trek.scene.spot)
   sheet = Sheet(range.ground, any_subject(trek, edit rng))
@@ -75,7 +75,7 @@ test "turning the mountains and the dial together changes no part of the skyline
 
 test "her line is the skyline from her guess, and fits on the sheet up to 30°" (seed: Int) {
   set_time_limit(120s)
-  var rng = random.stream(seed, 9), trek = hiker.at_a_quick_pass(edit rng)
+  var rng = hiker.dice(seed), trek = hiker.at_a_quick_pass(edit rng)
   hiker.move_marker_near(edit trek, trek.scene.spot, [0, 3, 30, 150][rng.below(4)], edit rng)
   (ground, subject) = (trek.range().ground, any_subject(trek, edit rng))
   Sheet { scale, picture, skyline, line, .. } =
@@ -84,7 +84,7 @@ test "her line is the skyline from her guess, and fits on the sheet up to 30°" 
   for x, bearing in column_bearings(ground, subject, trek.guess) {
     expect trek.reading_of(bearing) * picture.width / (360 * degree) == x
 
-    slope = max(survey.uncovered(ground, trek.guess, bearing).last()?.slope else 0, 0)
+    slope = survey.skyline(ground, trek.guess, bearing)
     expect (line[x] < 0) == ((F64(slope) / 1e6).atan().to_degrees() > 30.0)
     expect line[x] < 0 or scale.slope_at(line[x]) <= slope < scale.slope_at(line[x] - 1)
   }

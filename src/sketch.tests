@@ -95,7 +95,7 @@ fn any_size(edit rng: random.Rng) -> (Int, Int) {
 
 test "every pixel of the skyline shows against the sky, with colors or without" (seed: Int) {
   set_time_limit(120s)
-  var rng = random.stream(seed, 9)
+  var rng = hiker.dice(seed)
   var app = App { trek: hiker.at_a_quick_pass(edit rng) }
   size = any_size(edit rng)
   (drawn, painted) = (Page(edit app, "c", :ink, size), Page(edit app, "", :paint, size))
@@ -134,7 +134,7 @@ test "with 256 colors, a summit is solid up to its point" {
 
 test "with 256 colors, no mountain in the sketch has a color of the sky" (seed: Int) {
   set_time_limit(120s)
-  var rng = random.stream(seed, 9)
+  var rng = hiker.dice(seed)
   var app = App { trek: hiker.at_a_quick_pass(edit rng) }
   page = Page(edit app, "c", xterm.medium, any_size(edit rng))
   var mountain = List<(Int, Int)>(), sky = List<(Int, Int)>()
@@ -227,7 +227,7 @@ fn Page.check_labels(self, trek: Trek) {
 
 test "however they're crowded, all labels can be read, and none covers the skyline" (seed: Int) {
   set_time_limit(120s)
-  var rng = random.stream(seed, 9)
+  var rng = hiker.dice(seed)
   var app = App { trek: hiker.at_a_quick_pass(edit rng) }
 
   // They crowd round a peak, or round the end of a strip.

@@ -123,6 +123,11 @@ fn higher_than_all_before(marks: [Mark]) -> List<Mark> {
   seen
 }
 
+// The slope of the highest ground on this bearing, or of the horizon if that's higher.
+pub fn skyline(ground: Terrain, from: Spot, bearing: Bearing) -> Int {
+  max(uncovered(ground, from, bearing).last()?.slope else 0, 0)
+}
+
 // The peak whose highest 60 m this ground is part of.
 fn top_at(range: Mountains, point: Point) -> PeakId? {
   id = try range.peaks.find_min_by(peak => (peak.spot.point() - point).length())

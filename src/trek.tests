@@ -1,11 +1,10 @@
-import extra/term_ui as ui
 import extra/tui { Frame }
 import ./angle { degree }
 import ./app { App, full_mist }
 import ./badges
 import ./cells { Cells }
 import ./gaze { Lens }
-import ./hiker
+import ./hiker { play, press }
 import ./picture { Medium, Picture }
 import ./theme
 
@@ -69,27 +68,21 @@ fn Shot.is_scenery(self, column: Int, row: Int) -> Bool {
       or @screen.rows[row][column] == @scenery.rows[row - 1][column])
 }
 
-fn screen_after(edit app: App, typed: Str, size: (Int, Int), medium: Medium) -> Frame {
-  // Each key redraws the screen, which is quickest when it has no size.
-  var session = ui.Session.new((0, 0))
-  session.send_keys(typed)
-  _ = hiker.render(edit session, edit app)
-  session.resize(size)
-  hiker.render(edit session, edit app, medium)
-}
-
 test "before a guess, only the scenery depends on where she is and where north is" (seed: Int) {
   set_time_limit(120s)
-  var rng = random.stream(seed, 9)
-  var here = App { trek: hiker.at_any_pass(seed, edit rng), mist: max(rng.between(-90, 30), 0) }
+  var rng = hiker.dice(seed)
+  (trek, mist) = (hiker.at_any_pass(seed, edit rng), max(rng.between(-90, 30), 0))
+  var here = App { trek, mist }
   var there = App { ..here, trek: elsewhere(here.trek, edit rng) }
   keys = "wasdddddWASD+- 1234567xn[]p".char_list()
   for ending in ["", "\t", "m", "?"] {
     typed = List.filled_by(30, _ => "{keys[rng.below(keys.size)]}").join("") + ending
     size = (rng.between(80, 110), rng.between(24, 50))
     medium: Medium = if rng.chance(0.5) { :paint } else { :ink }
+    press(edit here, typed)
+    press(edit there, typed)
     (ours, theirs) =
-      (screen_after(edit here, typed, size, medium), screen_after(edit there, typed, size, medium))
+      (play(edit here, "", size, medium, mist), play(edit there, "", size, medium, mist))
     expect Cells(ours).writing() == Cells(theirs).writing()
     if here.card is not none { continue }
 
@@ -105,7 +98,7 @@ test "before a guess, only the scenery depends on where she is and where north i
 
 test "before a guess, the sketch says the same on any pass, and wherever north is" (seed: Int) {
   set_time_limit(120s)
-  var rng = random.stream(seed, 9)
+  var rng = hiker.dice(seed)
   var here = App { trek: hiker.at_a_quick_pass(edit rng), mist: 0 }
   var there = App { ..here, trek: elsewhere(here.trek, edit rng) }, on_the_spot = copy here
   hiker.move_marker_near(edit on_the_spot.trek, here.trek.scene.spot, 0, edit rng)
@@ -114,14 +107,16 @@ test "before a guess, the sketch says the same on any pass, and wherever north i
   typed =
     List.filled_by(40, at => if at == 30 { "c" } else { "{keys[rng.below(keys.size)]}" }).join("")
   size = (rng.between(80, 110), rng.between(24, 50))
-  (ours, theirs) =
-    (screen_after(edit here, typed, size, :ink), screen_after(edit there, typed, size, :ink))
+  press(edit here, typed)
+  press(edit there, typed)
+  (ours, theirs) = (play(edit here, "", size, :ink), play(edit there, "", size, :ink))
 
   // A label may move aside for the skyline.
   expect words_on(ours) == words_on(theirs)
 
   // Nor does it show whether her marker is on the pass.
-  expect screen_after(edit on_the_spot, typed, size, :ink).runs() == ours.runs()
+  press(edit on_the_spot, typed)
+  expect play(edit on_the_spot, "", size, :ink).runs() == ours.runs()
 }
 
 fn words_on(screen: Frame) -> List<Text> {
@@ -132,7 +127,7 @@ test "no key in the sketch, and no jump, changes her sightings, her marker or he
   seed: Int,
 ) {
   set_time_limit(120s)
-  var rng = random.stream(seed, 9)
+  var rng = hiker.dice(seed)
   var app = App { trek: hiker.at_a_quick_pass(edit rng), mist: 0 }
   hiker.look_about(edit app.trek, edit rng)
   hiker.move_marker_near(edit app.trek, app.trek.scene.spot, 9, edit rng)
@@ -141,7 +136,7 @@ test "no key in the sketch, and no jump, changes her sightings, her marker or he
   before = copy app.trek
   var keys = "wasdWASD+=- 1234567x[]p\r".char_list().map(key => "{key}")
   rng.shuffle(edit keys)
-  _ = screen_after(edit app, "]p[\tc{keys.join("")}c", (0, 0), :ink)
+  press(edit app, "]p[\tc{keys.join("")}c")
   expect app.trek.notebook == before.notebook and app.trek.pin == before.pin
   expect app.trek.guess == before.guess and app.trek.score() == before.score()
 }

@@ -34,7 +34,7 @@ test "a full circle brings back any screen, with a pin, with sightings or after 
   seed: Int,
 ) {
   set_time_limit(120s)
-  var rng = random.stream(seed, 9)
+  var rng = hiker.dice(seed)
   var app = App { trek: hiker.at_any_pass(seed, edit rng), mist: 0 }
   hiker.move_marker_near(edit app.trek, app.trek.scene.spot, 20, edit rng)
   for _ in 0..2 {
@@ -361,7 +361,7 @@ test "from any spot, a peak is called hidden, and has no label, just when none o
   seed: Int,
 ) {
   set_time_limit(120s)
-  var rng = random.stream(seed, 9)
+  var rng = hiker.dice(seed)
   start = App(seed)
   range = start.trek.range()
   for _ in 0..6 {
@@ -433,8 +433,9 @@ fn check_verdict(trek: Trek, named: peaks.PeakId) {
 
 test "wherever she aims, a sighting is judged by the tops under the crosshair" (seed: Int) {
   set_time_limit(120s)
-  var rng = random.stream(seed, 9), trek = Trek(seed)
-  while trek.stage() is :lost {
+  var rng = hiker.dice(seed)
+  for start in hiker.at_every_pass(seed) {
+    var trek = copy start
     tops = List.filled_by(360, degrees => {
       survey.painted_tops(trek.range(), trek.scene.spot, trek.bearing_of(degrees * degree))
     })
@@ -448,9 +449,6 @@ test "wherever she aims, a sighting is judged by the tops under the crosshair" (
 
       trek.pan(1)
     }
-
-    trek.mark_guess()
-    if trek.stage() is :found { trek.walk_on() }
   }
 }
 
@@ -499,7 +497,7 @@ test "at 80 by 40, the angles and the verdicts can be read to their ends" {
 // A widget that has no room for all of its text ends it with an ellipsis.
 test "from 80 by 24 up, no text is cut short, on any screen" (seed: Int) {
   set_time_limit(120s)
-  var rng = random.stream(seed, 9)
+  var rng = hiker.dice(seed)
   var app = App { trek: hiker.at_any_pass(seed, edit rng), mist: 0 }
   for peak in 0..rng.between(0, peaks.peak_count) {
     app.trek.pan(rng.between(1, 50))
