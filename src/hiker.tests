@@ -51,6 +51,13 @@ pub fn face(edit app: App, degrees: Int) {
   press(edit app, keys_to_face(app.trek, app.trek.bearing_of(degrees * degree)))
 }
 
+// The keys that move the marker from one spot to another.
+pub fn keys_to_move(from: Spot, to: Spot) -> Text {
+  (east, north) = ((to.east - from.east) / 100, (to.north - from.north) / 100)
+  (across, up) = (if east > 0 { "D" } else { "A" }, if north > 0 { "W" } else { "S" })
+  across.repeat(east.abs()) + up.repeat(north.abs())
+}
+
 // Opens the map, and moves the marker by this many meters.
 pub fn move_marker(edit app: App, east: Int, north: Int) {
   press(edit app, "\t")

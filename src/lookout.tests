@@ -1,7 +1,7 @@
 import random
 import ./badges
 import ./cells { Cells }
-import ./hiker
+import ./hiker { at_pass, face, keys_to_face, move_marker, play, press }
 import ./peaks
 import ./survey
 import ./terrain { Spot }
@@ -95,9 +95,9 @@ test "a skyline that's too high for the picture is dashed along its top" {
 }
 
 test "with 256 colors, Tarn Table has an unbroken flat top, and no sky under it" {
-  var app = hiker.at_pass(20, 5)
-  hiker.face(edit app, 59)
-  screen = xterm.shown(hiker.play(edit app, "+++", medium: xterm.medium))
+  var app = at_pass(20, 5)
+  face(edit app, 59)
+  screen = xterm.shown(play(edit app, "+++", medium: xterm.medium))
 
   // The view has 12 rows under the title.
   (trek, lens) = (app.trek, Lens(app.trek.gaze, 160, 24))
@@ -172,7 +172,7 @@ fn mean_error(screen: Cells, exact: Cells, pixels: [(Int, Int)]) -> Int {
 }
 
 test "with 256 colors, the sky and the mountains stay within half a step of their own colors" {
-  trek = hiker.at_pass(6, each(1..=5)).trek
+  trek = at_pass(6, each(1..=5)).trek
   var coarse = Frame.new((40, 13)), exact = copy coarse
   draw(edit coarse, App { trek, mist: 0 }, xterm.medium)
   draw(edit exact, App { trek, mist: 0 }, :paint)
@@ -180,6 +180,47 @@ test "with 256 colors, the sky and the mountains stay within half a step of thei
   (mountain, sky) = mountain_and_sky(trek, Lens(trek.gaze, 80, 24), screen)
   expect mean_error(screen, Cells(exact), mountain) < 20
     and mean_error(screen, Cells(exact), sky) < 20
+}
+
+test "a label says so when its summit is behind another peak" {
+  (seed, pass, degrees, reading, front, behind) = each(
+    (103, 5, 152, "151.6°", "7 Tarn", "5 Hauk (behind)"),
+    (5, 1, 106, "105.6°", "2 Lumo", "5 Brenn (behind)"),
+  )
+  var app = at_pass(seed, pass)
+  face(edit app, degrees)
+  screen = play(edit app, "\t\r[")
+  expect hiker.readout(screen) == reading
+  expect badges.find(screen, front, theme.truth_color) is not none
+  expect badges.find(screen, behind, theme.truth_color) is not none
+}
+
+test "a guess's numbers stand over the real names, where its summits are the higher" {
+  (number, name) = each(("1", "1 Isk"), ("3", "3 Varg"))
+  var app = at_pass(7, 1)
+  face(edit app, 40)
+  move_marker(edit app, 2_600, 2_000)
+  screen = play(edit app, "\r")
+  expect screen.text().contains("500 m off: 832 points")
+
+  real = badges.find(screen, name, theme.truth_color) else panic("{name} can't be read")
+  guessed = badges.find(screen, number, theme.guess_color) else panic("{number} can't be read")
+  expect guessed.row < real.row
+}
+
+test "two summits that are nearly in line both keep their numbers, in the view and on the map" {
+  // Two peaks are 1.5° apart from this pass.
+  var app = App(12)
+  for landmark in debrief.landmarks(app.trek.range(), app.trek.scene.spot) {
+    press(edit app, keys_to_face(app.trek, landmark.bearing) + "{landmark.peak + 1}")
+  }
+
+  for sighting in copy app.trek.notebook.sightings {
+    face(edit app, sighting.reading / degree)
+    (screen, number) = (play(edit app, ""), "{sighting.peak + 1}")
+    expect badges.find(screen, "{number}?", theme.sighting_color) is not none
+    expect badges.find(screen, number, theme.guess_color) is not none
+  }
 }
 
 // Whether there's a row over this summit, and room to either side for its label.

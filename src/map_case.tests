@@ -91,6 +91,12 @@ test "a peak's summit and name are drawn in the view where the drawn map puts th
   expect seen >= 3
 }
 
+test "the map names every peak" {
+  var app = App(1)
+  screen = play(edit app, "\t").text()
+  for peak in app.trek.range().peaks { expect screen.count(peak.name) == 2 }
+}
+
 test "however close the arms are, each has its number, and no peak's lettering is covered" (
   seed: Int,
 ) {

@@ -4,7 +4,7 @@ import ./app { App, full_mist }
 import ./badges
 import ./cells { Cells }
 import ./gaze { Lens }
-import ./hiker { play, press }
+import ./hiker { keys_to_face, keys_to_move, play, press }
 import ./picture { Medium, Picture }
 import ./theme
 
@@ -96,6 +96,24 @@ test "before a guess, only the scenery depends on where she is and where north i
   }
 }
 
+test "before a guess, the map and the papers look the same from every pass, but for the route" {
+  var app = App(1)
+  typed = "1dddddddddd4dddddddddddddddddddd6\tddw"
+  first = Cells(play(edit app, typed))
+  walked = first.writing().find_where(line => line.contains("Walked")) else panic("no distance")
+  for _ in 2..=5 {
+    later = Cells(play(edit app, "\rn{typed}"))
+    for row in 1..24 {
+      // The map is 42 columns wide, and the distance is beside it.
+      for column in 0..if row == walked { 42 } else { 80 } {
+        cell = later.rows[row][column]
+        is_letter = cell.char is 'A'..='D' and cell.style == theme.badge(theme.truth_color)
+        expect cell == first.rows[row][column] or is_letter or cell.char == '•'
+      }
+    }
+  }
+}
+
 test "before a guess, the sketch says the same on any pass, and wherever north is" (seed: Int) {
   set_time_limit(120s)
   var rng = hiker.dice(seed)
@@ -139,4 +157,42 @@ test "no key in the sketch, and no jump, changes her sightings, her marker or he
   press(edit app, "]p[\tc{keys.join("")}c")
   expect app.trek.notebook == before.notebook and app.trek.pin == before.pin
   expect app.trek.guess == before.guess and app.trek.score() == before.score()
+}
+
+test "a guess can be on a summit, or under the clouds in a corner" {
+  var app = App(1)
+  spot = each(app.trek.range().peaks[0].spot, Spot { east: 0, north: 20_000 })
+  press(edit app, "1dd2\t{keys_to_move(app.trek.guess, spot)}")
+  expect play(edit app, "").text().contains("1 → 2")
+  expect play(edit app, "\r").text().contains("skyline from your guess")
+}
+
+// Finds the spot where the notebook's angles fit best, using only the notebook and the map.
+fn best_fit(trek: Trek) -> Spot {
+  spots =
+    List.filled_by(201 * 201, index => Spot { east: index % 201 * 100, north: index / 201 * 100 })
+  spots.min_by(spot => trek.notebook.gaps(trek.range().peaks, spot).sum(gap => gap.misfit().abs()))
+    else panic("there are no spots")
+}
+
+test "a player who names the summits rightly and fits the angles gets full marks" {
+  set_time_limit(120s)
+  var app = App(each(1, 2))
+  for pass in 1..=5 {
+    expect play(edit app, "n").text().contains("Pass {pass} of 5")
+    expect app.trek.notebook.sightings.is_empty() and app.trek.guess == terrain.center
+    for landmark in debrief.landmarks(app.trek.range(), app.trek.scene.spot) {
+      press(edit app, keys_to_face(app.trek, landmark.bearing) + "{landmark.peak + 1}")
+    }
+
+    press(edit app, "\t{keys_to_move(app.trek.guess, best_fit(app.trek))}")
+    screen = play(edit app, "\r").text()
+    expect screen.contains("Spot on!") and screen.contains("Score {1_000 * pass}")
+    press(edit app, "n")
+  }
+
+  old_peaks = app.trek.range().peaks
+  expect play(edit app, "").text().contains("5000 out of 5000")
+  expect play(edit app, "\r").text().contains("Pass 1 of 5  Score 0")
+  expect app.trek.range().peaks != old_peaks
 }

@@ -1,6 +1,6 @@
 // Types into the built program, PROGRAM, on a terminal of its own, and checks what it draws.
 //
-// It plays one pass. Whole screens are tested in src/view.tests.
+// It plays one pass. Whole screens are tested in src/.
 import exec
 import net
 import settings
