@@ -41,6 +41,14 @@ test "q on the help card asks first too" {
   expect session.has_quit() == quits
 }
 
+test "Esc puts away the question, and ? the instructions, leaving the screen as it was" {
+  (open, heading, close) = each(("q", "Give up this trek?", "\x1b"), ("?", "no compass", "?"))
+  var app = App(31)
+  before = play(edit app, "3").runs()
+  expect play(edit app, open).text().contains(heading)
+  expect play(edit app, close).runs() == before
+}
+
 // Tries every key that the screen listens for, and goes on from each new screen that it leads to.
 fn check_ways_out(start: App, has_work: Bool) {
   var screens: List<App> = [start], done = 0
@@ -79,6 +87,20 @@ test "on any screen, q leads out, and no key loses her work until she has said y
 
   is_over = pass == 5 and has_guessed
   check_ways_out(app, not is_over and (pass > 1 or has_named or has_guessed))
+}
+
+test "the summary has each pass's miss, its points and a remark" {
+  var app = at_pass(31, 5)
+  screen = play(edit app, "\t\rn").text()
+  for row in [
+    "Pass 1   1,984 m off   293  The wrong ridge.",
+    "Pass 2     608 m off   784  Not far out.",
+    "Pass 3   4,588 m off     0  Still lost.",
+    "Pass 4   5,940 m off     0  Still lost.",
+    "Pass 5   6,726 m off     0  Still lost.",
+  ] {
+    expect screen.contains(row)
+  }
 }
 
 test "Esc puts the summary away, and leaves the last guess to look at" {

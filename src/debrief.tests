@@ -1,3 +1,4 @@
+import ./hiker
 import ./peaks { Peak }
 import ./terrain { Terrain }
 
@@ -7,6 +8,19 @@ test points {
   200    => 975
   2_150  => 250
   28_284 => 0
+}
+
+test "the title says how far off a guess was, and what it earned" {
+  (east, north, title) = each(
+    (0, 500, "Within a shout. 500 m off: 832 points"),
+    (0, 1_500, "Not far out. 1,500 m off: 438 points"),
+    (-4_000, 0, "The wrong ridge. 4,000 m off: 1 point"),
+    (-4_100, 0, "Still lost. 4,100 m off: 0 points"),
+  )
+
+  // The pass is 1,500 m east and 1,300 m south of the center.
+  var app = hiker.guessed_at(1_500 + east, -1_300 + north)
+  expect hiker.play(edit app, "").text().starts_with(" {title} ")
 }
 
 test "a sighting is right, or of another peak, or of none that's mapped" {

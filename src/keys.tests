@@ -1,7 +1,7 @@
 // What the keys do in the view and on the map. The sketch, the jumps and the cards have their own
 // tests.
 import random
-import ./hiker { play, press, render }
+import ./hiker { face, play, press, render }
 import ./picture { Medium }
 import ./terrain { Spot }
 
@@ -69,6 +69,13 @@ test "closing the map, or zooming right out, brings back the first view" {
   expect play(edit app, back).runs() == first
 }
 
+test "= zooms as + does" {
+  var by_equals = App(31), by_plus = copy by_equals
+  bare = play(edit by_equals, "").runs()
+  zoomed = play(edit by_equals, "==").runs()
+  expect zoomed == play(edit by_plus, "++").runs() and zoomed != bare
+}
+
 test "the pin measures the shorter way round, until it's taken away" {
   var app = App(1)
   expect play(edit app, "d aaa+A").text().contains(" 12.5° from pin")
@@ -94,6 +101,14 @@ test "a guess is marked only on the map, and can't be changed afterward" {
   (guess, notebook) = (app.trek.guess, app.trek.notebook)
   press(edit app, "x2\tddw\r")
   expect app.trek.has_guessed and app.trek.guess == guess and app.trek.notebook == notebook
+}
+
+test "a guess takes away the pin, and puts back the zoom and the tilt" {
+  var busy = App(31), plain = copy busy
+  press(edit busy, " ")
+  face(edit busy, 40)
+  face(edit plain, 40)
+  expect play(edit busy, "++ww\t\r").runs() == play(edit plain, "\t\r").runs()
 }
 
 test "a stray key on the map can't spoil the sightings" {

@@ -377,3 +377,18 @@ test "a finding hides no label among five names, one of them cut by the edge" {
   trek = hiker.at_any_pass(112, edit rng)
   check_findings(trek, edit rng)
 }
+
+// The dial's words, from left to right.
+fn dial_on(screen: Frame) -> List<Text> {
+  readout = badges.find(screen, " {hiker.readout(screen)} ", theme.crosshair_color)
+    else panic("there's no dial")
+  screen.text().lines()[readout.row].words().map(word => "{word}")
+}
+
+test "the dial's numbers are finer at 8×, and leave room for the readout" {
+  var app = App(31)
+  expect dial_on(play(edit app, "")) == ["320", "340", "0.0°", "20", "40"]
+
+  face(edit app, 59)
+  expect dial_on(play(edit app, "+++")) == ["54", "56", "59.0°", "62", "64"]
+}

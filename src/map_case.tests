@@ -131,6 +131,27 @@ test "however close the arms are, each has its number, and no peak's lettering i
   }
 }
 
+// How far off the papers say that an angle is, and whether its row is green.
+fn fit_on(screen: Frame, angle_name: Str) -> (Text, Bool)? {
+  row = try screen.runs().flat_map(runs => runs).first_where(run => run.text.contains(angle_name))
+  ("{try row.text.words().last()}", row.style.color == :green)
+}
+
+test "an angle's row is green when it fits to within 2°" {
+  (east, fits) = each(
+    (100, [("-1.4°", true), ("1.6°", true), ("-0.2°", true)]),
+    (200, [("-3.0°", false), ("2.9°", false), ("0.1°", true)]),
+  )
+  var app = hiker.with_four_stops()
+  hiker.move_marker(edit app, 1_500 + east, -1_300)
+  screen = play(edit app, "")
+  for row, angle_name in ["3 → 5", "5 → 7", "7 → 3"] {
+    expect fit_on(screen, angle_name) is some((off, is_green))
+      and off == fits[row].0
+      and is_green == fits[row].1
+  }
+}
+
 // These keys guess the center, and open the map again.
 const guess_and_look = "\t\r\t"
 

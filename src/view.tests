@@ -1,4 +1,5 @@
 // Whether everything fits on the screen, whatever its size.
+import ./badges
 import ./hiker { play, render }
 import ./peaks
 
@@ -45,4 +46,15 @@ test "from 80 by 24 up, no text is cut short, on any screen" (seed: Int) {
 
     app.trek.mark_guess()
   }
+}
+
+test "at 80 columns, the view is over the open map only from 29 rows up" {
+  var app = App(31)
+  tall = play(edit app, "\t", (80, 29))
+  expect badges.find(tall, " 0.0° ", theme.crosshair_color)?.row == 6
+  expect tall.text().lines()[7].contains("Peaks")
+
+  short = play(edit app, "", (80, 28))
+  expect badges.texts(short, theme.crosshair_color).is_empty()
+  expect short.text().lines()[1].contains("Peaks")
 }
