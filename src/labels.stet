@@ -12,29 +12,25 @@ pub fn Label.touches(self, other: Label) -> Bool {
   @row == other.row and @column <= other.end() and other.column <= @end()
 }
 
-// The part of a picture where a label may go, which is its rows from `top` down.
-pub data Area { columns: Size, top: Int, rows: Size }
+// The part of a picture where a label may go, which is its rows from `top` down. Labels keep clear
+// of the `reserved` columns and rows as they do of each other.
+pub data Area { columns: Size, top: Int, rows: Size, reserved: List<(Int, Int)> = [] }
 
-// The nearest place that's clear of the `taken` labels. It's none if there's no room, or if the
-// label is beside or below the picture.
-pub fn Label.placed(self, area: Area, taken: [Label]) -> Label? {
+fn Area.is_reserved_near(self, label: Label) -> Bool {
+  @reserved.any(((column, row)) => row == label.row and label.column - 1 <= column <= label.end())
+}
+
+// Finds a place for one label that's clear of the `others`. Its column shows its bearing, so it
+// moves sideways only if no row is free. It's none if there's no room, or if the label is beside or
+// below the picture.
+pub fn Label.placed(self, area: Area, others: [Label]) -> Label? {
   claim if result is some(label) {
-    area.top <= label.row < area.rows and every other in taken { not label.touches(other) }
+    area.top <= label.row < area.rows and every other in others { not label.touches(other) }
   }
 
   if @end() <= 0 or @column >= area.columns or @row >= area.rows { return none }
 
-  // A label's column shows its bearing, so it moves sideways only if no row is free.
-  for across in 0..2 * area.columns {
-    for down in 0..2 * area.rows {
-      label = Label { ..self, column: @column + outward(across), row: @row + outward(down) }
-      is_inside = area.top <= label.row < area.rows
-        and (across == 0 or (0 <= label.column and label.end() <= area.columns))
-      if is_inside and not taken.any(other => label.touches(other)) { return label }
-    }
-  }
-
-  none
+  @best_place(:same_column, area, others)
 }
 
 // Adds a label in the nearest place that's clear of the others, if it has one.
@@ -71,7 +67,7 @@ pub fn uncovered(written: [Label], area: Area) -> List<Label> {
 
   var shown = written.filter(label => not label.is_covered(written))
   for label in written.filter(label => label.is_covered(written)) {
-    if label.moved_aside(area, shown) is some(moved) { shown.push(moved) }
+    if label.best_place(:shortest_move, area, shown) is some(moved) { shown.push(moved) }
   }
 
   shown
@@ -83,29 +79,48 @@ fn Label.is_covered(self, written: [Label]) -> Bool {
   })
 }
 
-// Unlike `placed`, this goes sideways if that's nearer. A row is as tall as two columns are wide.
-fn Label.moved_aside(self, area: Area, taken: [Label]) -> Label? {
+// What a label looks for, when it has to move.
+type Preference = same_column | shortest_move
+
+fn Preference.cost(self, across: Int, down: Int) -> Int {
+  match self {
+    :same_column => across.abs()
+    // A row is as tall as two columns are wide.
+    :shortest_move => across * across + 4 * down * down
+  }
+}
+
+// The clear place that costs least. Places are tried from the label's own outward, a column at a
+// time, and the first wins a tie.
+fn Label.best_place(self, preference: Preference, area: Area, others: [Label]) -> Label? {
   claim if result is some(label) {
-    every other in taken { not label.touches(other) }
+    area.top <= label.row < area.rows and every other in others { not label.touches(other) }
   }
 
-  var nearest: Label? = none, least = Int.max_value()
-  for across in 0..2 * area.columns {
-    for down in 0..2 * area.rows {
-      (x, y) = (outward(across), outward(down))
-      distance = x * x + 4 * y * y
-      if distance >= least { break }
+  var best: Label? = none, least = Int.max_value()
+  for column_step in 0..2 * area.columns {
+    across = outward(column_step)
+    if preference.cost(across, 0) >= least { break }
 
-      label = Label { ..self, column: @column + x, row: @row + y }
-      is_inside =
-        area.top <= label.row < area.rows and 0 <= label.column and label.end() <= area.columns
-      if is_inside and not taken.any(other => label.touches(other)) {
-        (nearest, least) = (label, distance)
+    // To keep its column, a label may stay partly outside the picture.
+    may_be_cut = preference is :same_column and across == 0
+    for row_step in 0..2 * area.rows {
+      down = outward(row_step)
+      cost = preference.cost(across, down)
+      if cost >= least { break }
+
+      label = Label { ..self, column: @column + across, row: @row + down }
+      is_inside = area.top <= label.row < area.rows
+        and (may_be_cut or (0 <= label.column and label.end() <= area.columns))
+      if is_inside
+          and not area.is_reserved_near(label)
+          and not others.any(other => label.touches(other)) {
+        (best, least) = (label, cost)
       }
     }
   }
 
-  nearest
+  best
 }
 
 pub fn draw(edit frame: Frame, written: [Label]) {

@@ -21,6 +21,12 @@ test "a label may be cut by the picture's side, but isn't brought in from beside
   expect place_of(0, 4, []) is none
 }
 
+test "a label keeps clear of a reserved cell, with a gap" {
+  (column, row) = each((1, 2), (2, 1), (7, 1), (8, 2))
+  area = Area { columns: 10, top: 1, rows: 4, reserved: [(column, 2)] }
+  expect word_at(3, 2).placed(area, []) == word_at(3, row)
+}
+
 test "a label that has to move doesn't take the place of one that needn't" {
   var written: List<Label> = [word_at(0, 2)]
   fit_all_in(edit written, [word_at(0, 2), word_at(0, 1)], Area { columns: 10, top: 1, rows: 4 })

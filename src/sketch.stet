@@ -105,23 +105,26 @@ fn Strip.label(self, reading: Reading, row: Int, text: Str, style: Style) -> Lab
 }
 
 // Labels keep clear of the real skyline, as they do of each other.
-fn Strip.lettering(self, sheet: Sheet, trek: Trek, pointers: [Pointer]) -> List<Label> {
-  var written = List<Label>()
+fn Strip.label_area(self, sheet: Sheet) -> Area {
+  var skyline = List<(Int, Int)>()
   for column in 0..@columns {
     (high, low) = sheet.skyline_in(@first + column)
-    for row in high / 2..=low / 2 {
-      written.push(Label { text: " ", style: Style {}, column, row })
-    }
+    for row in high / 2..=low / 2 { skyline.push((column, row)) }
   }
 
-  reserved = written.size
+  Area { columns: @columns, top: 0, rows: @subject.rows, reserved: skyline }
+}
+
+fn Strip.lettering(self, sheet: Sheet, trek: Trek, pointers: [Pointer]) -> List<Label> {
+  area = @label_area(sheet)
+  var written = List<Label>()
   for pointer in pointers {
     (reading, style) = (trek.reading_of(pointer.bearing), theme.badge(pointer.color))
     label = @label(reading, pointer.row, pointer.label, style) else continue
-    labels.fit_in(edit written, label, Area { columns: @columns, top: 0, rows: @subject.rows })
+    labels.fit_in(edit written, label, area)
   }
 
-  written.split_off(reserved)
+  written
 }
 
 fn Strip.dial(self, trek: Trek) -> List<Label> {
