@@ -95,23 +95,23 @@ fn share_of(amount: Int, step: Int, steps: Int) -> Int {
 
 const lettering = Style { color: :rgb(40, 28, 20), background: :rgb(248, 240, 220) }
 
-// Each peak has its number from the legend, and as much of its name as the map has room for.
-pub fn peak_labels(frame: Frame, peaks: [Peak]) -> List<Label> {
+const summit_style = Style { ..lettering, bold: true }
+
+pub fn summit_marks(frame: Frame, peaks: [Peak]) -> List<Label> {
+  peaks.map(peak => mark_at(frame, peak.spot, "▲", summit_style))
+}
+
+// Beside its mark, each peak has its number from the legend. Under that is as much of its name as
+// the map has room for.
+pub fn peak_lettering(frame: Frame, peaks: [Peak]) -> List<Label> {
   var written = List<Label>()
   for id, peak in peaks {
-    summit = mark_at(frame, peak.spot, "▲", Style { ..lettering, bold: true })
-    number = Label {
-      text: "{id + 1}",
-      style: summit.style,
-      column: summit.column + 1,
-      row: summit.row,
-    }
-
-    written += [summit, number]
+    (column, row) = position_of(peak.spot.point(), frame.columns, frame.rows)
+    written.push(Label { text: "{id + 1}", style: summit_style, column: column + 1, row })
     if frame.columns >= 30 {
       name = if frame.columns >= 56 { peak.title() } else { peak.name }
-      column = summit.column + 1 - name.size.ceil_div(2)
-      written.push(Label { text: name, style: lettering, column, row: summit.row + 1 })
+      first_column = column + 1 - name.size.ceil_div(2)
+      written.push(Label { text: name, style: lettering, column: first_column, row: row + 1 })
     }
   }
 
@@ -126,7 +126,7 @@ pub fn pass_labels(frame: Frame, passes: [Spot], style: Style) -> List<Label> {
 }
 
 pub fn mark_at(frame: Frame, spot: Spot, symbol: Str, style: Style) -> Label {
-  Label { ..label_at(frame, spot.point(), symbol, style), is_fixed: true }
+  label_at(frame, spot.point(), symbol, style)
 }
 
 fn label_at(frame: Frame, point: Point, text: Str, style: Style) -> Label {

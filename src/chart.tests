@@ -34,7 +34,7 @@ test "no peak's label covers another's, or runs off the map" (seed: Int) {
   summits = peaks.invent(edit rng)
   for rows in 8..50 {
     var frame = Frame.new((2 * rows, rows))
-    labels.draw(edit frame, peak_labels(frame, summits))
+    labels.draw(edit frame, summit_marks(frame, summits) + peak_lettering(frame, summits))
     text = frame.text()
     for id, peak in summits {
       expect text.contains("▲{id + 1}")
@@ -60,7 +60,7 @@ test "at any size, the peaks and the clouds are drawn over the ground that they'
   range = mountains.invent(edit rng)
   rows = rng.between(9, 50)
   var frame = Frame.new((2 * rows, rows)), picture = Picture(2 * rows, rows)
-  labels.draw(edit frame, peak_labels(frame, range.peaks))
+  labels.draw(edit frame, summit_marks(frame, range.peaks) + peak_lettering(frame, range.peaks))
   map = Cells(frame)
   for peak in range.peaks {
     (column, row) = place_on_map(peak.spot, rows)

@@ -1,9 +1,13 @@
-// Text that's written over the view or the map, and how it keeps out of other text's way.
+// Text that's written over a picture, and how it keeps out of other text's way. Each of these is
+// given the text to make way for, and never moves that:
+// - `Label.placed` is for one label.
+// - `placed_in_order` is for several, where each makes way for those before it.
+// - `placed_as_equals` is for several, where none should push another from its place.
+// - `moved_from_under` is for labels that leave their places only if they'd be covered.
 import extra/tui { Frame, Style }
 
-// `column` is where the text begins, which may be outside the picture. A fixed label marks a place,
-// so it can't move aside.
-pub data Label { text: Text, style: Style, column: Int, row: Int, is_fixed: Bool = false }
+// `column` is where the text begins, which may be outside the picture.
+pub data Label { text: Text, style: Style, column: Int, row: Int }
 
 fn Label.end(self) -> Int { @column + @text.char_count() }
 
@@ -33,50 +37,60 @@ pub fn Label.placed(self, area: Area, others: [Label]) -> Label? {
   @best_place(:same_column, area, others)
 }
 
-// Adds a label in the nearest place that's clear of the others, if it has one.
-pub fn fit_in(edit written: List<Label>, label: Label, area: Area) {
-  if label.placed(area, written) is some(placed) { written.push(placed) }
-}
-
-// Adds several labels. Those that are clear already go first, so that one which has to move doesn't
-// push another from its place.
-pub fn fit_all_in(edit written: List<Label>, wanted: [Label], area: Area) {
-  // What was written stays where it is, and nothing that's added touches it.
-  spec kept = (old written).size
-  claim written.size >= kept and written[..kept] == old written
-  claim every added in written[kept..] {
-    every other in old written { not added.touches(other) }
-  }
-
-  in_order = wanted.sorted_by(label => written.any(other => label.touches(other)))
-  for label in in_order { fit_in(edit written, label, area) }
-}
-
-// Each label that a fixed one would cover goes to the nearest clear place, if there's room.
-pub fn uncovered(written: [Label], area: Area) -> List<Label> {
-  claim every label in written { label.is_covered(written) or result.has(label) }
-
-  // No mark is in any cell of a label that could have moved.
+// A label that has no place is left out.
+pub fn placed_in_order(wanted: [Label], area: Area, others: [Label]) -> List<Label> {
   claim every label in result {
-    every mark in written {
-      if mark.is_fixed and not label.is_fixed and mark.row == label.row {
-        mark.end() <= label.column or label.end() <= mark.column
-      }
-    }
+    every other in others { not label.touches(other) }
   }
 
-  var shown = written.filter(label => not label.is_covered(written))
-  for label in written.filter(label => label.is_covered(written)) {
-    if label.best_place(:shortest_move, area, shown) is some(moved) { shown.push(moved) }
+  var shown = List<Label>(), taken = copy others
+  for label in wanted {
+    placed = label.placed(area, taken) else continue
+    shown.push(placed)
+    taken.push(placed)
   }
 
   shown
 }
 
-fn Label.is_covered(self, written: [Label]) -> Bool {
-  not @is_fixed and written.any(other => {
-    other.is_fixed and @row == other.row and @column < other.end() and other.column < @end()
-  })
+// Those that are clear already go first, so that one which has to move doesn't take their places.
+pub fn placed_as_equals(wanted: [Label], area: Area, others: [Label]) -> List<Label> {
+  claim every label in result {
+    every other in others { not label.touches(other) }
+  }
+
+  placed_in_order(
+    wanted.sorted_by(label => others.any(other => label.touches(other))),
+    area,
+    others,
+  )
+}
+
+// A label may stay right beside a mark. One that a mark would cover goes to the nearest clear
+// place, whichever way that is, or is left out if there's none.
+pub fn moved_from_under(wanted: [Label], area: Area, marks: [Label]) -> List<Label> {
+  claim every label in wanted { label.is_under(marks) or result.has(label) }
+  claim every label in result {
+    every mark in marks { share_no_cell(label, mark) }
+  }
+
+  var shown = wanted.filter(label => not label.is_under(marks))
+  var taken = marks + shown
+  for label in wanted.filter(label => label.is_under(marks)) {
+    moved = label.best_place(:shortest_move, area, taken) else continue
+    shown.push(moved)
+    taken.push(moved)
+  }
+
+  shown
+}
+
+pub spec fn share_no_cell(one: Label, other: Label) -> Bool {
+  one.row != other.row or one.end() <= other.column or other.end() <= one.column
+}
+
+fn Label.is_under(self, marks: [Label]) -> Bool {
+  marks.any(mark => @row == mark.row and @column < mark.end() and mark.column < @end())
 }
 
 // What a label looks for, when it has to move.

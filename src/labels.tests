@@ -27,18 +27,16 @@ test "a label keeps clear of a reserved cell, with a gap" {
   expect word_at(3, 2).placed(area, []) == word_at(3, row)
 }
 
-test "a label that has to move doesn't take the place of one that needn't" {
-  var written: List<Label> = [word_at(0, 2)]
-  fit_all_in(edit written, [word_at(0, 2), word_at(0, 1)], Area { columns: 10, top: 1, rows: 4 })
-  expect written == [word_at(0, 2), word_at(0, 1), word_at(0, 3)]
+test "among equals, a label that has to move doesn't take the place of one that needn't" {
+  (wanted, area) = ([word_at(0, 2), word_at(0, 1)], Area { columns: 10, top: 1, rows: 4 })
+  expect placed_as_equals(wanted, area, [word_at(0, 2)]) == [word_at(0, 1), word_at(0, 3)]
 }
 
-// Where a word goes from column 3 of row 2, among marks that are fixed.
-fn place_among(marks: [(Int, Int)]) -> (Int, Int)? {
-  fixed = marks.map(((column, row)) => Label { ..word_at(column, row), text: "+", is_fixed: true })
-  shown = uncovered([word_at(3, 2)] + fixed, Area { columns: 10, top: 1, rows: 5 })
-  expect shown.filter(label => label.is_fixed) == fixed
-  shown.first_where(label => not label.is_fixed).map(label => (label.column, label.row))
+// Where a word goes from column 3 of row 2, among marks.
+fn place_among(places: [(Int, Int)]) -> (Int, Int)? {
+  marks = places.map(((column, row)) => Label { ..word_at(column, row), text: "+" })
+  shown = moved_from_under([word_at(3, 2)], Area { columns: 10, top: 1, rows: 5 }, marks)
+  shown.first().map(label => (label.column, label.row))
 }
 
 test "a label moves only from under a mark, and then to the nearest clear place, any way round" {

@@ -39,29 +39,32 @@ pub fn draw(edit frame: Frame, app: App, medium: Medium) {
 // A finding takes a free row if there's one, so that no label moves as it comes and goes. Otherwise
 // the labels make way for it.
 fn lettering(trek: Trek, lens: Lens) -> List<Label> {
-  area = Area { columns: lens.width / 2, top: 0, rows: lens.height / 2 }
-  captions = overlay.captions(trek, area.rows - 1)
-  if captions is [key, finding] {
-    written = labels_around([key], trek, lens)
-    if finding.placed(area, written) is some(placed) { return written + [placed] }
-  }
+  area = area_of(lens)
+  captions = overlay.captions(trek, area.rows - 1) else return labels_around([], trek, lens)
+  written = labels_around([captions.key], trek, lens)
+  finding = captions.finding else return written
+  if finding.placed(area, written) is some(placed) { return written + [placed] }
 
-  labels_around(captions, trek, lens)
+  labels_around(captions.labels(), trek, lens)
 }
 
-fn labels_around(take written: List<Label>, trek: Trek, lens: Lens) -> List<Label> {
-  label_pointers(edit written, pointers_of(trek), lens)
-  if trek.has_guessed { label_summits(edit written, trek, lens) }
-  written
+fn area_of(lens: Lens) -> Area {
+  Area { columns: lens.width / 2, top: 0, rows: lens.height / 2 }
+}
+
+// Her own labels make way for the captions, and the summits' labels for both.
+fn labels_around(captions: [Label], trek: Trek, lens: Lens) -> List<Label> {
+  written = captions + pointer_labels(trek, lens, captions)
+  if trek.has_guessed { written + summit_labels(trek, lens, written) } else { written }
 }
 
 // The crosshair's label is placed first, so that it stays put while the others slide past.
-fn label_pointers(edit written: List<Label>, pointers: [Pointer], lens: Lens) {
-  area = Area { columns: lens.width / 2, top: 0, rows: lens.height / 2 }
-  for pointer in pointers.reversed().filter(pointer => not pointer.label.is_empty()) {
-    label = label_at(lens, pointer.bearing, pointer.row, pointer.label, pointer.color)
-    labels.fit_in(edit written, label, area)
-  }
+fn pointer_labels(trek: Trek, lens: Lens, others: [Label]) -> List<Label> {
+  wanted = pointers_of(trek)
+    .reversed()
+    .filter(pointer => not pointer.label.is_empty())
+    .map(pointer => label_at(lens, pointer.bearing, pointer.row, pointer.label, pointer.color))
+  labels.placed_in_order(wanted, area_of(lens), others)
 }
 
 fn trace_guessed_skyline(edit picture: Picture, trek: Trek, lens: Lens, medium: Medium) {
@@ -73,7 +76,7 @@ fn trace_guessed_skyline(edit picture: Picture, trek: Trek, lens: Lens, medium: 
 }
 
 // Names the real summits, and numbers them again where they'd have stood from the guess.
-fn label_summits(edit written: List<Label>, trek: Trek, lens: Lens) {
+fn summit_labels(trek: Trek, lens: Lens, others: [Label]) -> List<Label> {
   range = trek.range()
   real = debrief.landmarks(range, trek.scene.spot)
   var wanted = real.map(summit => {
@@ -91,13 +94,16 @@ fn label_summits(edit written: List<Label>, trek: Trek, lens: Lens) {
   // Of a peak's two labels, the higher summit's is placed first, or the real one on a tie, and the
   // other may not go above it. Row 0 is kept for sightings.
   wanted.sort_by(((summit, _)) => -summit.slope)
-  var top_rows = [1; peak_count]
+  var shown = List<Label>(), taken = copy others, top_rows = [1; peak_count]
   for (summit, label) in wanted {
-    area = Area { columns: lens.width / 2, top: top_rows[summit.peak], rows: lens.height / 2 }
-    placed = label.placed(area, written) else continue
+    area = Area { ..area_of(lens), top: top_rows[summit.peak] }
+    placed = label.placed(area, taken) else continue
     top_rows[summit.peak] = placed.row
-    written.push(placed)
+    shown.push(placed)
+    taken.push(placed)
   }
+
+  shown
 }
 
 fn name_row(lens: Lens, summit: Landmark) -> Int {

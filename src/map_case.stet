@@ -6,6 +6,7 @@ import ./app { App }
 import ./chart
 import ./debrief
 import ./labels { Area }
+import ./map_text { MapText }
 import ./mountains { Mountains }
 import ./notebook { Gap, Notebook }
 import ./peaks { peak_count }
@@ -87,24 +88,19 @@ fn draw_working_map(
     }
   }
 
-  area = Area { columns: frame.columns, top: 0, rows: frame.rows }
-  badge = theme.badge(theme.guess_color)
-  var written = chart.peak_labels(frame, range.peaks)
-  written.push(chart.mark_at(frame, marker, theme.guess_symbol, badge))
-  for index, sighting in notebook.sightings {
-    number = chart.ray_label(frame, marker, arms[index], "{sighting.peak + 1}", badge)
-    labels.fit_in(edit written, number, area)
+  (guessed, real) = (theme.badge(theme.guess_color), theme.badge(theme.truth_color))
+  text = MapText {
+    summits: chart.summit_marks(frame, range.peaks),
+    marker: chart.mark_at(frame, marker, theme.guess_symbol, guessed),
+    truth: truth.map(spot => chart.mark_at(frame, spot, theme.truth_symbol, real)),
+    peak_lettering: chart.peak_lettering(frame, range.peaks),
+    arm_numbers: List.filled_by(arms.size, arm => {
+      chart.ray_label(frame, marker, arms[arm], "{notebook.sightings[arm].peak + 1}", guessed)
+    }),
+    pass_letters: chart.pass_labels(frame, passes.filter(pass => truth != pass), real),
   }
 
-  real = theme.badge(theme.truth_color)
-  if truth is some(spot) {
-    written.push(chart.mark_at(frame, spot, theme.truth_symbol, real))
-  }
-
-  written = labels.uncovered(written, area)
-  letters = chart.pass_labels(frame, passes.filter(pass => truth != pass), real)
-  labels.fit_all_in(edit written, letters, area)
-  labels.draw(edit frame, written)
+  labels.draw(edit frame, text.arranged(Area { columns: frame.columns, top: 0, rows: frame.rows }))
 }
 
 // Before a guess, the map can't depend on where she is, where she looks or where north is. The

@@ -117,7 +117,9 @@ test "however close the arms are, each has its number, and no peak's lettering i
 
     // What's under the + may have moved, and has a test of its own.
     plus = chart.mark_at(bare, trek.guess, "+", Style {})
-    labels.draw(edit bare, chart.peak_labels(bare, trek.range().peaks).filter(label => {
+    peaks = trek.range().peaks
+    written = chart.summit_marks(bare, peaks) + chart.peak_lettering(bare, peaks)
+    labels.draw(edit bare, written.filter(label => {
       label.row != plus.row or not (0 <= plus.column - label.column < label.text.char_count())
     }))
 

@@ -6,20 +6,27 @@ import ./picture { Medium, Picture }
 import ./theme
 import ./trek { Trek }
 
-// After a guess, these are the key to her line, and any finding in the row above it.
-pub fn captions(trek: Trek, last_row: Int) -> List<Label> {
-  var written = List<Label>()
-  if trek.has_guessed {
-    (text, style) = (" line: skyline from your guess ", theme.badge(theme.guess_color))
-    written.push(Label { text, style, column: 0, row: last_row })
-  }
+// The key to her line, and any finding in the row above it.
+pub data Captions { key: Label, finding: Label? }
 
-  if trek.finding is some(finding) {
-    (text, style) = (" {finding.sentence(trek.range().peaks)} ", theme.badge(theme.finding_color))
-    written.push(Label { text, style, column: 0, row: last_row - 1 })
-  }
+// There are none until she has guessed.
+pub fn captions(trek: Trek, last_row: Int) -> Captions? {
+  if not trek.has_guessed { return none }
 
-  written
+  Captions {
+    key: caption("line: skyline from your guess", theme.guess_color, last_row),
+    finding: trek.finding.map(finding => {
+      caption(finding.sentence(trek.range().peaks), theme.finding_color, last_row - 1)
+    }),
+  }
+}
+
+fn caption(text: Str, color: Rgb, row: Int) -> Label {
+  Label { text: " {text} ", style: theme.badge(color), column: 0, row }
+}
+
+pub fn Captions.labels(self) -> List<Label> {
+  if @finding is some(finding) { [@key, finding] } else { [@key] }
 }
 
 // A label in the sky, with a line down toward the skyline.

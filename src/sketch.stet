@@ -38,7 +38,9 @@ pub fn draw(edit frame: Frame, edit app: App, medium: Medium) {
     frame.put_frame(0, index * part.rows, part)
   }
 
-  labels.draw(edit frame, overlay.captions(trek, frame.rows - 1))
+  if overlay.captions(trek, frame.rows - 1) is some(captions) {
+    labels.draw(edit frame, captions.labels())
+  }
 }
 
 // The crosshair's label comes last, so that the others stay put as she turns. It's wide, so it goes
@@ -116,15 +118,11 @@ fn Strip.label_area(self, sheet: Sheet) -> Area {
 }
 
 fn Strip.lettering(self, sheet: Sheet, trek: Trek, pointers: [Pointer]) -> List<Label> {
-  area = @label_area(sheet)
-  var written = List<Label>()
-  for pointer in pointers {
-    (reading, style) = (trek.reading_of(pointer.bearing), theme.badge(pointer.color))
-    label = @label(reading, pointer.row, pointer.label, style) else continue
-    labels.fit_in(edit written, label, area)
-  }
+  wanted = pointers.filter_map(pointer => {
+    @label(trek.reading_of(pointer.bearing), pointer.row, pointer.label, theme.badge(pointer.color))
+  })
 
-  written
+  labels.placed_in_order(wanted, @label_area(sheet), [])
 }
 
 fn Strip.dial(self, trek: Trek) -> List<Label> {
