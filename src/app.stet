@@ -1,4 +1,5 @@
 // A trek, and the state of the interface around it.
+import ./blocks { Layer }
 import ./gaze { Gaze }
 import ./sheet { Sheet, Subject }
 import ./trek { Trek }
@@ -30,6 +31,11 @@ pub data App {
 }
 
 pub fn App.new(seed: Int) -> App { App { trek: Trek(seed) } }
+
+// Where the pictures are, as any card is a dialog over them.
+pub fn App.layer(self) -> Layer {
+  if @card is none { :in_front } else { :behind_dialog }
+}
 
 pub fn App.toggle_map(edit self) {
   @move_focus(if @focus is :map { :skyline } else { :map })

@@ -1,11 +1,14 @@
-// The map: the terrain from above with north at the top, and the names of its peaks.
+// The map: the terrain from above with north at the top, the names of its peaks, and the lines
+// that are drawn on it.
 import shading { Rgb, smoothstep, srgb }
 import vectors { vec2, vec3 }
 import extra/tui { Frame, Style }
 import ./angle { Bearing }
+import ./blocks { Medium }
 import ./labels { Label }
 import ./peaks { Peak }
-import ./picture { Picture, Pixel }
+import ./picture { Picture, Pixel, blend, full_block }
+import ./rgb { terminal_color }
 import ./terrain { Point, Spot, Terrain, cloud_top, extent }
 
 // The middle of a cell or a pixel, where the map is divided into this many of them.
@@ -75,8 +78,35 @@ pub fn ray_label(frame: Frame, from: Spot, bearing: Bearing, text: Str, style: S
   label_at(frame, end, text, style)
 }
 
+// Joins the passes with dots, over a picture that has been drawn already.
+pub fn draw_route(edit frame: Frame, picture: Picture, passes: [Spot], medium: Medium) {
+  for next in 1..passes.size {
+    for (column, row) in leg_cells(frame, passes[next - 1], passes[next]) {
+      draw_dot(edit frame, picture, column, row, medium)
+    }
+  }
+}
+
+// A dot is left out if it would break an inked line, or is outside the picture.
+fn draw_dot(edit frame: Frame, picture: Picture, column: Int, row: Int, medium: Medium) {
+  if not (0 <= 2 * column < picture.width and 0 <= 2 * row < picture.height) { return }
+
+  quad = picture.quad(column, row)
+  if quad.any(pixel => pixel.is_inked) { return }
+
+  var style = Style { bold: true }
+  if medium is not :ink {
+    // Black shows on all but the deepest shade.
+    is_dark = quad.sum(pixel => pixel.color.g) < 4.0 * 0.13
+    style.color = terminal_color(if is_dark { shading.white } else { shading.black })
+    style.background = terminal_color(blend(quad, full_block))
+  }
+
+  frame.put(column, row, "•", style)
+}
+
 // The cells of a straight leg, with one for each row or column it crosses.
-pub fn leg_cells(frame: Frame, from: Spot, to: Spot) -> List<(Int, Int)> {
+fn leg_cells(frame: Frame, from: Spot, to: Spot) -> List<(Int, Int)> {
   (column, row) = position_of(from.point(), frame.columns, frame.rows)
   (last_column, last_row) = position_of(to.point(), frame.columns, frame.rows)
   (across, down) = (last_column - column, last_row - row)

@@ -48,7 +48,7 @@ test "a ray runs from its spot to the edge, where its label is" {
   var frame = Frame.new((4, 2)), picture = Picture(4, 2)
   from = Spot { east: 6_000, north: 18_000 }
   draw_ray(edit picture, from, 90 * angle.degree, shading.white)
-  picture.draw(edit frame, :ink)
+  blocks.draw(edit frame, picture, :ink, :in_front)
   expect frame.text().trim_end() == " ▀▀▀"
 
   labels.draw(edit frame, [ray_label(frame, from, 90 * angle.degree, "7", Style {})])
@@ -75,5 +75,26 @@ test "at any size, the peaks and the clouds are drawn over the ground that they'
       is_under_cloud = range.ground.height_at(vec2(east, north)) < cloud_top
       expect (picture.at(x, y).color == cloud_color) == is_under_cloud
     }
+  }
+}
+
+// From 0 for black to 1 for white.
+fn luminance(color: tui.Color) -> F32 {
+  :rgb(r, g, b) = color else panic("it isn't a color of its own")
+  light = shading.srgb(u32(r) * 0x10000 + u32(g) * 0x100 + u32(b))
+  0.2126 * light.r + 0.7152 * light.g + 0.0722 * light.b
+}
+
+test "a dot stands out from the map's ground in any light, by 3 to 1 at least" {
+  (ground, medium) = (each(0x647864, 0x988470, 0xece4d8, 0xd0d0e4), each(Medium.paint, :paint_256))
+  for percent in 0..=125 {
+    var frame = Frame.new((1, 1)), picture = Picture(1, 1)
+    color = shading.srgb(u32(ground)) * (F32(percent) / 100.0)
+    for quarter in 0..4 { picture.set(quarter % 2, quarter / 2, Pixel { color }) }
+    draw_dot(edit frame, picture, 0, 0, medium)
+
+    style = frame.runs()[0][0].style
+    (dot, behind) = (luminance(style.color) + 0.05, luminance(style.background) + 0.05)
+    expect frame.text().trim() == "•" and max(dot / behind, behind / dot) >= 3.0
   }
 }

@@ -5,8 +5,8 @@ import extra/tui { Frame }
 import ./angle { degree }
 import ./app { App, Mist }
 import ./badges
+import ./blocks { Medium }
 import ./peaks { peak_count }
-import ./picture { Medium }
 import ./route { pass_count }
 import ./terrain { Spot }
 import ./theme

@@ -1,8 +1,8 @@
 // What the keys do in the view and on the map. The sketch, the jumps and the cards have their own
 // tests.
 import random
+import ./blocks { Medium }
 import ./hiker { face, play, press, render }
-import ./picture { Medium }
 import ./terrain { Spot }
 
 test "panning a full circle brings back the same screen, and half of one doesn't" {

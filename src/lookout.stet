@@ -3,13 +3,14 @@ import shading { Rgb }
 import extra/tui { Frame, Style }
 import ./angle { Bearing, degree }
 import ./app { App, full_mist }
+import ./blocks { Medium }
 import ./debrief { Landmark }
 import ./gaze { Lens }
 import ./labels { Area, Label }
 import ./overlay { Pointer, pointers_of }
 import ./panorama
 import ./peaks { peak_count }
-import ./picture { Medium, Picture }
+import ./picture { Picture }
 import ./sight
 import ./theme
 import ./trek { Trek }
@@ -30,7 +31,7 @@ pub fn draw(edit frame: Frame, app: App, medium: Medium) {
   }
 
   if trek.has_guessed { trace_guessed_skyline(edit picture, trek, lens, medium) }
-  picture.draw(edit frame, medium)
+  blocks.draw(edit frame, picture, medium, app.layer())
 
   labels.draw(edit frame, lettering(trek, lens))
   draw_dial(edit frame, trek, lens)

@@ -90,7 +90,7 @@ test "a skyline that's too high for the picture is dashed along its top" {
   var traced = Picture(4, 2), frame = Frame.new((4, 2))
   trek = Trek(1)
   trace_guessed_skyline(edit traced, trek, Lens(trek.gaze.tilted(-99), 8, 4), :paint)
-  traced.draw(edit frame, :ink)
+  blocks.draw(edit frame, traced, :ink, :in_front)
   expect frame.text().trim_end() == "▀ ▀"
 }
 

@@ -5,7 +5,7 @@ import screen_io { ScreenIo }
 import terminal
 import extra/term_ui as ui
 import ./app { App, fresh_seed }
-import ./picture
+import ./blocks
 import ./view
 
 // Work out which mountain pass you're on from its skyline.
@@ -20,7 +20,7 @@ const time_to_stop = 5s
 
 // Takes over the terminal, runs the view until it ends, and then puts the terminal back.
 fn run_on_screen(edit app: App) -> ui.Ending {
-  medium = picture.medium_for(terminal.palette(:output))
+  medium = blocks.medium_for(terminal.palette(:output))
   (ending, received) = terminal.full_screen(time_to_stop, screen => with ScreenIo = screen.io() {
     options = ui.Options { uses_mouse: false, uses_alt: false }
     ui.run(edit app, options, (edit draft, edit provider) => with ui.View = edit provider {

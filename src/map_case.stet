@@ -3,6 +3,7 @@ import extra/term_ui as ui
 import extra/tui { Frame, Style }
 import ./angle { degree }
 import ./app { App }
+import ./blocks { Layer, Medium }
 import ./chart
 import ./debrief
 import ./labels { Area }
@@ -10,7 +11,7 @@ import ./map_text { MapText }
 import ./mountains { Mountains }
 import ./notebook { Gap, Notebook }
 import ./peaks { peak_count }
-import ./picture { Medium, Picture }
+import ./picture { Picture }
 import ./route
 import ./sight
 import ./terrain { Spot }
@@ -36,7 +37,7 @@ pub fn show(app: App, rows: Size, medium: Medium) {
   ui.row(height: :fixed(rows), gap: 2, () => {
     ui.canvas(
       width: :fixed(2 * rows),
-      (edit frame) => draw_map(edit frame, app.trek, is_open, medium),
+      (edit frame) => draw_map(edit frame, app.trek, is_open, medium, app.layer()),
     )
     if rows >= stacked_height {
       ui.column(gap: 1, () => {
@@ -57,10 +58,19 @@ pub fn distance_walked(trek: Trek) {
 }
 
 // Only the open map has room for her route.
-fn draw_map(edit frame: Frame, trek: Trek, is_open: Bool, medium: Medium) {
+fn draw_map(edit frame: Frame, trek: Trek, is_open: Bool, medium: Medium, layer: Layer) {
   passes: [Spot] = if is_open { trek.known_passes() } else { [] }
   truth: Spot? = if trek.has_guessed { trek.scene.spot } else { none }
-  draw_working_map(edit frame, trek.range(), trek.notebook, trek.guess, passes, truth, medium)
+  draw_working_map(
+    edit frame,
+    trek.range(),
+    trek.notebook,
+    trek.guess,
+    passes,
+    truth,
+    medium,
+    layer,
+  )
 }
 
 fn draw_working_map(
@@ -71,22 +81,19 @@ fn draw_working_map(
   passes: [Spot],
   truth: Spot?,
   medium: Medium,
+  layer: Layer,
 ) {
   var picture = Picture(frame.columns, frame.rows)
   match medium {
-    :paint | :wash | :paint_256 | :wash_256 => chart.paint(edit picture, range.ground)
+    :paint | :paint_256 => chart.paint(edit picture, range.ground)
     :ink => chart.stipple(edit frame, range.ground)
   }
 
   arms = notebook.arms(range.peaks, marker)
   for arm in arms { chart.draw_ray(edit picture, marker, arm, theme.guess_color) }
 
-  picture.draw(edit frame, medium)
-  for next in 1..passes.size {
-    for (column, row) in chart.leg_cells(frame, passes[next - 1], passes[next]) {
-      picture.draw_dot(edit frame, column, row, medium)
-    }
-  }
+  blocks.draw(edit frame, picture, medium, layer)
+  chart.draw_route(edit frame, picture, passes, medium)
 
   (guessed, real) = (theme.badge(theme.guess_color), theme.badge(theme.truth_color))
   text = MapText {
@@ -111,6 +118,7 @@ pub fn map_keeps_the_secret(
   blank: Frame,
   is_open: Bool,
   medium: Medium,
+  layer: Layer,
 ) -> ProofOnly<Bool> {
   require not here.has_guessed and not there.has_guessed
   require here.guess == there.guess and here.notebook == there.notebook
@@ -120,8 +128,8 @@ pub fn map_keeps_the_secret(
   claim result
 
   var ours = copy blank, theirs = copy blank
-  draw_map(edit ours, here, is_open, medium)
-  draw_map(edit theirs, there, is_open, medium)
+  draw_map(edit ours, here, is_open, medium, layer)
+  draw_map(edit theirs, there, is_open, medium, layer)
   proof_only(identical(ours, theirs))
 }
 

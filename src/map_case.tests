@@ -14,7 +14,7 @@ import ./terrain { Point, Terrain }
 // A map this large has a row and two columns for every 100 m, so places can be read off exactly.
 fn large_map(trek: Trek) -> Text {
   var frame = Frame.new((402, 201))
-  draw_map(edit frame, trek, is_open: true, medium: :ink)
+  draw_map(edit frame, trek, is_open: true, medium: :ink, layer: :in_front)
   frame.text()
 }
 
@@ -110,7 +110,7 @@ test "however close the arms are, each has its number, and no peak's lettering i
   for rows in 9..32 {
     hiker.move_marker_near(edit trek, terrain.center, 100, edit rng)
     var frame = Frame.new((2 * rows, rows)), bare = Frame.new((2 * rows, rows))
-    draw_map(edit frame, trek, is_open: true, medium: :ink)
+    draw_map(edit frame, trek, is_open: true, medium: :ink, layer: :in_front)
     for sighting in trek.notebook.sightings {
       expect badges.find(frame, "{sighting.peak + 1}", theme.guess_color) is not none
     }
@@ -251,7 +251,7 @@ test "the small map has no route" {
 data Maps { open: Cells, bare: Cells, inked: Cells, stops: List<(Int, Int)>, has_guessed: Bool }
 
 // She stops on any pass, before or after her guess, and the marker is often on her route.
-fn Maps.new(edit rng: Rng, medium: Medium) -> Maps {
+fn Maps.new(edit rng: Rng, medium: Medium, layer: Layer = :in_front) -> Maps {
   arrivals = hiker.at_every_pass(hiker.quick_seed(edit rng))
   day = rng.below(route.pass_count)
   var trek = copy arrivals[day], visited = arrivals[..day + 1].map(arrival => arrival.scene.spot)
@@ -263,17 +263,23 @@ fn Maps.new(edit rng: Rng, medium: Medium) -> Maps {
   rows = rng.between(21, 40)
   stops = visited.map(spot => place_on_map(spot, rows))
   Maps {
-    open: drawn_map(trek, rows, is_open: true, medium: medium),
-    bare: drawn_map(trek, rows, is_open: false, medium: medium),
+    open: drawn_map(trek, rows, is_open: true, medium: medium, layer: layer),
+    bare: drawn_map(trek, rows, is_open: false, medium: medium, layer: layer),
     inked: drawn_map(trek, rows, is_open: false, medium: :ink),
     stops,
     has_guessed: trek.has_guessed,
   }
 }
 
-fn drawn_map(trek: Trek, rows: Size, is_open: Bool, medium: Medium) -> Cells {
+fn drawn_map(
+  trek: Trek,
+  rows: Size,
+  is_open: Bool,
+  medium: Medium,
+  layer: Layer = :in_front,
+) -> Cells {
   var frame = Frame.new((2 * rows, rows))
-  draw_map(edit frame, trek, is_open, medium)
+  draw_map(edit frame, trek, is_open, medium, layer)
   Cells(frame)
 }
 
@@ -387,7 +393,8 @@ fn Cell.is_arm(self) -> Bool { @style == Style {} and @char != ' ' }
 test "dots join her real passes in order, and give way only to the arms and to text" (seed: Int) {
   set_time_limit(120s)
   var rng = hiker.dice(seed)
-  maps = Maps(edit rng, Medium.all[rng.below(Medium.all.size)])
+  (medium, layer) = (Medium.all[rng.below(Medium.all.size)], Layer.all[rng.below(Layer.all.size)])
+  maps = Maps(edit rng, medium, layer)
   legs = List.filled_by(max(maps.stops.size - 1, 0), day => (maps.stops[day], maps.stops[day + 1]))
   var covered = List<(Int, Int)>()
   for row, line in maps.open.rows {
@@ -562,7 +569,7 @@ test "wherever the + and the @ are, every number and name can be read, as near h
     marker = spot_by(near, rows, edit rng)
     truth = spot_by(if rng.chance(0.6) { near } else { range.peaks[0].spot }, rows, edit rng)
     var frame = Frame.new((2 * rows, rows))
-    draw_working_map(edit frame, range, notebook, marker, [], truth, :ink)
+    draw_working_map(edit frame, range, notebook, marker, [], truth, :ink, :in_front)
 
     (map, plus, at) = (Cells(frame), place_on_map(marker, rows), place_on_map(truth, rows))
     expect map.rows[at.1][at.0].char == '@' and (plus == at or map.rows[plus.1][plus.0].char == '+')

@@ -1,8 +1,9 @@
 // What's drawn over the mountains, in the view and in the sketch alike.
 import shading { Rgb }
 import ./angle { Bearing }
+import ./blocks { Medium }
 import ./labels { Label }
-import ./picture { Medium, Picture }
+import ./picture { Picture }
 import ./theme
 import ./trek { Trek }
 

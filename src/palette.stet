@@ -1,13 +1,7 @@
 // Shares out a terminal's 256 colors between the sky and the mountains. There are so few that the
 // nearest to a mountain's color is often the nearest to the sky's too.
 import shading { Rgb }
-
-type Channels = [u8; 3]
-
-fn channels(color: Rgb) -> Channels {
-  [red, green, blue, _] = color.opaque().to_packed().le_bytes()
-  [red, green, blue]
-}
+import ./rgb { Channels, channels }
 
 // One of the terminal's colors, as xterm shows it. After the 16 that vary with the theme, there's a
 // cube of 216, and then 24 grays.

@@ -1,6 +1,7 @@
 import random
 import extra/tui { Frame }
 import ./angle { degree }
+import ./blocks
 import ./gaze { Gaze }
 import ./survey
 
@@ -101,7 +102,7 @@ test "turning the mountains and the player together changes no line of the view"
 fn line_drawing(ground: Terrain, spot: Spot, gaze: Gaze) -> Text {
   var picture = Picture(40, 12), frame = Frame.new((40, 12))
   paint(edit picture, ground, Scene { ..scene, spot }, Lens(gaze, picture.width, picture.height))
-  picture.draw(edit frame, :ink)
+  blocks.draw(edit frame, picture, :ink, :in_front)
   frame.text()
 }
 

@@ -4,7 +4,8 @@ import shading { Rgb }
 import ./angle { Bearing, full_circle }
 import ./notebook { Reading }
 import ./panorama { Scene }
-import ./picture { Picture, Pixel, difference }
+import ./picture { Picture, Pixel }
+import ./rgb { difference }
 import ./sight { Eye, Slope }
 import ./terrain { Spot, Terrain }
 

@@ -2,13 +2,13 @@
 import extra/tui { Frame, Style }
 import ./angle { degree }
 import ./app { App, full_mist }
+import ./blocks { Medium }
 import ./debrief
 import ./labels { Area, Label }
 import ./notebook { Reading }
 import ./overlay { Pointer, pointers_of }
 import ./panorama
 import ./peaks { PeakId }
-import ./picture { Medium }
 import ./sheet { Sheet, Subject, min_rows }
 import ./sight
 import ./theme
@@ -33,7 +33,7 @@ pub fn draw(edit frame: Frame, edit app: App, medium: Medium) {
   for index in 0..sheet.subject.columns / frame.columns {
     strip = Strip { subject: sheet.subject, first: index * frame.columns, columns: frame.columns }
     var part = Frame.new((strip.columns, sheet.subject.rows + 1))
-    picture.part(strip.first, strip.columns).draw(edit part, medium)
+    blocks.draw(edit part, picture.part(strip.first, strip.columns), medium, app.layer())
     labels.draw(edit part, strip.lettering(sheet, trek, labeled) + strip.dial(trek))
     frame.put_frame(0, index * part.rows, part)
   }

@@ -4,6 +4,7 @@ import shading { Rgb }
 import ./badges
 import ./cells { Cells, contrast }
 import ./hiker { at_pass, play, press }
+import ./rgb
 import ./survey
 import ./xterm
 
@@ -281,7 +282,7 @@ test "a line over 30° high is dashed along the top, and n leaves nothing of it 
   var app = hiker.guessed_at(0, 0)
   (page, drawn) = (Page(edit app, "c]", :paint), Page(edit app, ""))
   (x, top) = page.top_of(239 * degree)
-  pink = picture.terminal_color(theme.guess_color)
+  pink = rgb.terminal_color(theme.guess_color)
   for column in x - 4..x + 4 {
     expect (page.cells.color_at(column, top) == pink) == (column % 4 < 2)
   }

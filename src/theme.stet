@@ -1,7 +1,7 @@
 // The colors that mean the same thing in the view, on the map and in the panels.
 import shading { Rgb, srgb }
 import extra/tui { Style }
-import ./picture
+import ./rgb
 
 pub const crosshair_color = srgb(0xffffff)
 pub const pin_color = srgb(0x40f0d0)
@@ -21,7 +21,7 @@ pub const muted = Style { dim: true }
 // Dark text on a patch of color, which still stands out where there are no colors.
 pub fn badge(color: Rgb) -> Style {
   Style {
-    color: picture.terminal_color(color),
+    color: rgb.terminal_color(color),
     background: :rgb(16, 16, 24),
     bold: true,
     reverse: true,

@@ -2,10 +2,11 @@ import extra/tui { Frame }
 import ./angle { degree }
 import ./app { App, full_mist }
 import ./badges
+import ./blocks { Medium }
 import ./cells { Cells }
 import ./gaze { Lens }
 import ./hiker { keys_to_face, keys_to_move, play, press }
-import ./picture { Medium, Picture }
+import ./picture { Picture }
 import ./theme
 
 test "neither the dial's 0 nor the sun is a compass" {
@@ -53,7 +54,7 @@ fn Shot.new(frame: Frame, app: App, medium: Medium) -> Shot {
   lens = Lens(trek.gaze, picture.width, picture.height)
   panorama.paint(edit picture, trek.range().ground, trek.scene, lens)
   if app.mist > 0 { panorama.veil(edit picture, F64(app.mist) / F64(full_mist)) }
-  picture.draw(edit scenery, medium)
+  blocks.draw(edit scenery, picture, medium, :in_front)
 
   pointed = trek.notebook.sightings.map(sighting => trek.bearing_of(sighting.reading))
     + [trek.gaze.heading, trek.pin else trek.gaze.heading]

@@ -1,12 +1,12 @@
 // Lays out the screen.
 import extra/term_ui as ui
 import ./app { App }
+import ./blocks { Medium }
 import ./cards
 import ./debrief
 import ./keys
 import ./lookout
 import ./map_case
-import ./picture { Medium }
 import ./route { pass_count }
 import ./sketch
 import ./theme
@@ -16,11 +16,10 @@ import ./trek { Trek }
 // from keeping the sketch's sheet.
 pub fn show(edit app: App, medium: Medium) {
   title_bar(app.trek)
-  backdrop = if app.card is none { medium } else { picture.behind_a_dialog(medium) }
   if app.focus is :sketch(_) {
-    ui.canvas((edit frame) => sketch.draw(edit frame, edit app, backdrop))
+    ui.canvas((edit frame) => sketch.draw(edit frame, edit app, medium))
   } else {
-    ui.with_size((columns, rows) => panes(app, columns, rows, backdrop))
+    ui.with_size((columns, rows) => panes(app, columns, rows, medium))
   }
 
   ui.label("{keys.hints(app.trek.stage(), app.focus)}  ? help  q quit", style: theme.muted)

@@ -8,11 +8,18 @@ test "any keys can be pressed on a screen of any size" (
   columns: u8,
   rows: u8,
   medium: Medium,
+  is_also_under_help: Bool,
 ) {
   set_time_limit(120s)
-  var app = App(1), session = ui.Session.new((Int(columns), Int(rows) / 4))
+  size = (Int(columns), Int(rows) / 4)
+  var app = App(1), session = ui.Session.new(size)
   for choice in choices {
     expect render(edit session, edit app, medium).columns == columns
+    if is_also_under_help {
+      var covered = App { ..app, card: :help }
+      expect play(edit covered, "", size, medium, app.mist).columns == columns
+    }
+
     events = session.active_events()
     session.send_event(events[choice % events.size])
   }

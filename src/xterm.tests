@@ -1,9 +1,9 @@
 // Shows screens as a terminal with xterm's standard 256 colors would, for other tests.
 import extra/tui { Frame }
+import ./blocks
 import ./cells { Cells, contrast }
-import ./picture
 
-pub const medium = picture.medium_for(:ansi256)
+pub const medium = blocks.medium_for(:ansi256)
 
 // The frame goes through the bytes that such a terminal is sent.
 pub fn shown(frame: Frame) -> Cells {
