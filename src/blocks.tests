@@ -5,7 +5,7 @@ import ./xterm
 const red = shading.srgb(0xff0000)
 
 fn drawn(dots: [(Int, Int)], medium: Medium, layer: Layer = :in_front) -> Frame {
-  var frame = Frame.new((2, 1)), picture = Picture(2, 1)
+  var frame = Frame.new((2, 1)), picture = Picture(2, 1, palette.skyless)
   for (x, y) in dots { picture.ink(x, y, red) }
   draw(edit frame, picture, medium, layer)
   frame
@@ -35,8 +35,7 @@ const dusk = shading.srgb(0x5f5f87)
 
 // One cell with the sky over a mountain of just the same color.
 fn melting_cell() -> Picture {
-  var picture = Picture(1, 1)
-  picture.palette = Palette([dusk])
+  var picture = Picture(1, 1, Palette([dusk]))
   for x in 0..2 {
     picture.set(x, 0, Pixel { color: dusk, motif: :sky })
     picture.set(x, 1, Pixel { color: dusk, motif: :mountain })

@@ -1,6 +1,7 @@
 import random
 import ./cells { Cells, place_on_map }
 import ./mountains
+import ./palette { skyless }
 
 fn mark(edit frame: Frame, spot: Spot, symbol: Str, style: Style) {
   labels.draw(edit frame, [label_at(frame, spot.point(), symbol, style)])
@@ -17,7 +18,7 @@ test "north is up and east is right, and a mark in any corner is on the map" {
 
 test "an island in the north-east is drawn at the top right, in both media" {
   ground = Terrain(point => if min(point.x, point.y) > 10_000.0 { 4_000.0 } else { 3_000.0 })
-  var frame = Frame.new((4, 2)), picture = Picture(4, 2)
+  var frame = Frame.new((4, 2)), picture = Picture(4, 2, skyless)
   stipple(edit frame, ground)
   expect frame.text().lines() == ["~~::", "~~~~"]
 
@@ -45,7 +46,7 @@ test "no peak's label covers another's, or runs off the map" (seed: Int) {
 }
 
 test "a ray runs from its spot to the edge, where its label is" {
-  var frame = Frame.new((4, 2)), picture = Picture(4, 2)
+  var frame = Frame.new((4, 2)), picture = Picture(4, 2, skyless)
   from = Spot { east: 6_000, north: 18_000 }
   draw_ray(edit picture, from, 90 * angle.degree, shading.white)
   blocks.draw(edit frame, picture, :ink, :in_front)
@@ -59,7 +60,7 @@ test "at any size, the peaks and the clouds are drawn over the ground that they'
   var rng = random.new(seed)
   range = mountains.invent(edit rng)
   rows = rng.between(9, 50)
-  var frame = Frame.new((2 * rows, rows)), picture = Picture(2 * rows, rows)
+  var frame = Frame.new((2 * rows, rows)), picture = Picture(2 * rows, rows, skyless)
   labels.draw(edit frame, summit_marks(frame, range.peaks) + peak_lettering(frame, range.peaks))
   map = Cells(frame)
   for peak in range.peaks {
@@ -88,7 +89,7 @@ fn luminance(color: tui.Color) -> F32 {
 test "a dot stands out from the map's ground in any light, by 3 to 1 at least" {
   (ground, medium) = (each(0x647864, 0x988470, 0xece4d8, 0xd0d0e4), each(Medium.paint, :paint_256))
   for percent in 0..=125 {
-    var frame = Frame.new((1, 1)), picture = Picture(1, 1)
+    var frame = Frame.new((1, 1)), picture = Picture(1, 1, skyless)
     color = shading.srgb(u32(ground)) * (F32(percent) / 100.0)
     for quarter in 0..4 { picture.set(quarter % 2, quarter / 2, Pixel { color }) }
     draw_dot(edit frame, picture, 0, 0, medium)

@@ -20,9 +20,8 @@ pub fn draw(edit frame: Frame, app: App, medium: Medium) {
   if frame.rows == 0 { return }
 
   trek = app.trek
-  var picture = Picture(frame.columns, frame.rows - 1)
-  lens = Lens(trek.gaze, picture.width, picture.height)
-  panorama.paint(edit picture, trek.range().ground, trek.scene, lens)
+  lens = Lens(trek.gaze, 2 * frame.columns, 2 * (frame.rows - 1))
+  var picture = panorama.paint(trek.range().ground, trek.scene, lens)
   if app.mist > 0 { panorama.veil(edit picture, F64(app.mist) / F64(full_mist)) }
 
   for pointer in pointers_of(trek) {

@@ -2,6 +2,7 @@ import random
 import ./badges
 import ./cells { Cells }
 import ./hiker { at_pass, face, keys_to_face, move_marker, play, press }
+import ./palette { skyless }
 import ./peaks
 import ./survey
 import ./terrain { Spot }
@@ -22,14 +23,10 @@ test "the traced line is the outline of the view from the guess, all the way rou
 
     // It's tall enough to hold the skyline from down in a valley.
     lens = Lens(trek.gaze, 60, 96)
-    var traced = Picture(30, 48), painted = Picture(30, 48)
+    var traced = Picture(30, 48, skyless)
     trace_guessed_skyline(edit traced, trek, lens, :paint)
-    panorama.paint(
-      edit painted,
-      trek.range().ground,
-      panorama.Scene { ..trek.scene, spot: guess },
-      lens,
-    )
+    painted =
+      panorama.paint(trek.range().ground, panorama.Scene { ..trek.scene, spot: guess }, lens)
 
     horizon = lens.y_of(0)
     outline = List.filled_by(60, x => min(top_inked(painted, x) else horizon, horizon))
@@ -49,7 +46,7 @@ fn skyline_row(trek: Trek, from: Spot, lens: Lens, x: Int) -> Int {
 }
 
 fn check_traced_line(trek: Trek, marked: Spot, columns: Size, rows: Size) {
-  var traced = Picture(columns, rows), frame = Frame.new((columns, rows + 1))
+  var traced = Picture(columns, rows, skyless), frame = Frame.new((columns, rows + 1))
   lens = Lens(trek.gaze, traced.width, traced.height)
   trace_guessed_skyline(edit traced, trek, lens, :paint)
   draw(edit frame, App { trek, mist: 0 }, :ink)
@@ -87,7 +84,7 @@ test "after any guess, at any zoom and tilt, the line is the skyline from the ma
 }
 
 test "a skyline that's too high for the picture is dashed along its top" {
-  var traced = Picture(4, 2), frame = Frame.new((4, 2))
+  var traced = Picture(4, 2, skyless), frame = Frame.new((4, 2))
   trek = Trek(1)
   trace_guessed_skyline(edit traced, trek, Lens(trek.gaze.tilted(-99), 8, 4), :paint)
   blocks.draw(edit frame, traced, :ink, :in_front)
@@ -119,7 +116,7 @@ test "with 256 colors, Tarn Table has an unbroken flat top, and no sky under it"
 // The view's own pixels of mountain and of sky, leaving out those under a label or one of her
 // lines. Below the horizon there may be only cloud, so that's left out too.
 fn mountain_and_sky(trek: Trek, lens: Lens, screen: Cells) -> (List<(Int, Int)>, List<(Int, Int)>) {
-  var traced = Picture(lens.width / 2, lens.height / 2)
+  var traced = Picture(lens.width / 2, lens.height / 2, skyless)
   if trek.has_guessed { trace_guessed_skyline(edit traced, trek, lens, :paint) }
 
   hairlines = pointers_of(trek).map(pointer => lens.x_of(pointer.bearing))

@@ -10,6 +10,7 @@ import ./labels { Area }
 import ./map_text { MapText }
 import ./mountains { Mountains }
 import ./notebook { Gap, Notebook }
+import ./palette
 import ./peaks { peak_count }
 import ./picture { Picture }
 import ./route
@@ -83,7 +84,7 @@ fn draw_working_map(
   medium: Medium,
   layer: Layer,
 ) {
-  var picture = Picture(frame.columns, frame.rows)
+  var picture = Picture(frame.columns, frame.rows, palette.skyless)
   match medium {
     :paint | :paint_256 => chart.paint(edit picture, range.ground)
     :ink => chart.stipple(edit frame, range.ground)

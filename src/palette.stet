@@ -49,6 +49,9 @@ pub fn Palette.new(sky_colors: [Rgb]) -> Palette {
   Palette { sky, grays: all_grays.filter(gray => gray.stands_out_from(sky)) }
 }
 
+// For a picture that has no sky in it, such as the map.
+pub const skyless = Palette([])
+
 pub fn Palette.for_sky(self, color: Rgb) -> Swatch {
   claim @sky.has(result)
 

@@ -25,19 +25,21 @@ const palettes: List<Palette> = Weather.all.map(weather => {
 // The sun's bearing is drawn by lot, or the shadows would be a compass.
 pub data Scene { spot: Spot, weather: Weather, sun: Bearing }
 
-pub fn paint(edit picture: Picture, ground: Terrain, scene: Scene, lens: Lens) {
-  paint_along(edit picture, ground, scene, x => lens.bearing_at(x), y => lens.slope_at(y))
+pub fn paint(ground: Terrain, scene: Scene, lens: Lens) -> Picture {
+  (columns, rows) = (lens.width / 2, lens.height / 2)
+  paint_along(ground, scene, columns, rows, x => lens.bearing_at(x), y => lens.slope_at(y))
 }
 
-// Each column of pixels has a bearing, and each row a slope.
+// A picture that fills this many cells. Each column of pixels has a bearing, and each row a slope.
 pub fn paint_along(
-  edit picture: Picture,
   ground: Terrain,
   scene: Scene,
+  columns: Size,
+  rows: Size,
   bearing_at: fn(Int) -> Bearing,
   slope_at: fn(Int) -> Slope,
-) {
-  picture.palette = palettes[Int(scene.weather)]
+) -> Picture {
+  var picture = Picture(columns, rows, palettes[Int(scene.weather)])
   eye = Eye(ground, scene.spot)
 
   // These run from the bottom row up to one above the top, which shows whether that row is a crest.
@@ -64,6 +66,8 @@ pub fn paint_along(
       picture.set(x, picture.height - 1 - up, pixel)
     }
   }
+
+  picture
 }
 
 // What a line of sight ends at, and how far away.

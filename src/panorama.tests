@@ -15,11 +15,7 @@ fn walled_plain(ridge_height: F64) -> Terrain {
   })
 }
 
-fn view(ground: Terrain, gaze: Gaze) -> Picture {
-  var picture = Picture(40, 12)
-  paint(edit picture, ground, scene, Lens(gaze, picture.width, picture.height))
-  picture
-}
+fn view(ground: Terrain, gaze: Gaze) -> Picture { paint(ground, scene, Lens(gaze, 80, 24)) }
 
 fn crests_in_the_middle(picture: Picture) -> Int {
   List.filled_by(picture.height, y => picture.at(40, y)).count(pixel => pixel.is_inked)
@@ -74,9 +70,8 @@ test "in invented mountains, each pixel shows the nearest thing on its line of s
     // The view is only ever painted from a pass, which is above the clouds.
     if ground.height_at(spot.point()) < cloud_top { continue }
 
-    var picture = Picture(1, 20)
     lens = Lens(Gaze { heading: rng.below(angle.full_circle), zoom: :high }, 2, 40)
-    paint(edit picture, ground, Scene { ..scene, spot }, lens)
+    picture = paint(ground, Scene { ..scene, spot }, lens)
     for x in 0..2 {
       for y in 0..40 {
         (pixel, due) =
@@ -100,8 +95,8 @@ test "turning the mountains and the player together changes no line of the view"
 }
 
 fn line_drawing(ground: Terrain, spot: Spot, gaze: Gaze) -> Text {
-  var picture = Picture(40, 12), frame = Frame.new((40, 12))
-  paint(edit picture, ground, Scene { ..scene, spot }, Lens(gaze, picture.width, picture.height))
+  var frame = Frame.new((40, 12))
+  picture = paint(ground, Scene { ..scene, spot }, Lens(gaze, 80, 24))
   blocks.draw(edit frame, picture, :ink, :in_front)
   frame.text()
 }

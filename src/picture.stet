@@ -8,20 +8,23 @@ pub type Motif = sky | mountain | mark | other
 
 pub data Pixel { color: Rgb, is_inked: Bool = false, motif: Motif = :other }
 
-const skyless = Palette([])
-
 pub type Picture {
   pub readonly width: Size,
   pub readonly height: Size,
   pixels: List<Pixel>,
-  // Whoever paints a sky has to set this.
-  pub palette: Palette = skyless,
+  // How its sky and its mountains share out 256 colors.
+  pub readonly palette: Palette,
 }
 
 // A black picture that will fill this many cells.
-pub fn Picture.new(columns: Size, rows: Size) -> Picture {
+pub fn Picture.new(columns: Size, rows: Size, take palette: Palette) -> Picture {
   (width, height) = (2 * columns, 2 * rows)
-  Picture { width, height, pixels: List.filled(width * height, Pixel { color: shading.black }) }
+  Picture {
+    width,
+    height,
+    pixels: List.filled(width * height, Pixel { color: shading.black }),
+    palette,
+  }
 }
 
 pub fn Picture.at(self, x: Int, y: Int) -> Pixel {
@@ -55,11 +58,19 @@ pub fn Picture.quad(self, column: Int, row: Int) -> Quad {
   [@at(x, y), @at(x + 1, y), @at(x, y + 1), @at(x + 1, y + 1)]
 }
 
+pub fn Picture.set_quad(edit self, column: Int, row: Int, quad: Quad) {
+  for quarter, pixel in quad { @set(2 * column + quarter % 2, 2 * row + quarter / 2, pixel) }
+}
+
 // Some of a quad's pixels, with a bit for each in reading order.
 pub type Block = Int
 
 pub const empty_block: Block = 0
+pub const upper_half: Block = 0b0011
+pub const lower_half: Block = 0b1100
 pub const full_block: Block = 0b1111
+
+pub fn is_in_block(quarter: Int, block: Block) -> Bool { ((block >> quarter) & 1) == 1 }
 
 pub fn block_where(quad: Quad, is_filled: fn(Pixel) -> Bool) -> Block {
   var block = empty_block
@@ -74,7 +85,7 @@ pub fn block_where(quad: Quad, is_filled: fn(Pixel) -> Bool) -> Block {
 pub fn blend(quad: Quad, block: Block) -> Rgb {
   var total = shading.black, count: F32 = 0.0
   for quarter, pixel in quad {
-    if ((block >> quarter) & 1) == 1 { (total, count) = (total + pixel.color, count + 1.0) }
+    if is_in_block(quarter, block) { (total, count) = (total + pixel.color, count + 1.0) }
   }
 
   total * (1.0 / count)

@@ -4,7 +4,9 @@ import shading { Rgb }
 import ./angle { Bearing, full_circle }
 import ./notebook { Reading }
 import ./panorama { Scene }
-import ./picture { Picture, Pixel }
+import ./picture {
+  Block, Picture, Pixel, Quad, blend, empty_block, full_block, is_in_block, lower_half, upper_half,
+}
 import ./rgb { difference }
 import ./sight { Eye, Slope }
 import ./terrain { Spot, Terrain }
@@ -88,11 +90,11 @@ pub fn Sheet.new(ground: Terrain, subject: Subject) -> Sheet {
   skyline = real.map(slope => scale.y_of(slope))
   line = guessed.map(slope => if slope > steepest_line { -1 } else { scale.y_of(slope) })
 
-  var picture = Picture(subject.columns, subject.rows)
-  panorama.paint_along(
-    edit picture,
+  var picture = panorama.paint_along(
     ground,
     subject.scene,
+    subject.columns,
+    subject.rows,
     x => bearings[x],
     y => scale.slope_at(y),
   )
@@ -138,49 +140,63 @@ fn ink_cliffs(edit picture: Picture, skyline: [Int]) {
 }
 
 // A cell has only two colors. Along the skyline, one has to be kept for the mountains' rim, or a
-// dark tip over bright snow would be lumped in with the sky.
+// dark tip over bright snow would be lumped in with the sky. In the view that costs a peak little,
+// but here the tip may be all that there is of it.
+//
+// This is needed in 24-bit color too, where `blocks.in_two_of_256` plays no part. That comes later,
+// and keeps the rim from being rounded to the sky's color where there are only 256.
 fn sharpen(edit picture: Picture, skyline: [Int]) {
-  for left in 0..picture.width by 2 {
-    lower = if skyline[left] > skyline[left + 1] { left } else { left + 1 }
-    for top in 0..=skyline[lower] by 2 {
-      cell = [(left, top), (left + 1, top), (left, top + 1), (left + 1, top + 1)]
+  for column in 0..picture.width / 2 {
+    (left, right) = (2 * column, 2 * column + 1)
+    lower = if skyline[left] > skyline[right] { left } else { right }
+    for row in 0..=skyline[lower] / 2 {
+      var quad = picture.quad(column, row)
 
       // A mountain's rim is inked. The sky and the clouds' horizon aren't, and are left alone.
-      if not cell.any(((x, y)) => picture.at(x, y).is_inked) { continue }
+      if not quad.any(pixel => pixel.is_inked) { continue }
 
-      sky = cell.filter(((x, y)) => y < skyline[x])
-      land = cell.filter(((x, y)) => y >= skyline[x])
-      if sky.is_empty() {
+      sky = sky_block(skyline, column, row)
+      if sky == empty_block {
         // The skyline runs along this cell's top.
-        recolor(edit picture, cell[2..], blend(picture, cell[2..]))
-        set_off(edit picture, cell[..2], picture.at(lower, top - 1).color)
+        recolor(edit quad, lower_half, blend(quad, lower_half))
+        set_off(edit quad, upper_half, picture.at(lower, 2 * row - 1).color)
       } else {
-        sky_color = blend(picture, sky)
-        recolor(edit picture, sky, sky_color)
-        set_off(edit picture, land, sky_color)
+        sky_color = blend(quad, sky)
+        recolor(edit quad, sky, sky_color)
+        set_off(edit quad, full_block - sky, sky_color)
       }
+
+      picture.set_quad(column, row, quad)
     }
   }
 }
 
+// The pixels of a cell that are over the skyline.
+fn sky_block(skyline: [Int], column: Int, row: Int) -> Block {
+  var block = empty_block
+  for quarter in 0..4 {
+    if 2 * row + quarter / 2 < skyline[2 * column + quarter % 2] { block += 1 << quarter }
+  }
+
+  block
+}
+
+fn recolor(edit quad: Quad, block: Block, color: Rgb) {
+  for quarter in 0..4 {
+    if is_in_block(quarter, block) { quad[quarter].color = color }
+  }
+}
+
 // Far snow in the shade can be just the color of the sky, and is then darkened.
-fn set_off(edit picture: Picture, rim: [(Int, Int)], sky: Rgb) {
-  color = blend(picture, rim)
+fn set_off(edit quad: Quad, rim: Block, sky: Rgb) {
+  color = blend(quad, rim)
   is_faint = difference(color, sky) < 0.25 * difference(shading.black, sky)
   shade = if is_faint { color * 0.6 } else { color }
 
   // The rim may take in a bit of the horizon, which then has to look like mountain in any colors.
-  for (x, y) in rim {
-    picture.set(x, y, Pixel { ..picture.at(x, y), color: shade, motif: :mountain })
+  for quarter in 0..4 {
+    if is_in_block(quarter, rim) {
+      quad[quarter] = Pixel { ..quad[quarter], color: shade, motif: :mountain }
+    }
   }
-}
-
-fn blend(picture: Picture, pixels: [(Int, Int)]) -> Rgb {
-  var total = shading.black
-  for (x, y) in pixels { total = total + picture.at(x, y).color }
-  total * (1.0 / F32(pixels.size))
-}
-
-fn recolor(edit picture: Picture, pixels: [(Int, Int)], color: Rgb) {
-  for (x, y) in pixels { picture.set(x, y, Pixel { ..picture.at(x, y), color }) }
 }

@@ -93,11 +93,11 @@ test "her line is the skyline from her guess, and fits on the sheet up to 30°" 
 test "a horizon of cloud is painted just as the view paints it" {
   ground = Terrain(point => if point == terrain.center.point() { 4_000.0 } else { 3_000.0 })
   Sheet { scale, picture, .. } = Sheet(ground, from_the_center)
-  var plain = Picture(20, 9)
-  panorama.paint_along(
-    edit plain,
+  plain = panorama.paint_along(
     ground,
     from_the_center.scene,
+    20,
+    9,
     x => from_the_center.middle_of(x),
     y => scale.slope_at(y),
   )

@@ -6,7 +6,6 @@ import ./blocks { Medium }
 import ./cells { Cells }
 import ./gaze { Lens }
 import ./hiker { keys_to_face, keys_to_move, play, press }
-import ./picture { Picture }
 import ./theme
 
 test "neither the dial's 0 nor the sun is a compass" {
@@ -50,9 +49,9 @@ fn Shot.new(frame: Frame, app: App, medium: Medium) -> Shot {
 
   // The view lies between the title and the dial, unless the map leaves no room for it.
   rows = (dial?.row else 1) - 1
-  var picture = Picture(frame.columns, rows), scenery = Frame.new((frame.columns, rows))
-  lens = Lens(trek.gaze, picture.width, picture.height)
-  panorama.paint(edit picture, trek.range().ground, trek.scene, lens)
+  lens = Lens(trek.gaze, 2 * frame.columns, 2 * rows)
+  var picture = panorama.paint(trek.range().ground, trek.scene, lens)
+  var scenery = Frame.new((frame.columns, rows))
   if app.mist > 0 { panorama.veil(edit picture, F64(app.mist) / F64(full_mist)) }
   blocks.draw(edit scenery, picture, medium, :in_front)
 
