@@ -2,8 +2,8 @@
 import extra/term_ui as ui
 import ./app { App }
 import ./debrief
+import ./itinerary { pass_count }
 import ./map_case
-import ./route { pass_count }
 import ./theme
 
 pub fn show(edit app: App) {

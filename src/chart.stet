@@ -87,6 +87,17 @@ pub fn draw_route(edit frame: Frame, picture: Picture, passes: [Spot], medium: M
   }
 }
 
+// The length of the straight legs between these passes. It doesn't add up `distance_to`, whose lost
+// fractions of a meter could change how the total rounds.
+pub fn route_length(passes: [Spot]) -> F64 {
+  var meters = 0.0
+  for next in 1..passes.size {
+    meters += (passes[next].point() - passes[next - 1].point()).length()
+  }
+
+  meters
+}
+
 // A dot is left out if it would break an inked line, or is outside the picture.
 fn draw_dot(edit frame: Frame, picture: Picture, column: Int, row: Int, medium: Medium) {
   if not (0 <= 2 * column < picture.width and 0 <= 2 * row < picture.height) { return }

@@ -99,3 +99,15 @@ test "a dot stands out from the map's ground in any light, by 3 to 1 at least" {
     expect frame.text().trim() == "•" and max(dot / behind, behind / dot) >= 3.0
   }
 }
+
+test "a route's length is that of its legs, with no fraction of a meter lost" (passes: List<Spot>) {
+  // This is in hundredths of a millimeter, and each leg is rounded down.
+  var total = 0
+  for next in 1..passes.size {
+    east = (passes[next].east - passes[next - 1].east) * 100_000
+    north = (passes[next].north - passes[next - 1].north) * 100_000
+    total += (east * east + north * north).isqrt()
+  }
+
+  expect (route_length(passes) - F64(total) / 100_000.0).abs() <= 0.0001 * F64(passes.size)
+}

@@ -6,8 +6,8 @@ import ./angle { degree }
 import ./app { App, Mist }
 import ./badges
 import ./blocks { Medium }
+import ./itinerary { pass_count }
 import ./peaks { peak_count }
-import ./route { pass_count }
 import ./terrain { Spot }
 import ./theme
 import ./trek { Trek }

@@ -13,7 +13,6 @@ import ./notebook { Gap, Notebook }
 import ./palette
 import ./peaks { peak_count }
 import ./picture { Picture }
-import ./route
 import ./sight
 import ./terrain { Spot }
 import ./theme
@@ -55,7 +54,7 @@ pub fn show(app: App, rows: Size, medium: Medium) {
 }
 
 pub fn distance_walked(trek: Trek) {
-  ui.label("Walked {(route.length(trek.known_passes()) / 1_000.0).to_fixed(1)} km")
+  ui.label("Walked {(chart.route_length(trek.known_passes()) / 1_000.0).to_fixed(1)} km")
 }
 
 // Only the open map has room for her route.

@@ -5,6 +5,7 @@ import ./badges
 import ./cells { Cell, Cells, place_on_map }
 import ./gaze { Lens }
 import ./hiker { at_pass, play }
+import ./itinerary
 import ./lookout
 import ./mountains
 import ./notebook { Sighting }
@@ -253,7 +254,7 @@ data Maps { open: Cells, bare: Cells, inked: Cells, stops: List<(Int, Int)>, has
 // She stops on any pass, before or after her guess, and the marker is often on her route.
 fn Maps.new(edit rng: Rng, medium: Medium, layer: Layer = :in_front) -> Maps {
   arrivals = hiker.at_every_pass(hiker.quick_seed(edit rng))
-  day = rng.below(route.pass_count)
+  day = rng.below(itinerary.pass_count)
   var trek = copy arrivals[day], visited = arrivals[..day + 1].map(arrival => arrival.scene.spot)
   hiker.look_about(edit trek, edit rng)
   near = visited[rng.below(visited.size)]

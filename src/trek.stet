@@ -4,19 +4,19 @@ import ./angle { Bearing, degree, full_circle }
 import ./debrief
 import ./findings { Finding }
 import ./gaze { Gaze }
+import ./itinerary { Itinerary, has_landmarks, pass_count }
 import ./jumps { Side }
 import ./mountains { Mountains }
 import ./notebook { Notebook, Reading, Sighting }
 import ./panorama { Scene, Weather }
 import ./peaks { PeakId }
-import ./route { Route, has_landmarks, pass_count }
 import ./sight
 import ./terrain { Spot, extent }
 
 pub type Trek {
   pub readonly seed: Int,
   // The state is copied for each key, and the copies share this.
-  route: Frozen<Route>,
+  itinerary: Frozen<Itinerary>,
   // How far off she was at each pass before this one.
   earlier_misses: List<Size>,
   pub readonly scene: Scene,
@@ -34,9 +34,9 @@ pub type Trek {
   claim @earlier_misses.size < pass_count
 
   // She only ever stands where three well spread peaks are in sight.
-  claim has_landmarks(@route.range, @scene.spot)
+  claim has_landmarks(@itinerary.range, @scene.spot)
 
-  claim @scene.spot == @route.passes[@earlier_misses.size]
+  claim @scene.spot == @itinerary.passes[@earlier_misses.size]
 
   // She's told nothing until she has guessed.
   claim @has_guessed or @finding is none
@@ -52,11 +52,11 @@ pub type Trek {
 
 pub fn Trek.new(seed: Int) -> Trek {
   var rng = random.new(seed)
-  arrive(seed, Frozen.of(Route(edit rng)), [])
+  arrive(seed, Frozen.of(Itinerary(edit rng)), [])
 }
 
 // The state as the mist lifts on the first pass that hasn't been guessed.
-fn arrive(seed: Int, take planned: Frozen<Route>, take earlier_misses: List<Size>) -> Trek {
+fn arrive(seed: Int, take itinerary: Frozen<Itinerary>, take earlier_misses: List<Size>) -> Trek {
   require earlier_misses.size < pass_count
 
   // Her instruments start the same on every pass, so they give nothing away.
@@ -65,16 +65,16 @@ fn arrive(seed: Int, take planned: Frozen<Route>, take earlier_misses: List<Size
   day = earlier_misses.size
   var rng = random.stream(seed, day)
   scene = Scene {
-    spot: planned.passes[day],
+    spot: itinerary.passes[day],
     weather: Weather.all[day],
     sun: rng.below(full_circle),
   }
 
   dial_zero = rng.below(full_circle)
-  Trek { seed, route: planned, earlier_misses, scene, dial_zero, gaze: Gaze { heading: dial_zero } }
+  Trek { seed, itinerary, earlier_misses, scene, dial_zero, gaze: Gaze { heading: dial_zero } }
 }
 
-pub fn Trek.range(self) -> read Mountains { @route.range }
+pub fn Trek.range(self) -> read Mountains { @itinerary.range }
 
 // What the dial shows under the crosshair.
 pub fn Trek.reading(self) -> Reading { @reading_of(@gaze.heading) }
@@ -244,10 +244,10 @@ pub fn Trek.score(self) -> Int { @misses().sum(miss => debrief.points(miss)) }
 // secret until then, and so is the leg that led to it.
 pub fn Trek.known_passes(self) -> [Spot] {
   claim result
-    == @route.passes[..@earlier_misses.size] + if @has_guessed { [@scene.spot] } else { [] }
+    == @itinerary.passes[..@earlier_misses.size] + if @has_guessed { [@scene.spot] } else { [] }
   claim result.has(@scene.spot) == @has_guessed
 
-  @route.passes[..@misses().size]
+  @itinerary.passes[..@misses().size]
 }
 
 // This counts from 1.
@@ -270,5 +270,5 @@ pub fn Trek.walk_on(edit self) {
   // Setting out tells her nothing of where she's going.
   claim @known_passes() == (old self).known_passes()
 
-  self = arrive(@seed, @route, @misses())
+  self = arrive(@seed, @itinerary, @misses())
 }

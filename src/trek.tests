@@ -10,7 +10,7 @@ import ./theme
 
 test "neither the dial's 0 nor the sun is a compass" {
   var dial_quarters = Set<Int>(), sun_quarters = Set<Int>()
-  planned = Trek(1).route
+  planned = Trek(1).itinerary
   for seed in 0..40 {
     trek = arrive(seed, planned, [])
     expect trek.reading() == 0
@@ -21,20 +21,20 @@ test "neither the dial's 0 nor the sun is a compass" {
   expect dial_quarters.size == 4 and sun_quarters.size == 4
 }
 
-test "each pass is the next on the route, with a new dial and a new sun" {
+test "each pass is the next on the itinerary, with a new dial and a new sun" {
   var trek = Trek(1)
   for day in 1..5 {
     (dial_zero, sun) = (trek.dial_zero, trek.scene.sun)
     trek.mark_guess()
     trek.walk_on()
-    expect trek.scene.spot == trek.route.passes[day]
+    expect trek.scene.spot == trek.itinerary.passes[day]
     expect trek.dial_zero != dial_zero and trek.scene.sun != sun
   }
 }
 
 // The same day in the same mountains, but on another pass, and with north somewhere else.
 fn elsewhere(trek: Trek, edit rng: random.Rng) -> Trek {
-  spot = trek.route.passes[(trek.earlier_misses.size + rng.between(1, 4)) % pass_count]
+  spot = trek.itinerary.passes[(trek.earlier_misses.size + rng.between(1, 4)) % pass_count]
   dial_zero = rng.below(full_circle)
   scene = Scene { ..trek.scene, spot, sun: rng.below(full_circle) }
   Trek { ..trek, scene, dial_zero, gaze: Gaze { heading: dial_zero } }

@@ -4,10 +4,10 @@ import ./app { App }
 import ./blocks { Medium }
 import ./cards
 import ./debrief
+import ./itinerary { pass_count }
 import ./keys
 import ./lookout
 import ./map_case
-import ./route { pass_count }
 import ./sketch
 import ./theme
 import ./trek { Trek }

@@ -7,7 +7,8 @@ import ./terrain { Spot, Terrain, extent, spot_step }
 
 pub const pass_count = 5
 
-pub type Route { pub readonly range: Mountains, pub readonly passes: List<Spot> }
+// The mountains and all five passes, including those that she has yet to reach.
+pub type Itinerary { pub readonly range: Mountains, pub readonly passes: List<Spot> }
   claim @passes.size == pass_count
   claim every pass in @passes { has_landmarks(@range, pass) }
   claim are_spaced(@passes)
@@ -18,17 +19,6 @@ spec fn are_spaced(passes: [Spot]) -> Bool {
   }
 }
 
-// The length of the straight legs between these passes. It doesn't add up `distance_to`, whose lost
-// fractions of a meter could change how the total rounds.
-pub fn length(passes: [Spot]) -> F64 {
-  var meters = 0.0
-  for next in 1..passes.size {
-    meters += (passes[next].point() - passes[next - 1].point()).length()
-  }
-
-  meters
-}
-
 // About one range in seven has enough passes, so fewer than one seed in a million needs more.
 const max_ranges = 100
 
@@ -36,22 +26,22 @@ const max_ranges = 100
 const spare_seed = 6
 
 // A seed that has no luck in `tries` ranges gets the spare one.
-pub fn Route.new(edit rng: Rng, tries: Size = max_ranges) -> Route {
+pub fn Itinerary.new(edit rng: Rng, tries: Size = max_ranges) -> Itinerary {
   claim try_range.calls.size <= tries + 1
   claim terminates
 
   for _ in 0..tries {
-    if try_range(edit rng) is some(route) { return route }
+    if try_range(edit rng) is some(found) { return found }
   }
 
   var spare = random.new(spare_seed)
   try_range(edit spare) else panic("the spare range has too few passes")
 }
 
-fn try_range(edit rng: Rng) -> Route? {
+fn try_range(edit rng: Rng) -> Itinerary? {
   range = mountains.invent(edit rng)
   passes = try choose_passes(range, edit rng)
-  Route { range, passes }
+  Itinerary { range, passes }
 }
 
 const min_spacing = 1_500
@@ -74,7 +64,7 @@ fn choose_passes(range: Mountains, edit rng: Rng) -> List<Spot>? {
   none
 }
 
-// Whether three mapped peaks are in clear sight, and well spread out.
+// A pass's landmarks are three mapped peaks that are in clear sight, and well spread out.
 pub fn has_landmarks(range: Mountains, spot: Spot) -> Bool {
   claim if result {
     any a: Bearing, b: Bearing, c: Bearing {
@@ -85,8 +75,8 @@ pub fn has_landmarks(range: Mountains, spot: Spot) -> Bool {
     }
   }
 
-  in_sight = range.peaks.filter(peak => sight.is_clear(range.ground, spot, peak))
-  bearings = in_sight.map(peak => spot.bearing_to(peak.spot))
+  clear = range.peaks.filter(peak => sight.is_clear(range.ground, spot, peak))
+  bearings = clear.map(peak => spot.bearing_to(peak.spot))
   prove every bearing in bearings { has_clear_peak(range, spot, bearing) }
   is_well_spread(bearings)
 }

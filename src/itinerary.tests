@@ -60,27 +60,27 @@ fn check_start(range: Mountains, pass: Spot) {
   expect range.ground.height_at(pass.point()) > terrain.cloud_top
 }
 
-fn check_route(route: Route) {
-  for pass in route.passes {
-    check_start(route.range, pass)
-    expect route.passes.count(other => other.distance_to(pass) < 1_500) == 1
+fn check_passes(planned: Itinerary) {
+  for pass in planned.passes {
+    check_start(planned.range, pass)
+    expect planned.passes.count(other => other.distance_to(pass) < 1_500) == 1
   }
 }
 
-fn from_seed(seed: Int) -> Route {
+fn from_seed(seed: Int) -> Itinerary {
   var rng = random.new(seed)
-  Route(edit rng)
+  Itinerary(edit rng)
 }
 
 test "every pass shows the top 200 m of three peaks, each 60° to 170° round from the last" (
   seed: Int,
 ) {
   set_time_limit(120s)
-  check_route(from_seed(seed))
+  check_passes(from_seed(seed))
 }
 
 test "a sharp crest between two of the view's samples can't spoil a pass" {
-  check_route(from_seed(each(44, 141)))
+  check_passes(from_seed(each(44, 141)))
 }
 
 test "a seed keeps its five passes" {
@@ -96,19 +96,7 @@ test "a seed keeps its five passes" {
 test "a search that runs out of tries ends on the spare range, whose passes are as good" {
   // Seed 62's first range has too few passes.
   var rng = random.new(62)
-  route = Route(edit rng, tries: each(0, 1))
-  check_route(route)
-  expect route == from_seed(6)
-}
-
-test "a route's length is that of its legs, with no fraction of a meter lost" (passes: List<Spot>) {
-  // This is in hundredths of a millimeter, and each leg is rounded down.
-  var total = 0
-  for next in 1..passes.size {
-    east = (passes[next].east - passes[next - 1].east) * 100_000
-    north = (passes[next].north - passes[next - 1].north) * 100_000
-    total += (east * east + north * north).isqrt()
-  }
-
-  expect (length(passes) - F64(total) / 100_000.0).abs() <= 0.0001 * F64(passes.size)
+  planned = Itinerary(edit rng, tries: each(0, 1))
+  check_passes(planned)
+  expect planned == from_seed(6)
 }
