@@ -1,6 +1,5 @@
 import ./hiker
-import ./peaks { Peak }
-import ./terrain { Terrain }
+import ./summits { Summit }
 
 test points {
   0      => 1_000
@@ -25,8 +24,8 @@ test "the title says how far off a guess was, and what it earned" {
 
 test "a sighting is right, or of another peak, or of none that's mapped" {
   in_sight = [
-    Landmark { peak: 2, bearing: 359 * degree, slope: 0 },
-    Landmark { peak: 4, bearing: 3 * degree, slope: 0 },
+    Summit { peak: 2, bearing: 359 * degree, slope: 0 },
+    Summit { peak: 4, bearing: 3 * degree, slope: 0 },
   ]
   expect verdict(in_sight, [], 2, 0) == :right(degree)
   expect verdict(in_sight, [], 4, 0) == :mistaken(2)
@@ -37,9 +36,9 @@ test "a sighting is right, or of another peak, or of none that's mapped" {
 
 test "a name is right within 2°, and within 6° unless another summit is nearer" {
   in_sight = [
-    Landmark { peak: 2, bearing: 359 * degree, slope: 0 },
-    Landmark { peak: 4, bearing: 2 * degree, slope: 0 },
-    Landmark { peak: 5, bearing: 12 * degree, slope: 0 },
+    Summit { peak: 2, bearing: 359 * degree, slope: 0 },
+    Summit { peak: 4, bearing: 2 * degree, slope: 0 },
+    Summit { peak: 5, bearing: 12 * degree, slope: 0 },
   ]
   expect verdict(in_sight, [], 4, 0) == :right(2 * degree)
   expect verdict(in_sight, [], 4, 360 * degree - 1) == :mistaken(2)
@@ -53,30 +52,12 @@ test "a name is right within 2°, and within 6° unless another summit is nearer
 
 test "either of two tops under the crosshair is right, and a wrong name goes to the higher" {
   tops = [
-    Landmark { peak: 1, bearing: 9 * degree, slope: 0 },
-    Landmark { peak: 2, bearing: 352 * degree, slope: 0 },
+    Summit { peak: 1, bearing: 9 * degree, slope: 0 },
+    Summit { peak: 2, bearing: 352 * degree, slope: 0 },
   ]
-  beside = [Landmark { peak: 3, bearing: degree, slope: 0 }]
+  beside = [Summit { peak: 3, bearing: degree, slope: 0 }]
   expect verdict(beside, tops, 1, 0) == :right(9 * degree)
   expect verdict(beside, tops, 2, 0) == :right(8 * degree)
   expect verdict(beside, tops, 3, 0) == :right(degree)
   expect verdict(beside, tops, 4, 0) == :mistaken(1)
-}
-
-test "tops in a line are listed from the highest in the view, without those that are covered" {
-  heights = [4_200, 4_300, 4_900, 4_500, 5_800, 4_500, 4_500]
-  tables = List.filled_by(peak_count, id => Peak {
-    name: "{id}",
-    shape: :mesa,
-    spot: Spot { east: 10_300, north: 2_500 * (id + 1) },
-    height: heights[id],
-  })
-
-  ground = Terrain(point => {
-    table = tables.first_where(peak => (point - peak.spot.point()).length() < 500.0)
-    F64(table?.height else 4_000)
-  })
-
-  tops = tops_at(Mountains { ground, peaks: tables }, Spot { east: 10_000, north: 0 }, 0)
-  expect tops.map(top => top.peak) == [4, 2, 0]
 }

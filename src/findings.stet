@@ -1,9 +1,9 @@
 // What she misread: how the view from her guess differs from the real one.
 import ./angle { Bearing }
-import ./debrief { Landmark }
 import ./mountains { Mountains }
 import ./peaks { Peak, PeakId }
 import ./sight { Slope }
+import ./summits { Summit }
 import ./terrain { Spot, Terrain }
 
 // The angles are from the real view to the guess's, with north lined up.
@@ -15,8 +15,8 @@ pub type Finding =
   | agreement
 
 // What becomes of a summit that's in sight from the pass, if she stands at her guess.
-pub fn of_summit(range: Mountains, real: Landmark, guess: Spot) -> Finding {
-  guessed = debrief.landmark_of(range, guess, real.peak) else return :underfoot(real.peak)
+pub fn of_summit(range: Mountains, real: Summit, guess: Spot) -> Finding {
+  guessed = summits.summit_of(range, guess, real.peak) else return :underfoot(real.peak)
   if sight.is_hidden(range.ground, guess, range.peaks[real.peak]) { return :hidden(real.peak) }
 
   :moved(real.peak, angle.offset(real.bearing, guessed.bearing), rise(real.slope, guessed.slope))

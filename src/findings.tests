@@ -1,6 +1,7 @@
 import ./angle { degree }
 import ./app { App }
 import ./hiker { finding_on, guessed_at, play, press, readout }
+import ./summits
 import ./survey
 import ./trek { Trek }
 
@@ -81,7 +82,7 @@ test "after any guess, the jumps visit each summit in sight, and tell the truth 
   trek.mark_guess()
 
   var app = App { trek }
-  in_sight = debrief.landmarks(trek.range(), trek.scene.spot)
+  in_sight = summits.in_sight_from(trek.range(), trek.scene.spot)
   for summit in in_sight.sorted_by(summit => trek.reading_of(summit.bearing)) {
     // Summits that are exactly in line are one stop.
     if summit.bearing == app.trek.gaze.heading { continue }

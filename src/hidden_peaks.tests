@@ -1,7 +1,7 @@
 // Which peaks the screen calls hidden. sight.tests tries the rule alone, on simple ground.
 import ./app { App }
-import ./debrief
 import ./hiker { at_pass, face, move_marker, play, press }
+import ./summits
 import ./survey
 
 fn called_hidden(edit app: App) -> List<Text> {
@@ -65,7 +65,7 @@ test "from any spot, a peak is called hidden, and has no label, just when none o
     var app = copy start
     move_marker(edit app, 100 * rng.between(-100, 100), 100 * rng.between(-100, 100))
     hidden = called_hidden(edit app)
-    labeled = debrief.landmarks(range, app.trek.guess).map(landmark => landmark.peak)
+    labeled = summits.in_sight_from(range, app.trek.guess).map(summit => summit.peak)
     for id, peak in range.peaks {
       is_hidden = hidden.has(peak.title())
       if survey.is_in_sight(range, app.trek.guess, id) is some(shows) { expect is_hidden != shows }

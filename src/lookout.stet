@@ -4,7 +4,6 @@ import extra/tui { Frame, Style }
 import ./angle { Bearing, degree }
 import ./app { App, full_mist }
 import ./blocks { Medium }
-import ./debrief { Landmark }
 import ./gaze { Lens }
 import ./labels { Area, Label }
 import ./overlay { Pointer, pointers_of }
@@ -12,6 +11,7 @@ import ./panorama
 import ./peaks { peak_count }
 import ./picture { Picture }
 import ./sight
+import ./summits { Summit }
 import ./theme
 import ./trek { Trek }
 
@@ -78,7 +78,7 @@ fn trace_guessed_skyline(edit picture: Picture, trek: Trek, lens: Lens, medium: 
 // Names the real summits, and numbers them again where they'd have stood from the guess.
 fn summit_labels(trek: Trek, lens: Lens, others: [Label]) -> List<Label> {
   range = trek.range()
-  real = debrief.landmarks(range, trek.scene.spot)
+  real = summits.in_sight_from(range, trek.scene.spot)
   var wanted = real.map(summit => {
     peak = range.peaks[summit.peak]
     var name = "{summit.peak + 1} {peak.name}"
@@ -86,7 +86,7 @@ fn summit_labels(trek: Trek, lens: Lens, others: [Label]) -> List<Label> {
     (summit, label_at(lens, summit.bearing, name_row(lens, summit), name, theme.truth_color))
   })
 
-  for summit in debrief.landmarks(range, trek.guess) {
+  for summit in summits.in_sight_from(range, trek.guess) {
     (number, row) = ("{summit.peak + 1}", number_row(lens, summit, real))
     wanted.push((summit, label_at(lens, summit.bearing, row, number, theme.guess_color)))
   }
@@ -106,13 +106,11 @@ fn summit_labels(trek: Trek, lens: Lens, others: [Label]) -> List<Label> {
   shown
 }
 
-fn name_row(lens: Lens, summit: Landmark) -> Int {
-  max(lens.y_of(summit.slope).floor_div(2) - 2, 1)
-}
+fn name_row(lens: Lens, summit: Summit) -> Int { max(lens.y_of(summit.slope).floor_div(2) - 2, 1) }
 
 // A guess's number sits a row lower than a name would, but clears the real name if its summit is
 // the higher.
-fn number_row(lens: Lens, summit: Landmark, real: [Landmark]) -> Int {
+fn number_row(lens: Lens, summit: Summit, real: [Summit]) -> Int {
   row = name_row(lens, summit) + 1
   twin = real.first_where(other => other.peak == summit.peak) else return row
   if summit.slope > twin.slope { min(row, name_row(lens, twin) - 1) } else { row }

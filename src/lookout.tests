@@ -4,6 +4,7 @@ import ./cells { Cells }
 import ./hiker { at_pass, face, keys_to_face, move_marker, play, press }
 import ./palette { skyless }
 import ./peaks
+import ./summits { Summit }
 import ./survey
 import ./terrain { Spot }
 import ./xterm
@@ -208,8 +209,8 @@ test "a guess's numbers stand over the real names, where its summits are the hig
 test "two summits that are nearly in line both keep their numbers, in the view and on the map" {
   // Two peaks are 1.5° apart from this pass.
   var app = App(12)
-  for landmark in debrief.landmarks(app.trek.range(), app.trek.scene.spot) {
-    press(edit app, keys_to_face(app.trek, landmark.bearing) + "{landmark.peak + 1}")
+  for summit in summits.in_sight_from(app.trek.range(), app.trek.scene.spot) {
+    press(edit app, keys_to_face(app.trek, summit.bearing) + "{summit.peak + 1}")
   }
 
   for sighting in copy app.trek.notebook.sightings {
@@ -221,7 +222,7 @@ test "two summits that are nearly in line both keep their numbers, in the view a
 }
 
 // Whether there's a row over this summit, and room to either side for its label.
-fn is_in_picture(lens: Lens, summit: debrief.Landmark, label: Str) -> Bool {
+fn is_in_picture(lens: Lens, summit: Summit, label: Str) -> Bool {
   (left, right) = ((label.size - 1) / 2, label.size / 2)
   left <= lens.x_of(summit.bearing).floor_div(2) < lens.width / 2 - right
     and lens.y_of(summit.slope) < lens.height + 2
@@ -241,7 +242,7 @@ test "on any pass, a name stands over its summit, and says just when that's behi
   for start in hiker.at_every_pass(hiker.quick_seed(edit rng)) {
     var trek = copy start
     trek.mark_guess()
-    for summit in debrief.landmarks(trek.range(), trek.scene.spot) {
+    for summit in summits.in_sight_from(trek.range(), trek.scene.spot) {
       trek.pan(angle.offset(trek.gaze.heading, summit.bearing) / degree)
       (lens, due) = (Lens(trek.gaze, 160, 24), due_label(trek, summit.peak))
       label = lettering(trek, lens).first_where(label => label.text == due)
@@ -254,8 +255,8 @@ fn check_labels(trek: Trek, columns: Size, rows: Size) {
   var frame = Frame.new((columns, rows))
   draw(edit frame, App { trek, mist: 0 }, :ink)
   lens = Lens(trek.gaze, 2 * columns, 2 * (rows - 1))
-  from_guess = debrief.landmarks(trek.range(), trek.guess)
-  for real in debrief.landmarks(trek.range(), trek.scene.spot) {
+  from_guess = summits.in_sight_from(trek.range(), trek.guess)
+  for real in summits.in_sight_from(trek.range(), trek.scene.spot) {
     guessed = from_guess.first_where(other => other.peak == real.peak) else continue
     text = due_label(trek, real.peak)
     if not (is_in_picture(lens, real, text) and is_in_picture(lens, guessed, text[..1])) {

@@ -14,6 +14,7 @@ import ./palette
 import ./peaks { peak_count }
 import ./picture { Picture }
 import ./sight
+import ./summits
 import ./terrain { Spot }
 import ./theme
 import ./trek { Trek }
@@ -181,7 +182,7 @@ fn angle_row(gap: Gap) {
 
 fn verdicts(trek: Trek) {
   range = trek.range()
-  in_sight = debrief.landmarks(range, trek.scene.spot)
+  in_sight = summits.in_sight_from(range, trek.scene.spot)
   ui.column(width: :fill, () => {
     ui.label(
       "You were at {theme.truth_symbol}, and guessed {theme.guess_symbol}",
@@ -190,7 +191,7 @@ fn verdicts(trek: Trek) {
     for sighting in trek.notebook.sightings {
       named = "{sighting.peak + 1}?"
       aim = trek.bearing_of(sighting.reading)
-      tops = debrief.tops_at(range, trek.scene.spot, aim)
+      tops = summits.tops_at(range, trek.scene.spot, aim)
       match debrief.verdict(in_sight, tops, sighting.peak, aim) {
         :right(off) => ui.label("{named} was right, {angle.in_degrees(off)} off", style: theme.good)
         :mistaken(peak) =>

@@ -3,7 +3,6 @@ import extra/tui { Frame, Style }
 import ./angle { degree }
 import ./app { App, full_mist }
 import ./blocks { Medium }
-import ./debrief
 import ./labels { Area, Label }
 import ./notebook { Reading }
 import ./overlay { Pointer, pointers_of }
@@ -11,6 +10,7 @@ import ./panorama
 import ./peaks { PeakId }
 import ./sheet { Sheet, Subject, min_rows }
 import ./sight
+import ./summits
 import ./theme
 import ./trek { Trek }
 
@@ -50,7 +50,7 @@ fn labeled_pointers(sheet: Sheet, trek: Trek) -> List<Pointer> {
   crosshair = pointers.pop() else panic("there's no crosshair")
   foreground = sheet.subject.rows - 1
   if trek.has_guessed {
-    pointers += debrief.landmarks(trek.range(), trek.scene.spot).map(summit => Pointer {
+    pointers += summits.in_sight_from(trek.range(), trek.scene.spot).map(summit => Pointer {
       bearing: summit.bearing,
       color: theme.truth_color,
       label: number_of(trek, summit.peak),

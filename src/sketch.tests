@@ -5,6 +5,7 @@ import ./badges
 import ./cells { Cells, contrast }
 import ./hiker { at_pass, play, press }
 import ./rgb
+import ./summits
 import ./survey
 import ./xterm
 
@@ -249,7 +250,7 @@ test "however they're crowded, all labels can be read, and none covers the skyli
 
   // A number is in brackets just when something else is in front of its summit.
   (range, pass) = (app.trek.range(), app.trek.scene.spot)
-  due = debrief.landmarks(range, pass).map(summit => {
+  due = summits.in_sight_from(range, pass).map(summit => {
     number = "{summit.peak + 1}"
     if survey.is_summit_over_the_ridges(range, pass, summit.peak) { number } else { "({number})" }
   })

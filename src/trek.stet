@@ -11,6 +11,7 @@ import ./notebook { Notebook, Reading, Sighting }
 import ./panorama { Scene, Weather }
 import ./peaks { PeakId }
 import ./sight
+import ./summits
 import ./terrain { Spot, extent }
 
 pub type Trek {
@@ -158,9 +159,9 @@ pub fn jumps_keep_the_secret(here: Trek, there: Trek, side: Side) -> ProofOnly<B
 fn Trek.jump_to_summit(edit self, side: Side) {
   require @has_guessed
 
-  summits = debrief.landmarks(@range(), @scene.spot)
-  stop = jumps.next_stop(summits.map(summit => summit.bearing), @gaze.heading, side) else return
-  faced = summits.first_where(summit => summit.bearing == stop) else panic("a stop is a summit")
+  in_sight = summits.in_sight_from(@range(), @scene.spot)
+  stop = jumps.next_stop(in_sight.map(summit => summit.bearing), @gaze.heading, side) else return
+  faced = in_sight.first_where(summit => summit.bearing == stop) else panic("a stop is a summit")
   @face(stop)
   @finding = findings.of_summit(@range(), faced, @guess)
 }

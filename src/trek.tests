@@ -6,6 +6,7 @@ import ./blocks { Medium }
 import ./cells { Cells }
 import ./gaze { Lens }
 import ./hiker { keys_to_face, keys_to_move, play, press }
+import ./summits
 import ./theme
 
 test "neither the dial's 0 nor the sun is a compass" {
@@ -181,8 +182,8 @@ test "a player who names the summits rightly and fits the angles gets full marks
   for pass in 1..=5 {
     expect play(edit app, "n").text().contains("Pass {pass} of 5")
     expect app.trek.notebook.sightings.is_empty() and app.trek.guess == terrain.center
-    for landmark in debrief.landmarks(app.trek.range(), app.trek.scene.spot) {
-      press(edit app, keys_to_face(app.trek, landmark.bearing) + "{landmark.peak + 1}")
+    for summit in summits.in_sight_from(app.trek.range(), app.trek.scene.spot) {
+      press(edit app, keys_to_face(app.trek, summit.bearing) + "{summit.peak + 1}")
     }
 
     press(edit app, "\t{keys_to_move(app.trek.guess, best_fit(app.trek))}")

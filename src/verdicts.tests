@@ -1,9 +1,9 @@
 // What the screen tells her of her sightings, after a guess. debrief.tests tries the rule alone.
 import ./angle { degree }
 import ./app { App }
-import ./debrief
 import ./hiker { at_pass, face, keys_to_face, play, press }
 import ./peaks
+import ./summits
 import ./survey
 import ./terrain
 import ./trek { Trek }
@@ -11,7 +11,7 @@ import ./trek { Trek }
 test "after a guess, the screen says which summits she misread" {
   var app = App(1)
   [first, second, third, ..] =
-    debrief.landmarks(app.trek.range(), app.trek.scene.spot) else panic("too few")
+    summits.in_sight_from(app.trek.range(), app.trek.scene.spot) else panic("too few")
   press(edit app, keys_to_face(app.trek, first.bearing) + "{first.peak + 1}")
   before = play(edit app, keys_to_face(app.trek, second.bearing) + "{third.peak + 1}").text()
   after = play(edit app, "\t\r").text()
@@ -60,7 +60,8 @@ fn due_verdict(trek: Trek, named: peaks.PeakId) -> Text {
   (range, from, aim) = (trek.range(), trek.scene.spot, trek.gaze.heading)
   offs = range.peaks.map(peak => angle.offset(aim, from.bearing_to(peak.spot)).abs())
   tops = survey.painted_tops(range, from, aim)
-  near = debrief.landmarks(range, from).map(seen => seen.peak).filter(id => offs[id] <= 6 * degree)
+  near =
+    summits.in_sight_from(range, from).map(seen => seen.peak).filter(id => offs[id] <= 6 * degree)
   is_nearest = near.all(id => offs[id] >= offs[named])
   if tops.has(named) or (near.has(named) and (offs[named] <= 2 * degree or is_nearest)) {
     return "right, {angle.in_degrees(offs[named])} off"
