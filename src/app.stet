@@ -32,6 +32,9 @@ pub data App {
 
 pub fn App.new(seed: Int) -> App { App { trek: Trek(seed) } }
 
+// How much of the mist is left, from 1 down to 0.
+pub fn App.mist_share(self) -> F64 { F64(@mist) / F64(full_mist) }
+
 // Where the pictures are, as any card is a dialog over them.
 pub fn App.layer(self) -> Layer {
   if @card is none { :in_front } else { :behind_dialog }

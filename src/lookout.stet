@@ -2,11 +2,12 @@
 import shading { Rgb }
 import extra/tui { Frame, Style }
 import ./angle { Bearing, degree }
-import ./app { App, full_mist }
+import ./app { App }
 import ./blocks { Medium }
+import ./dial
 import ./gaze { Lens }
 import ./labels { Area, Label }
-import ./overlay { Pointer, pointers_of }
+import ./overlay { RealSummit, pointers_of }
 import ./panorama
 import ./peaks { peak_count }
 import ./picture { Picture }
@@ -22,7 +23,7 @@ pub fn draw(edit frame: Frame, app: App, medium: Medium) {
   trek = app.trek
   lens = Lens(trek.gaze, 2 * frame.columns, 2 * (frame.rows - 1))
   var picture = panorama.paint(trek.range().ground, trek.scene, lens)
-  if app.mist > 0 { panorama.veil(edit picture, F64(app.mist) / F64(full_mist)) }
+  panorama.veil(edit picture, app.mist_share())
 
   for pointer in pointers_of(trek) {
     skyline = lens.y_of(sight.skyline(trek.range().ground, trek.scene.spot, pointer.bearing))
@@ -78,11 +79,11 @@ fn trace_guessed_skyline(edit picture: Picture, trek: Trek, lens: Lens, medium: 
 // Names the real summits, and numbers them again where they'd have stood from the guess.
 fn summit_labels(trek: Trek, lens: Lens, others: [Label]) -> List<Label> {
   range = trek.range()
-  real = summits.in_sight_from(range, trek.scene.spot)
-  var wanted = real.map(summit => {
-    peak = range.peaks[summit.peak]
-    var name = "{summit.peak + 1} {peak.name}"
-    if sight.is_summit_covered(range.ground, trek.scene.spot, peak) { name.add(" (behind)") }
+  real = overlay.real_summits(trek)
+  var wanted = real.map(seen => {
+    summit = seen.summit
+    var name = "{summit.peak + 1} {range.peaks[summit.peak].name}"
+    if seen.is_behind { name.add(" (behind)") }
     (summit, label_at(lens, summit.bearing, name_row(lens, summit), name, theme.truth_color))
   })
 
@@ -110,22 +111,21 @@ fn name_row(lens: Lens, summit: Summit) -> Int { max(lens.y_of(summit.slope).flo
 
 // A guess's number sits a row lower than a name would, but clears the real name if its summit is
 // the higher.
-fn number_row(lens: Lens, summit: Summit, real: [Summit]) -> Int {
+fn number_row(lens: Lens, summit: Summit, real: [RealSummit]) -> Int {
   row = name_row(lens, summit) + 1
-  twin = real.first_where(other => other.peak == summit.peak) else return row
+  twin = real.first_where(seen => seen.summit.peak == summit.peak)?.summit else return row
   if summit.slope > twin.slope { min(row, name_row(lens, twin) - 1) } else { row }
 }
 
 fn draw_dial(edit frame: Frame, trek: Trek, lens: Lens) {
   row = frame.rows - 1
-  step =
-    [1, 2, 5, 10, 20, 30].first_where(degrees => lens.pixels_in(degrees * degree) >= 16) else 90
+  step = dial.step(360, amount => lens.pixels_in(amount)) else 90
   for degrees in 0..360 by step {
     bearing = trek.bearing_of(degrees * degree)
 
     // A number that's cut short by the readout or the edge would read as another.
     from_middle = lens.pixels_in(angle.offset(trek.gaze.heading, bearing).abs())
-    if 13 <= from_middle < frame.columns - 2 {
+    if dial.readout_clearance <= from_middle < frame.columns - 2 {
       put_at(edit frame, lens, bearing, row, "{degrees}", theme.muted)
     }
   }
@@ -135,7 +135,7 @@ fn draw_dial(edit frame: Frame, trek: Trek, lens: Lens) {
     lens,
     trek.gaze.heading,
     row,
-    overlay.readout(trek),
+    dial.readout(trek),
     theme.badge(theme.crosshair_color),
   )
 }

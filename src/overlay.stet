@@ -4,6 +4,8 @@ import ./angle { Bearing }
 import ./blocks { Medium }
 import ./labels { Label }
 import ./picture { Picture }
+import ./sight
+import ./summits { Summit }
 import ./theme
 import ./trek { Trek }
 
@@ -82,8 +84,13 @@ pub fn trace_line(edit picture: Picture, line: [Int], medium: Medium) {
   }
 }
 
-// The dial has no 360.
-pub fn readout(trek: Trek) -> Text {
-  is_nearly_round = angle.rounds_to_zero(angle.full_circle - trek.reading())
-  " {angle.in_degrees(if is_nearly_round { 0 } else { trek.reading() })} "
+// A summit that's in sight from the pass, and whether something else is in front of it.
+pub data RealSummit { summit: Summit, is_behind: Bool }
+
+pub fn real_summits(trek: Trek) -> List<RealSummit> {
+  (range, pass) = (trek.range(), trek.scene.spot)
+  summits.in_sight_from(range, pass).map(summit => RealSummit {
+    summit,
+    is_behind: sight.is_summit_covered(range.ground, pass, range.peaks[summit.peak]),
+  })
 }

@@ -144,6 +144,8 @@ fn through_air(color: Rgb, weather: Weather, distance: F64) -> Rgb {
 // Covers the picture with mist, which lifts in tatters from the bottom as `amount` falls from 1
 // to 0.
 pub fn veil(edit picture: Picture, amount: F64) {
+  if amount == 0.0 { return }
+
   for y in 0..picture.height {
     for x in 0..picture.width {
       place = vec2(F64(x) / 6.0, F64(y)) * (1.0 / F64(picture.height))

@@ -1,16 +1,14 @@
 // The screen that shows the whole horizon: a sheet that's cut into strips, each over its own dial.
 import extra/tui { Frame, Style }
 import ./angle { degree }
-import ./app { App, full_mist }
+import ./app { App }
 import ./blocks { Medium }
+import ./dial
 import ./labels { Area, Label }
 import ./notebook { Reading }
-import ./overlay { Pointer, pointers_of }
+import ./overlay { Pointer, RealSummit, pointers_of }
 import ./panorama
-import ./peaks { PeakId }
 import ./sheet { Sheet, Subject, min_rows }
-import ./sight
-import ./summits
 import ./theme
 import ./trek { Trek }
 
@@ -20,7 +18,7 @@ pub fn draw(edit frame: Frame, edit app: App, medium: Medium) {
   sheet = app.sheet(subject_of(app.trek, frame.columns, frame.rows))
   trek = app.trek
   var picture = copy sheet.picture
-  if app.mist > 0 { panorama.veil(edit picture, F64(app.mist) / F64(full_mist)) }
+  panorama.veil(edit picture, app.mist_share())
 
   for pointer in pointers_of(trek) {
     // A hairline would spoil a tip in the other half of its cell, so it stops short of both.
@@ -34,7 +32,7 @@ pub fn draw(edit frame: Frame, edit app: App, medium: Medium) {
     strip = Strip { subject: sheet.subject, first: index * frame.columns, columns: frame.columns }
     var part = Frame.new((strip.columns, sheet.subject.rows + 1))
     blocks.draw(edit part, picture.part(strip.first, strip.columns), medium, app.layer())
-    labels.draw(edit part, strip.lettering(sheet, trek, labeled) + strip.dial(trek))
+    labels.draw(edit part, strip.lettering(sheet, trek, labeled) + strip.dial_labels(trek))
     frame.put_frame(0, index * part.rows, part)
   }
 
@@ -50,11 +48,11 @@ fn labeled_pointers(sheet: Sheet, trek: Trek) -> List<Pointer> {
   crosshair = pointers.pop() else panic("there's no crosshair")
   foreground = sheet.subject.rows - 1
   if trek.has_guessed {
-    pointers += summits.in_sight_from(trek.range(), trek.scene.spot).map(summit => Pointer {
-      bearing: summit.bearing,
+    pointers += overlay.real_summits(trek).map(seen => Pointer {
+      bearing: seen.summit.bearing,
       color: theme.truth_color,
-      label: number_of(trek, summit.peak),
-      row: min(sheet.scale.y_of(summit.slope) / 2 - 1, foreground),
+      label: number_of(seen),
+      row: min(sheet.scale.y_of(seen.summit.slope) / 2 - 1, foreground),
     })
   }
 
@@ -62,10 +60,9 @@ fn labeled_pointers(sheet: Sheet, trek: Trek) -> List<Pointer> {
   pointers
 }
 
-fn number_of(trek: Trek, id: PeakId) -> Text {
-  range = trek.range()
-  is_behind = sight.is_summit_covered(range.ground, trek.scene.spot, range.peaks[id])
-  if is_behind { "({id + 1})" } else { "{id + 1}" }
+fn number_of(seen: RealSummit) -> Text {
+  number = seen.summit.peak + 1
+  if seen.is_behind { "({number})" } else { "{number}" }
 }
 
 const caption_rows = 2
@@ -125,18 +122,16 @@ fn Strip.lettering(self, sheet: Sheet, trek: Trek, pointers: [Pointer]) -> List<
   labels.placed_in_order(wanted, @label_area(sheet), [])
 }
 
-fn Strip.dial(self, trek: Trek) -> List<Label> {
+fn Strip.dial_labels(self, trek: Trek) -> List<Label> {
   var written = List<Label>()
   (row, badge) = (@subject.rows, theme.badge(theme.crosshair_color))
-  if @label(trek.reading(), row, overlay.readout(trek), badge) is some(readout) {
+  if @label(trek.reading(), row, dial.readout(trek), badge) is some(readout) {
     written.push(readout)
   }
 
   // Each strip begins with a number.
   span = 360 * @columns / @subject.columns
-  step = [1, 2, 5, 10, 20, 30].first_where(
-    degrees => span % degrees == 0 and @subject.x_of(degrees * degree) >= 16
-  ) else span
+  step = dial.step(span, amount => @subject.x_of(amount)) else span
   for degrees in 0..360 by step {
     number = @label(degrees * degree, row, "{degrees}", theme.muted) else continue
     if not written.any(other => number.touches(other)) { written.push(number) }
