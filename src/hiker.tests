@@ -7,6 +7,7 @@ import ./app { App, Mist }
 import ./badges
 import ./blocks { Medium }
 import ./itinerary { pass_count }
+import ./overlay { Tag }
 import ./peaks { peak_count }
 import ./terrain { Spot }
 import ./theme
@@ -81,6 +82,12 @@ pub fn guessed_at(east: Int, north: Int) -> App {
   move_marker(edit app, east, north)
   press(edit app, "\r")
   app
+}
+
+// The tags of her sightings, the pin and the crosshair.
+pub fn tags_while_measuring(trek: Trek) -> List<Tag> {
+  crosshair = overlay.crosshair_tag(trek) else panic("there's no pin")
+  overlay.noted_tags(trek) + [crosshair]
 }
 
 // The line of text that says what she misread.

@@ -7,7 +7,7 @@ import ./blocks { Medium }
 import ./dial
 import ./gaze { Lens }
 import ./labels { Area, Label }
-import ./overlay { RealSummit, pointers_of }
+import ./overlay { RealSummit }
 import ./panorama
 import ./peaks { peak_count }
 import ./picture { Picture }
@@ -25,9 +25,9 @@ pub fn draw(edit frame: Frame, app: App, medium: Medium) {
   var picture = panorama.paint(trek.range().ground, trek.scene, lens)
   panorama.veil(edit picture, app.mist_share())
 
-  for pointer in pointers_of(trek) {
-    skyline = lens.y_of(sight.skyline(trek.range().ground, trek.scene.spot, pointer.bearing))
-    overlay.draw_hairline(edit picture, lens.x_of(pointer.bearing), skyline, pointer.color)
+  for hairline in overlay.hairlines(trek) {
+    skyline = lens.y_of(sight.skyline(trek.range().ground, trek.scene.spot, hairline.bearing))
+    overlay.draw_hairline(edit picture, lens.x_of(hairline.bearing), skyline, hairline.color)
   }
 
   if trek.has_guessed { trace_guessed_skyline(edit picture, trek, lens, medium) }
@@ -55,22 +55,24 @@ fn area_of(lens: Lens) -> Area {
 
 // Her own labels make way for the captions, and the summits' labels for both.
 fn labels_around(captions: [Label], trek: Trek, lens: Lens) -> List<Label> {
-  written = captions + pointer_labels(trek, lens, captions)
+  written = captions + her_labels(trek, lens, captions)
   if trek.has_guessed { written + summit_labels(trek, lens, written) } else { written }
 }
 
-// The crosshair's label is placed first, so that it stays put while the others slide past.
-fn pointer_labels(trek: Trek, lens: Lens, others: [Label]) -> List<Label> {
-  wanted = pointers_of(trek)
-    .reversed()
-    .filter(pointer => not pointer.label.is_empty())
-    .map(pointer => label_at(lens, pointer.bearing, pointer.row, pointer.label, pointer.color))
+// The crosshair's label is placed first, so that it stays put while the others slide past. Then
+// come the pin's, and her sightings' from the latest back.
+fn her_labels(trek: Trek, lens: Lens, others: [Label]) -> List<Label> {
+  var tags = overlay.noted_tags(trek).reversed()
+  if overlay.crosshair_tag(trek) is some(crosshair) { tags.insert(0, crosshair) }
+
+  wanted = tags.map(tag => label_at(lens, tag.bearing, tag.row, tag.text, tag.color))
   labels.placed_in_order(wanted, area_of(lens), others)
 }
 
 fn trace_guessed_skyline(edit picture: Picture, trek: Trek, lens: Lens, medium: Medium) {
   line = List.filled_by(picture.width, x => {
-    lens.y_of(sight.skyline(trek.range().ground, trek.guess, lens.bearing_at(x)))
+    slope = sight.skyline(trek.range().ground, trek.guess, lens.bearing_at(x))
+    picture.level_of(lens.y_of(slope))
   })
 
   overlay.trace_line(edit picture, line, medium)

@@ -120,7 +120,7 @@ fn mountain_and_sky(trek: Trek, lens: Lens, screen: Cells) -> (List<(Int, Int)>,
   var traced = Picture(lens.width / 2, lens.height / 2, skyless)
   if trek.has_guessed { trace_guessed_skyline(edit traced, trek, lens, :paint) }
 
-  hairlines = pointers_of(trek).map(pointer => lens.x_of(pointer.bearing))
+  hairlines = overlay.hairlines(trek).map(hairline => lens.x_of(hairline.bearing))
   var mountain = List<(Int, Int)>(), sky = List<(Int, Int)>()
   for x in 0..lens.width {
     top = skyline_row(trek, trek.scene.spot, lens, x)
@@ -315,12 +315,12 @@ test "however close the sightings and the pin are, each label can be read over i
   var frame = Frame.new((rng.between(80, 120), rng.between(13, 30)))
   draw(edit frame, App { trek, mist: 0 }, :ink)
   lens = Lens(trek.gaze, 2 * frame.columns, 2 * (frame.rows - 1))
-  for pointer in pointers_of(trek) {
-    column = lens.x_of(pointer.bearing).floor_div(2)
+  for tag in hiker.tags_while_measuring(trek) {
+    column = lens.x_of(tag.bearing).floor_div(2)
     if not (1 <= column < frame.columns - 1) { continue }
 
-    found = badges.find(frame, pointer.label, pointer.color)
-    expect found?.column == column - (pointer.label.char_count() - 1) / 2
+    found = badges.find(frame, tag.text, tag.color)
+    expect found?.column == column - (tag.text.char_count() - 1) / 2
   }
 }
 

@@ -3,7 +3,7 @@ import shading { Rgb }
 import ./angle { Bearing }
 import ./blocks { Medium }
 import ./labels { Label }
-import ./picture { Picture }
+import ./picture { Level, Picture }
 import ./sight
 import ./summits { Summit }
 import ./theme
@@ -32,31 +32,36 @@ pub fn Captions.labels(self) -> List<Label> {
   if @finding is some(finding) { [@key, finding] } else { [@key] }
 }
 
-// A label in the sky, with a line down toward the skyline.
-pub data Pointer { bearing: Bearing, color: Rgb, label: Text, row: Int }
+// Text for a bearing, and the row that it would like. The view and the sketch each make it a label.
+pub data Tag { text: Text, color: Rgb, bearing: Bearing, row: Int }
 
-// Her sightings, then any pin, and last the crosshair.
-pub fn pointers_of(trek: Trek) -> List<Pointer> {
-  var pointers = trek.notebook.sightings.map(sighting => Pointer {
-    bearing: trek.bearing_of(sighting.reading),
+// For her sightings, and any pin.
+pub fn noted_tags(trek: Trek) -> List<Tag> {
+  sighted = trek.notebook.sightings.map(sighting => Tag {
+    text: "{sighting.peak + 1}?",
     color: theme.sighting_color,
-    label: "{sighting.peak + 1}?",
+    bearing: trek.bearing_of(sighting.reading),
     row: 0,
   })
 
-  var crosshair = Pointer {
-    bearing: trek.gaze.heading,
-    color: theme.crosshair_color,
-    label: "",
-    row: 1,
-  }
+  pin = trek.pin else return sighted
+  sighted + [Tag { text: "pin", color: theme.pin_color, bearing: pin, row: 1 }]
+}
 
-  if trek.pin is some(pin) {
-    pointers.push(Pointer { bearing: pin, color: theme.pin_color, label: "pin", row: 1 })
-    crosshair.label = " {angle.in_degrees(angle.offset(pin, trek.gaze.heading).abs())} from pin "
-  }
+// The crosshair has one only while she's measuring from the pin.
+pub fn crosshair_tag(trek: Trek) -> Tag? {
+  (pin, heading) = (try trek.pin, trek.gaze.heading)
+  text = " {angle.in_degrees(angle.offset(pin, heading).abs())} from pin "
+  Tag { text, color: theme.crosshair_color, bearing: heading, row: 1 }
+}
 
-  pointers + [crosshair]
+// A line down from the sky.
+pub data Hairline { bearing: Bearing, color: Rgb }
+
+// All that she has noted has one. They're drawn in this order, so that the crosshair's is on top.
+pub fn hairlines(trek: Trek) -> List<Hairline> {
+  noted = noted_tags(trek).map(tag => Hairline { bearing: tag.bearing, color: tag.color })
+  noted + [Hairline { bearing: trek.gaze.heading, color: theme.crosshair_color }]
 }
 
 // It stops short of the skyline, so as not to cover the summit that it points at.
@@ -68,12 +73,17 @@ pub fn draw_hairline(edit picture: Picture, x: Int, skyline: Int, color: Rgb) {
 
 // Both skylines have north in the same place, so they part wherever the guess misleads. Without
 // colors the line is dashed, and so it is along the picture's edge where it's too high or low to
-// fit. `line` has its row in each column of pixels.
-pub fn trace_line(edit picture: Picture, line: [Int], medium: Medium) {
+// fit. `line` has its level in each column of pixels.
+pub fn trace_line(edit picture: Picture, line: [Level], medium: Medium) {
   var previous: Int? = none
-  for x, exact in line {
-    y = max(min(exact, picture.height - 1), 0)
-    is_solid = medium is not :ink and y == exact
+  for x, level in line {
+    y = match level {
+      :above => 0
+      :row(row) => row
+      :below => picture.height - 1
+    }
+
+    is_solid = medium is not :ink and level is :row(_)
     if is_solid or x % 4 < 2 {
       // Cliffs are joined up, so that the line has no gaps.
       from = if previous is some(last) { last + (y - last).sign() } else { y }

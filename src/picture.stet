@@ -43,6 +43,13 @@ pub fn Picture.ink(edit self, x: Int, y: Int, color: Rgb) {
   @set(x, y, Pixel { color, is_inked: true, motif: :mark })
 }
 
+// Where a line crosses a column of pixels. It may be too high or too low for the picture.
+pub type Level = above | row(Int) | below
+
+pub fn Picture.level_of(self, y: Int) -> Level {
+  if y < 0 { :above } else if y < @height { :row(y) } else { :below }
+}
+
 // The part that fills these columns of cells.
 pub fn Picture.part(self, first: Size, columns: Size) -> Picture {
   width = 2 * columns

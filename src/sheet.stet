@@ -5,7 +5,8 @@ import ./angle { Bearing, full_circle }
 import ./notebook { Reading }
 import ./panorama { Scene }
 import ./picture {
-  Block, Picture, Pixel, Quad, blend, empty_block, full_block, is_in_block, lower_half, upper_half,
+  Block, Level, Picture, Pixel, Quad, blend, empty_block, full_block, is_in_block, lower_half,
+  upper_half,
 }
 import ./rgb { difference }
 import ./sight { Eye, Slope }
@@ -70,25 +71,28 @@ pub data Sheet {
   picture: Picture,
   // The row that the real skyline is in, for each column of pixels.
   skyline: List<Int>,
-  // The same for the skyline from her guess, if she has made one. It's -1 where it's too high.
-  line: List<Int>,
+  // The same for the skyline from her guess, if she has made one.
+  line: List<Level>?,
 }
 
 // Fitting her line any higher than 30° would flatten the real mountains.
 const steepest_line: Slope = 577_350
 
+fn level_of_line(scale: Scale, slope: Slope) -> Level {
+  if slope > steepest_line { :above } else { :row(scale.y_of(slope)) }
+}
+
 pub fn Sheet.new(ground: Terrain, subject: Subject) -> Sheet {
   bearings = column_bearings(ground, subject, subject.scene.spot)
   real = skyline_from(ground, subject.scene.spot, bearings)
-  guessed: List<Slope> = match subject.guess {
-    some(guess) => skyline_from(ground, guess, column_bearings(ground, subject, guess))
-    none => []
-  }
+  guessed = subject.guess.map(guess => {
+    skyline_from(ground, guess, column_bearings(ground, subject, guess))
+  })
 
   highest = real.max() else panic("a sheet has no columns")
-  scale = Scale(subject.rows, highest, min(guessed.max() else 0, steepest_line))
+  scale = Scale(subject.rows, highest, min(guessed?.max() else 0, steepest_line))
   skyline = real.map(slope => scale.y_of(slope))
-  line = guessed.map(slope => if slope > steepest_line { -1 } else { scale.y_of(slope) })
+  line = guessed.map(slopes => slopes.map(slope => level_of_line(scale, slope)))
 
   var picture = panorama.paint_along(
     ground,

@@ -80,13 +80,15 @@ test "her line is the skyline from her guess, and fits on the sheet up to 30°" 
   (ground, subject) = (trek.range().ground, any_subject(trek, edit rng))
   Sheet { scale, picture, skyline, line, .. } =
     Sheet(ground, Subject { ..subject, guess: trek.guess })
-  expect trek.guess != trek.scene.spot or line == skyline
+  levels = line else panic("there's no line")
+  expect trek.guess != trek.scene.spot or levels == skyline.map(y => Level.row(y))
   for x, bearing in column_bearings(ground, subject, trek.guess) {
     expect trek.reading_of(bearing) * picture.width / (360 * degree) == x
 
     slope = survey.skyline(ground, trek.guess, bearing)
-    expect (line[x] < 0) == ((F64(slope) / 1e6).atan().to_degrees() > 30.0)
-    expect line[x] < 0 or scale.slope_at(line[x]) <= slope < scale.slope_at(line[x] - 1)
+    expect (levels[x] is :above) == ((F64(slope) / 1e6).atan().to_degrees() > 30.0)
+    expect levels[x] is :above
+      or (levels[x] is :row(y) and scale.slope_at(y) <= slope < scale.slope_at(y - 1))
   }
 }
 

@@ -6,7 +6,7 @@ import ./blocks { Medium }
 import ./dial
 import ./labels { Area, Label }
 import ./notebook { Reading }
-import ./overlay { Pointer, RealSummit, pointers_of }
+import ./overlay { RealSummit, Tag }
 import ./panorama
 import ./sheet { Sheet, Subject, min_rows }
 import ./theme
@@ -20,19 +20,20 @@ pub fn draw(edit frame: Frame, edit app: App, medium: Medium) {
   var picture = copy sheet.picture
   panorama.veil(edit picture, app.mist_share())
 
-  for pointer in pointers_of(trek) {
+  for hairline in overlay.hairlines(trek) {
     // A hairline would spoil a tip in the other half of its cell, so it stops short of both.
-    x = sheet.subject.x_of(trek.reading_of(pointer.bearing))
-    overlay.draw_hairline(edit picture, x, sheet.skyline_in(x / 2).0, pointer.color)
+    x = sheet.subject.x_of(trek.reading_of(hairline.bearing))
+    overlay.draw_hairline(edit picture, x, sheet.skyline_in(x / 2).0, hairline.color)
   }
 
-  overlay.trace_line(edit picture, sheet.line, medium)
-  labeled = labeled_pointers(sheet, trek)
+  if sheet.line is some(line) { overlay.trace_line(edit picture, line, medium) }
+
+  tags = tags_of(sheet, trek)
   for index in 0..sheet.subject.columns / frame.columns {
     strip = Strip { subject: sheet.subject, first: index * frame.columns, columns: frame.columns }
     var part = Frame.new((strip.columns, sheet.subject.rows + 1))
     blocks.draw(edit part, picture.part(strip.first, strip.columns), medium, app.layer())
-    labels.draw(edit part, strip.lettering(sheet, trek, labeled) + strip.dial_labels(trek))
+    labels.draw(edit part, strip.lettering(sheet, trek, tags) + strip.dial_labels(trek))
     frame.put_frame(0, index * part.rows, part)
   }
 
@@ -41,29 +42,32 @@ pub fn draw(edit frame: Frame, edit app: App, medium: Medium) {
   }
 }
 
-// The crosshair's label comes last, so that the others stay put as she turns. It's wide, so it goes
-// in the foreground.
-fn labeled_pointers(sheet: Sheet, trek: Trek) -> List<Pointer> {
-  var pointers = pointers_of(trek)
-  crosshair = pointers.pop() else panic("there's no crosshair")
-  foreground = sheet.subject.rows - 1
+// In the order that they're placed. The crosshair's comes last, so that the others stay put as she
+// turns. It's wide, so it goes in the foreground.
+fn tags_of(sheet: Sheet, trek: Trek) -> List<Tag> {
+  var tags = overlay.noted_tags(trek)
   if trek.has_guessed {
-    pointers += overlay.real_summits(trek).map(seen => Pointer {
-      bearing: seen.summit.bearing,
-      color: theme.truth_color,
-      label: number_of(seen),
-      row: min(sheet.scale.y_of(seen.summit.slope) / 2 - 1, foreground),
-    })
+    tags += overlay.real_summits(trek).map(seen => summit_tag(sheet, seen))
   }
 
-  if not crosshair.label.is_empty() { pointers.push(Pointer { ..crosshair, row: foreground }) }
-  pointers
+  if overlay.crosshair_tag(trek) is some(crosshair) {
+    tags.push(Tag { ..crosshair, row: foreground_row(sheet) })
+  }
+
+  tags
 }
 
-fn number_of(seen: RealSummit) -> Text {
+fn summit_tag(sheet: Sheet, seen: RealSummit) -> Tag {
   number = seen.summit.peak + 1
-  if seen.is_behind { "({number})" } else { "{number}" }
+  Tag {
+    text: if seen.is_behind { "({number})" } else { "{number}" },
+    color: theme.truth_color,
+    bearing: seen.summit.bearing,
+    row: min(sheet.scale.y_of(seen.summit.slope) / 2 - 1, foreground_row(sheet)),
+  }
 }
+
+fn foreground_row(sheet: Sheet) -> Int { sheet.subject.rows - 1 }
 
 const caption_rows = 2
 
@@ -114,9 +118,9 @@ fn Strip.label_area(self, sheet: Sheet) -> Area {
   Area { columns: @columns, top: 0, rows: @subject.rows, reserved: skyline }
 }
 
-fn Strip.lettering(self, sheet: Sheet, trek: Trek, pointers: [Pointer]) -> List<Label> {
-  wanted = pointers.filter_map(pointer => {
-    @label(trek.reading_of(pointer.bearing), pointer.row, pointer.label, theme.badge(pointer.color))
+fn Strip.lettering(self, sheet: Sheet, trek: Trek, tags: [Tag]) -> List<Label> {
+  wanted = tags.filter_map(tag => {
+    @label(trek.reading_of(tag.bearing), tag.row, tag.text, theme.badge(tag.color))
   })
 
   labels.placed_in_order(wanted, @label_area(sheet), [])

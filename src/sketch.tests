@@ -217,8 +217,8 @@ test "the crosshair's hairline follows the dial" {
 }
 
 fn Page.check_labels(self, trek: Trek) {
-  for pointer in pointers_of(trek) {
-    expect badges.find(@screen, pointer.label, pointer.color) is not none
+  for tag in hiker.tags_while_measuring(trek) {
+    expect badges.find(@screen, tag.text, tag.color) is not none
   }
 
   for column, row in @sheet.skyline {
