@@ -1,5 +1,12 @@
 // What can be seen from a spot, and what's hidden. The world is flat, so lines of sight are
 // straight.
+//
+// Three questions say how well a peak shows. From best to worst, it's one of these:
+// - `is_clear`: enough of it shows to tell its shape. Only the choice of passes asks this.
+// - None of the three: nothing else is in front of its summit, but it isn't clear.
+// - `is_summit_covered` alone: something is in front of its summit, but some of its top shows to
+//   one side. Its label says that it's behind.
+// - `is_summit_covered` and `is_hidden`: none of its top shows. Any other peak is "in sight".
 import vectors { Vec3 }
 import ./angle { Bearing, degree }
 import ./peaks { Peak }
@@ -39,9 +46,13 @@ fn next_distance(distance: F64) -> F64 { distance + min(distance / 25.0, 25.0) }
 // The map's diagonal takes about 1,200.
 const max_samples = terrain.extent / 10
 
+// A walk may be cut short. It ends with the first pace that's beyond this distance, or that stands
+// as high in the view as this slope.
+pub data Limit { distance: F64 = F64.infinity(), slope: Slope = Int.max_value() }
+
 // The ground at each pace along one bearing, from the player's feet out to the edge of the map.
-// Paces can step over a crest. Passes are still chosen by them, so that each seed keeps its trek.
-pub fn paces(ground: Terrain, eye: Eye, bearing: Bearing) -> List<Sample> {
+// Paces can step over a crest, so what she sees goes by `profile`.
+pub fn paces(ground: Terrain, eye: Eye, bearing: Bearing, limit: Limit = Limit {}) -> List<Sample> {
   // The nearest comes first, and there's no gap of more than 25 m, give or take rounding.
   claim every i in 1..result.size { 0.0 < result[i].distance - result[i - 1].distance < 25.0001 }
 
@@ -53,7 +64,10 @@ pub fn paces(ground: Terrain, eye: Eye, bearing: Bearing) -> List<Sample> {
 
     if not terrain.is_on_map(eye.point + way * distance) { return samples }
 
-    samples.push(sample_at(ground, eye, way, distance))
+    pace = sample_at(ground, eye, way, distance)
+    samples.push(pace)
+    if distance > limit.distance or pace.slope >= limit.slope { return samples }
+
     distance = next_distance(distance)
   }
 
@@ -61,11 +75,16 @@ pub fn paces(ground: Terrain, eye: Eye, bearing: Bearing) -> List<Sample> {
 }
 
 // The paces, and any crests that show between them, so that no line of sight passes through ground.
-pub fn profile(ground: Terrain, eye: Eye, bearing: Bearing) -> List<Sample> {
+pub fn profile(
+  ground: Terrain,
+  eye: Eye,
+  bearing: Bearing,
+  limit: Limit = Limit {},
+) -> List<Sample> {
   claim every i in 1..result.size { 0.0 < result[i].distance - result[i - 1].distance < 25.001 }
 
   way = terrain.direction(bearing)
-  paced = paces(ground, eye, bearing)
+  paced = paces(ground, eye, bearing, limit)
   var samples = List<Sample>(), highest = Int.min_value()
   for index, pace in paced {
     invariant if index == 0 {
@@ -179,17 +198,20 @@ const crown_radius = 750.0
 // A piece of a top that looks narrower than this may be overlooked.
 const sliver = degree / 2
 
-// The paces have to leave all of the clear depth showing, and the crests between them nearly all.
+// A crest between paces may hide this much of the clear depth, which is far less than a pixel.
+const unseen_depth = 0.1
+
+// This makes two checks. The paces have to leave all of the clear depth showing, but they can step
+// over a crest. So the ground between them has to as well, apart from the unseen depth. One exact
+// check would differ by only that much, but would let in or refuse the odd pass, and so change the
+// trek that a seed gives.
 pub fn is_clear(ground: Terrain, from: Spot, peak: Peak) -> Bool {
   if is_on_crown(from.point(), peak) { return false }
 
-  ahead = paces(ground, Eye(ground, from), from.bearing_to(peak.spot))
+  limit = Limit { distance: distance_to_crown(from, peak) }
+  ahead = paces(ground, Eye(ground, from), from.bearing_to(peak.spot), limit)
   rises_over(ahead, ground, from, peak, clear_depth) and clears_every_crest(ground, from, peak)
 }
-
-// A crest between paces may hide this much of the clear depth. It's far less than a pixel, and
-// refusing a pass changes a seed's trek.
-const unseen_depth = 0.1
 
 fn clears_every_crest(ground: Terrain, from: Spot, peak: Peak) -> Bool {
   eye = Vec3.of(from.point(), Eye(ground, from).height)
@@ -202,10 +224,12 @@ fn clears_every_crest(ground: Terrain, from: Spot, peak: Peak) -> Bool {
 pub fn is_summit_covered(ground: Terrain, from: Spot, peak: Peak) -> Bool {
   if is_on_crown(from.point(), peak) { return false }
 
-  ahead = profile(ground, Eye(ground, from), from.bearing_to(peak.spot))
+  limit = Limit { distance: distance_to_crown(from, peak) }
+  ahead = profile(ground, Eye(ground, from), from.bearing_to(peak.spot), limit)
   not rises_over(ahead, ground, from, peak, 0)
 }
 
+// Where the summit is covered, this looks across the whole crown for another piece of the top.
 pub fn is_hidden(ground: Terrain, from: Spot, peak: Peak) -> Bool {
   if not is_summit_covered(ground, from, peak) { return false }
 
@@ -219,35 +243,34 @@ pub fn is_hidden(ground: Terrain, from: Spot, peak: Peak) -> Bool {
   true
 }
 
-// How high in the view a peak's top shows on this bearing, if it shows there at all. This takes the
-// samples that the view is painted from, but stops once the top is passed or covered.
+// How high in the view a peak's top shows on this bearing, if it shows there at all.
 pub fn top_slope(ground: Terrain, from: Spot, peak: Peak, bearing: Bearing) -> Slope? {
   (eye, way) = (Eye(ground, from), terrain.direction(bearing))
-  to_summit = (peak.spot.point() - eye.point).length()
-  (near, far) = (max(to_summit - crown_radius, first_distance), to_summit + crown_radius)
-  rise = F64(peak.height) - eye.height
-  over_crown = max(slope_of(rise, near), slope_of(rise, far))
-
-  var pace = sample_at(ground, eye, way, first_distance)
   var highest = Int.min_value(), top: Slope? = none
-  while pace.distance <= far and highest < over_crown {
-    next = sample_at(ground, eye, way, next_distance(pace.distance))
-    crest = crest_over(max(highest, max(pace.slope, next.slope)), ground, eye, way, pace, next)
-    for sample in [pace, crest else pace] {
-      if sample.slope <= highest { continue }
+  for sample in profile(ground, eye, bearing, limit_of_top(eye, peak)) {
+    if sample.slope <= highest { continue }
 
-      highest = sample.slope
-      if is_on_top(ground, eye.point + way * sample.distance, peak) { top = highest }
-    }
-
-    pace = next
+    highest = sample.slope
+    if is_on_top(ground, eye.point + way * sample.distance, peak) { top = highest }
   }
 
   top
 }
 
+// No more of a top can show once a walk has passed the crown, or met ground that covers all of it.
+fn limit_of_top(eye: Eye, peak: Peak) -> Limit {
+  to_summit = (peak.spot.point() - eye.point).length()
+  (near, far) = (max(to_summit - crown_radius, first_distance), to_summit + crown_radius)
+  rise = F64(peak.height) - eye.height
+  Limit { distance: far, slope: max(slope_of(rise, near), slope_of(rise, far)) }
+}
+
 fn is_on_crown(point: Point, peak: Peak) -> Bool {
   (point - peak.spot.point()).length() <= crown_radius
+}
+
+fn distance_to_crown(from: Spot, peak: Peak) -> F64 {
+  F64(from.distance_to(peak.spot)) - crown_radius
 }
 
 fn is_on_top(ground: Terrain, point: Point, peak: Peak) -> Bool {
@@ -256,9 +279,10 @@ fn is_on_top(ground: Terrain, point: Point, peak: Peak) -> Bool {
 
 // Whether the summit stands `depth` or more over the ridges that are straight in front of it.
 fn rises_over(ahead: [Sample], ground: Terrain, from: Spot, peak: Peak, depth: Int) -> Bool {
-  distance = F64(from.distance_to(peak.spot))
-  in_front = ahead.filter(sample => sample.distance < distance - crown_radius)
-  line = slope_of(F64(peak.height - depth) - Eye(ground, from).height, distance)
+  to_crown = distance_to_crown(from, peak)
+  in_front = ahead.filter(sample => sample.distance < to_crown)
+  rise = F64(peak.height - depth) - Eye(ground, from).height
+  line = slope_of(rise, F64(from.distance_to(peak.spot)))
   first_hits(in_front, [line])[0] == in_front.size
 }
 

@@ -89,6 +89,17 @@ test "a profile reaches from one corner of the map to the other" {
   expect samples.last() is some(last) and 28_259.0 < last.distance < 28_285.0
 }
 
+test "a limit ends a profile with the first pace that reaches it, and changes nothing before" {
+  ground = behind_wall(500.0)
+  eye = Eye(ground, center)
+  limit = each(Limit { distance: 3_000.0 }, Limit { slope: 100_000 })
+  last = paces(ground, eye, 0)
+      .first_where(pace => pace.distance > limit.distance or pace.slope >= limit.slope)
+    else panic("the limit isn't reached")
+  expect profile(ground, eye, 0, limit)
+    == profile(ground, eye, 0).filter(sample => sample.distance <= last.distance)
+}
+
 test "a line that grazes two ridges shows the nearer" {
   samples = [10, 30, 20, 30, 50].map(slope => Sample { distance: 1.0, slope })
   expect first_hits(samples, [0, 20, 30, 31, 51]) == [0, 1, 1, 4, 5]
