@@ -26,13 +26,12 @@
 - The world is flat, and the eye is 10 m above the ground.
 - Whether a top shows goes by the ground that the view is painted from, with every crest at its full height. Ground within 750 m of a summit is the peak itself, and not a ridge. So a peak is in sight if nothing else is in front of its summit, even where its own shoulder covers its top.
 - A trek's passes are saddles of one range, above the clouds. On the straight line to each of a pass's three landmarks, the ground at each pace, up to 25 m apart, leaves all of the top 200 m clear, and the crests between paces all but 10 cm.
-- At 80 by 24, a far needle can fall between two of the view's columns of pixels until she zooms to 2×.
 - A seed keeps its trek for as long as its passes meet these rules. A pass that doesn't is left out, and a range that's short of five gives way to the seed's next. After 100 ranges, the seed gets the mountains and passes of seed 6.
 
 ### Looking and naming
 - Zooming aims the binoculars at the skyline under the crosshair, and zooming right out restores the first tilt. When a jump, or a whole visit to the sketch, leaves her facing a new way, the view keeps its zoom and is aimed like that too. Otherwise it keeps its tilt.
 - The dial reads 0.0° where it would round to 360.0°, and leaves out a number that the readout would touch.
-- Naming a peak again moves its sighting. A new name within 1° of another replaces that one at any zoom, so two summits that close can't both be named.
+- Naming a peak again moves its sighting.
 - With 256 colors, a mountain turns gray where it would have one of the sky's colors. A cell has only two colors, so where a hairline or her line shares one with both, it covers the mountain's part. Mist may still blur the skyline as it lifts.
 - The sketch has two to six equal strips, and how many goes by the screen's size alone. Its one scale of height fits the real skyline, and after a guess her line too, which is dashed along the top where it's over 30°. A column shows the highest top within it, mapped or not, so a narrow summit keeps its height.
 
@@ -53,7 +52,7 @@
 
 ### The route
 - The route's legs are straight, and their dots are under the arms and all text. A pass that's marked `@` has no letter, so E is never shown. Nothing moves for a letter, not even a later letter that's clear on its own pass.
-- "Walked" is the sum of the legs, ignoring height, to the nearest 0.1 km. Like the route, it stops at the pass before until she guesses, and starts afresh with new mountains. It's beside the open map and in the summary.
+- "Walked" is the sum of the legs, ignoring height, to the nearest 0.1 km. Like the route, it stops at the pass before until she guesses, and starts afresh with new mountains. The summary gives it too.
 
 ### Leaving
 - Nothing is saved, so `q` asks first if an unfinished trek has a sighting or a guess.

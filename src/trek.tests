@@ -168,6 +168,26 @@ test "a guess can be on a summit, or under the clouds in a corner" {
   expect play(edit app, "\r").text().contains("skyline from your guess")
 }
 
+test "README.md's example runs as shown" {
+  var app = App(31)
+  app.card = :help
+  steps: List<(Text, List<Text>)> = [
+    ("\r", ["Score 0", " 0.0° "]),
+    ("d".repeat(4) + "D3", [" 17.0° ", "3?", "3 ▃▅▆▅▃ Anvar Dome"]),
+    ("d".repeat(27) + "DD5", [" 127.0° ", "5?", "5 ▁▁▇▁▁ Pyrr Needle"]),
+    ("d".repeat(40) + "D7", [" 288.0° ", "7?", "7 ▁▅▅▅▁ Zirn Table"]),
+    ("\t", [" 18.6°", " 2.6°", " -21.2°"]),
+    ("dddss", [" -1.1°", " 5.8°", " -4.7°"]),
+    ("SSS", ["110.3°    0.3°", "161.3°    0.3°", " -0.6°"]),
+    ("\r", ["3? was right", "5? was right", "7? was right"]),
+    ("", ["Spot on! 0 m off: 1,000 points", "Score 1000"]),
+  ]
+  for (typed, shown) in steps {
+    screen = play(edit app, typed).text()
+    for text in shown { expect screen.contains(text) }
+  }
+}
+
 // Finds the spot where the notebook's angles fit best, using only the notebook and the map.
 fn best_fit(trek: Trek) -> Spot {
   spots =
